@@ -1,0 +1,19 @@
+// The paper and the answer sheets. Nothing here changes once the exam has been sat.
+import ./marking { Answer, Choice }
+
+pub data Question { topic: Text, wording: Text, options: [Text; 4], printed_key: Choice }
+
+pub data Student { name: Text, class_name: Text, answers: List<Answer> }
+
+// Questions and students are known by their positions in these lists.
+pub data Exam { questions: List<Question>, students: List<Student> }
+  where questions.size >= 1
+    and students.size >= 1
+    and students.all(student => student.answers.size == questions.size)
+
+// Returns what each student put for one question.
+pub fn Exam.answers_to(self, question: Size) -> List<Answer> {
+  require question < @questions.size
+
+  @students.map(student => student.answers[question])
+}

@@ -1,0 +1,64 @@
+// How one answer to one question is marked.
+
+pub table Choice | letter: Str {
+  a              | "A"
+  b              | "B"
+  c              | "C"
+  d              | "D"
+}
+
+pub type Answer = blank | chose(Choice)
+
+pub type Outcome = right | wrong | blank
+
+// The options that earn a question's marks.
+pub type Key = List<Choice> where it.size >= 1, "must accept at least one option"
+
+// How a question is marked. A dropped question keeps its key, so that it can still be judged.
+pub data Ruling { accepted: Key, is_dropped: Bool = false }
+
+// Marks are whole numbers, so no total is ever rounded and a tie is always exact.
+pub table Scheme  | reward: Int | penalty: Int {
+  plain           | 1           | 0
+  four_minus_one  | 4           | 1
+  three_minus_one | 3           | 1
+}
+
+pub fn Ruling.outcome(self, answer: Answer) -> Outcome {
+  claim (result == :blank) == (answer == :blank)
+  claim (result == :right) == (any choice in @accepted { answer == :chose(choice) })
+
+  match answer {
+    :blank => :blank
+    :chose(choice) => if @accepted.has(choice) { :right } else { :wrong }
+  }
+}
+
+pub fn marks(answer: Answer, ruling: Ruling, scheme: Scheme) -> Int {
+  spec outcome = ruling.outcome(answer)
+  claim if ruling.is_dropped or answer == :blank { result == 0 }
+  claim if not ruling.is_dropped and outcome == :right { result == scheme.reward and result > 0 }
+  claim if not ruling.is_dropped and outcome == :wrong { result == -scheme.penalty }
+
+  // Marks are lost for a wrong answer under penalty marking, and for nothing else.
+  claim (result < 0) == (outcome == :wrong and scheme != :plain and not ruling.is_dropped)
+
+  if ruling.is_dropped { return 0 }
+  match ruling.outcome(answer) {
+    :right => scheme.reward
+    :wrong => -scheme.penalty
+    :blank => 0
+  }
+}
+
+pub data Tally { right: Size, wrong: Size, blank: Size }
+
+pub fn tally(outcomes: [Outcome]) -> Tally {
+  claim result.right + result.wrong + result.blank == outcomes.size
+
+  Tally {
+    right: outcomes.count(outcome => outcome == :right),
+    wrong: outcomes.count(outcome => outcome == :wrong),
+    blank: outcomes.count(outcome => outcome == :blank),
+  }
+}

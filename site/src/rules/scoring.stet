@@ -1,0 +1,66 @@
+// Scores are never adjusted. They're worked out afresh from the sheets and the rubric in force.
+import ./exam { Exam }
+import ./marking { Answer, Ruling, Scheme, marks }
+
+// All that's needed to mark a sheet, with one ruling for each question.
+pub data Rubric { rulings: List<Ruling>, scheme: Scheme }
+
+pub fn Rubric.marks_for(self, answers: [Answer], question: Int) -> Int {
+  require 0 <= question < answers.size == @rulings.size
+
+  marks(answers[question], @rulings[question], @scheme)
+}
+
+pub fn Rubric.total(self, answers: [Answer]) -> Int {
+  require answers.size == @rulings.size
+  claim result == range_list(0, answers.size).sum(question => @marks_for(answers, question))
+
+  var sum = 0
+  for question in 0..answers.size { sum += @marks_for(answers, question) }
+  sum
+}
+
+// An exam with every sheet marked.
+pub type Marked {
+  pub readonly exam: Exam,
+  pub readonly rubric: Rubric,
+  pub readonly totals: List<Int>,
+}
+  claim @rubric.rulings.size == @exam.questions.size and @totals.size == @exam.students.size
+  claim every at, student in @exam.students { @totals[at] == @rubric.total(student.answers) }
+
+pub fn Marked.new(exam: Exam, rubric: Rubric) -> Marked {
+  require rubric.rulings.size == exam.questions.size
+
+  Marked { exam, rubric, totals: exam.students.map(student => rubric.total(student.answers)) }
+}
+
+// Returns the scores that a question is judged against: each student's marks on all the others.
+pub fn Marked.rest_scores(self, left_out: Size) -> List<Int> {
+  require left_out < @exam.questions.size
+  claim result.size == @exam.students.size
+  claim every at, student in @exam.students {
+    result[at] == @rubric.total(student.answers) - @rubric.marks_for(student.answers, left_out)
+  }
+
+  List.filled_by(
+    @totals.size,
+    at => @totals[at] - @rubric.marks_for(@exam.students[at].answers, left_out),
+  )
+}
+
+// A question can't vouch for itself. Whatever a student put for it, and however it's keyed, the
+// score that it's judged against stays the same.
+pub proof fn question_is_left_out(one: Marked, other: Marked, left_out: Size, student: Size) {
+  require left_out < one.exam.questions.size == other.exam.questions.size
+  require student < one.exam.students.size == other.exam.students.size
+  require one.rubric.scheme == other.rubric.scheme
+  require every question in 0..one.exam.questions.size {
+    question == left_out
+      or (one.rubric.rulings[question] == other.rubric.rulings[question]
+        and one.exam.students[student].answers[question]
+          == other.exam.students[student].answers[question])
+  }
+
+  claim one.rest_scores(left_out)[student] == other.rest_scores(left_out)[student]
+}
