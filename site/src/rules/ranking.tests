@@ -1,0 +1,21 @@
+test "equal totals share a rank, and the next rank is skipped" {
+  expect ranks([5, 9, -2, 5, 0]) == [2, 1, 5, 2, 4]
+  expect ranks([3, 3, 3]) == [1, 1, 1]
+  expect ranks([]).is_empty()
+}
+
+test "ten different scores make five bands of two" {
+  expect bands([9, 0, 1, 8, 2, 7, 3, 6, 4, 5]) == [4, 0, 0, 4, 1, 3, 1, 3, 2, 2]
+}
+
+test "a tie stays in one band" {
+  expect bands([1, 5, 5, 5, 9]) == [0, 3, 3, 3, 4]
+  expect bands([]).is_empty()
+}
+
+test "a higher score is never in a weaker band" (scores: List<Int>) {
+  found = bands(scores)
+  for i, one in scores {
+    for j, other in scores { expect one < other or found[i] >= found[j] }
+  }
+}
