@@ -9,6 +9,8 @@ pub table Choice | letter: Str {
 
 pub type Answer = blank | chose(Choice)
 
+pub const every_answer: List<Answer> = [:chose(:a), :chose(:b), :chose(:c), :chose(:d), :blank]
+
 pub type Outcome = right | wrong | blank
 
 // The options that earn a question's marks.
@@ -32,6 +34,10 @@ pub fn Ruling.outcome(self, answer: Answer) -> Outcome {
     :blank => :blank
     :chose(choice) => if @accepted.has(choice) { :right } else { :wrong }
   }
+}
+
+pub fn Ruling.also_accepting(self, extra: Choice) -> Ruling {
+  Ruling { accepted: Choice.all.filter(choice => choice == extra or @accepted.has(choice)) }
 }
 
 pub fn marks(answer: Answer, ruling: Ruling, scheme: Scheme) -> Int {

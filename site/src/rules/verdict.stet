@@ -1,0 +1,67 @@
+// Reads a question's figures as an examiner would. The thresholds are rules of thumb.
+import ./analysis { Analysis }
+import ./marking { Choice, Ruling }
+
+// A question that separates students this well is doing its job.
+pub const sound_separation = 0.2
+
+// A wrong option rivals the key if this many chose it, and they lean this far toward the strong.
+const rival_share = 0.1
+const rival_pull = 0.1
+
+const easy_share = 0.9
+const skipped_share = 0.5
+
+pub type Verdict =
+  | wrong_key(Choice)
+  | second_answer(Choice)
+  | confusing
+  | skipped
+  | too_easy
+  | unmeasured
+  | sound
+  | dropped
+
+// Returns the wrong option that most attracts strong students, if there is one.
+fn rival(analysis: Analysis) -> Choice? {
+  var best: Choice? = none
+  var best_pull = rival_pull
+  for option in analysis.answers {
+    :chose(choice) = option.answer else continue
+    pull = option.pull else continue
+    if analysis.ruling.accepted.has(choice) or option.share.fraction() < rival_share { continue }
+    if pull > best_pull { (best, best_pull) = (choice, pull) }
+  }
+
+  best
+}
+
+fn key_attracts_strong(analysis: Analysis) -> Bool {
+  analysis.answers.any(
+    option => analysis.ruling.outcome(option.answer) == :right
+      and option.pull is some(pull)
+      and pull > 0.0
+  )
+}
+
+pub fn verdict_on(analysis: Analysis) -> Verdict {
+  if analysis.ruling.is_dropped { return :dropped }
+  if rival(analysis) is some(choice) {
+    return if key_attracts_strong(analysis) { :second_answer(choice) } else { :wrong_key(choice) }
+  }
+
+  if analysis.separation is some(separation) and separation >= sound_separation { return :sound }
+  if analysis.share_right().fraction() >= easy_share { return :too_easy }
+  if analysis.share_of(analysis.tally.blank).fraction() > skipped_share { return :skipped }
+  if analysis.separation is none { :unmeasured } else { :confusing }
+}
+
+// Returns the correction that's worth trying, given the ruling in force.
+pub fn Verdict.remedy(self, ruling: Ruling) -> Ruling? {
+  match self {
+    :wrong_key(choice) => Ruling { accepted: [choice] }
+    :second_answer(choice) => ruling.also_accepting(choice)
+    :confusing | :skipped => Ruling { ..ruling, is_dropped: true }
+    else => none
+  }
+}
