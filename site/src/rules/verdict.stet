@@ -65,3 +65,14 @@ pub fn Verdict.remedy(self, ruling: Ruling) -> Ruling? {
     else => none
   }
 }
+
+pub fn Verdict.is_misfire(self) -> Bool {
+  self is :wrong_key(_) | :second_answer(_) | :confusing | :skipped
+}
+
+// Returns the questions that misfire, starting with the one that separates students worst.
+pub fn suspects(analyses: [Analysis]) -> List<Analysis> {
+  analyses
+    .filter(analysis => verdict_on(analysis).is_misfire())
+    .sorted_by(analysis => analysis.separation else 0.0)
+}

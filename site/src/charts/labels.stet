@@ -1,0 +1,50 @@
+// Finds room for the labels of a chart's points.
+import ./frame { Point }
+
+pub data Area { center: Point, width: F64, height: F64 }
+
+const label_height = 13.0
+const dot_size = 12.0
+
+// These are the ways that a label may lie from its point, with the most readable first.
+const directions: List<(F64, F64)> = [
+  (1.0, 0.0), (0.0, -1.0), (-1.0, 0.0), (0.0, 1.0), (0.9, -0.9), (-0.9, -0.9), (0.9, 0.9),
+  (-0.9, 0.9),
+]
+
+fn shared_length(one: F64, one_size: F64, other: F64, other_size: F64) -> F64 {
+  reach = (one_size + other_size) / 2.0 - (one - other).abs()
+  reach.clamp(0.0, min(one_size, other_size))
+}
+
+fn overlap(one: Area, other: Area) -> F64 {
+  shared_length(one.center.x, one.width, other.center.x, other.width)
+    * shared_length(one.center.y, one.height, other.center.y, other.height)
+}
+
+fn beside(point: Point, width: F64, direction: (F64, F64)) -> Area {
+  x = point.x + direction.0 * (width + dot_size + 2.0) / 2.0
+  y = point.y + direction.1 * (label_height + dot_size + 2.0) / 2.0
+  Area { center: Point { x, y }, width, height: label_height }
+}
+
+// Given each point and its label's width, puts the labels one by one where they cover the least.
+pub fn place(wanted: [(Point, F64)], bounds: Area) -> List<Area> {
+  var taken = wanted.map(((center, _)) => Area { center, width: dot_size, height: dot_size })
+  for (point, width) in wanted {
+    best = directions
+      .map(direction => beside(point, width, direction))
+      .min_by(area => (taken.sum(other => overlap(area, other)) - overlap(area, bounds)).round())
+    taken.push(best else panic("there are always eight directions"))
+  }
+
+  taken[wanted.size..]
+}
+
+test "points in one spot at the edge get labels that are apart, and inside the chart" {
+  bounds = Area { center: Point { x: 50.0, y: 50.0 }, width: 100.0, height: 100.0 }
+  spot = Point { x: 88.0, y: 50.0 }
+  found = place([(spot, 16.0), (spot, 16.0)], bounds)
+  expect overlap(found[0], found[1]) == 0.0
+  expect found.all(area => area.center.x + 8.0 <= 100.0)
+}

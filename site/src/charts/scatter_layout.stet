@@ -1,0 +1,72 @@
+import ../rules/analysis { Analysis }
+import ../rules/verdict { Verdict, verdict_on }
+import ../views/words { decimal, percent, verdict_name }
+import ./frame { Point, Scale }
+import ./labels { Area }
+
+pub const height = 400.0
+
+pub data Dot {
+  key question: Size,
+  verdict: Verdict,
+  point: Point,
+  caption: Text,
+  label: Area,
+  tip: Text,
+}
+
+// `tenths` are the separations that get a grid line.
+pub data Layout { x: Scale, y: Scale, tenths: List<Int>, dots: List<Dot> }
+
+// A question whose separation can't be measured gets no dot.
+pub fn lay_out(analyses: [Analysis], width: F64) -> Layout {
+  measured = analyses.filter(analysis => analysis.separation is not none)
+  separations = measured.filter_map(analysis => analysis.separation)
+  lowest = (10.0 * (separations.min() else 0.0) - 0.3).floor().to_int_clamped(-10, -1)
+  highest = (10.0 * (separations.max() else 0.0) + 0.3).ceil().to_int_clamped(5, 10)
+  x = Scale { low: 0.0, high: 1.0, start: 56.0, end: width - 18.0 }
+  y = Scale { low: F64(lowest) / 10.0, high: F64(highest) / 10.0, start: height - 46.0, end: 10.0 }
+
+  wanted = List.filled_by(
+    measured.size,
+    at => (
+      Point { x: x.at(measured[at].share_right().fraction()), y: y.at(separations[at]) },
+      4.0 + 6.5 * F64(caption(measured[at]).char_count()),
+    ),
+  )
+  bounds = Area {
+    center: Point { x: x.middle(), y: y.middle() },
+    width: x.end - x.start,
+    height: y.start - y.end,
+  }
+
+  placed = labels.place(wanted, bounds)
+
+  Layout {
+    x,
+    y,
+    tenths: List.filled_by(highest - lowest + 1, step => lowest + step),
+    dots: List.filled_by(measured.size, at => dot(measured[at], wanted[at].0, placed[at])),
+  }
+}
+
+fn caption(analysis: Analysis) -> Text {
+  found = verdict_on(analysis)
+  number = analysis.question + 1
+  if found.is_misfire() or found == :dropped {
+    "{number} {verdict_name(found)}"
+  } else {
+    "{number}"
+  }
+}
+
+fn dot(analysis: Analysis, point: Point, label: Area) -> Dot {
+  Dot {
+    question: analysis.question,
+    verdict: verdict_on(analysis),
+    point,
+    caption: caption(analysis),
+    label,
+    tip: "Q{analysis.question + 1}: {percent(analysis.share_right())} right, separation {decimal(analysis.separation)}",
+  }
+}

@@ -1,0 +1,42 @@
+// The whole paper at a glance.
+import ../charts/scatter { Scatter }
+import ../focus
+import ../rules/verdict { verdict_on }
+import ../session
+import ./words { tone, verdict_name }
+
+pub view Overview() {
+  <section class="card stack overview" aria-label="The paper">
+    <hgroup>
+      <h2>"Which questions measured anything?"</h2>
+      <p>"Click a dot to see who chose which answer."</p>
+    </hgroup>
+    <Scatter
+      analyses={session.analyses}
+      selected={focus.question}
+      on.select={focus.open_question(value)}
+    />
+    <QuestionStrip/>
+    <p class="note">
+      "Separation is the correlation between the marks for a question and the marks for all the "
+      "others, so no question can vouch for itself."
+    </p>
+  </section>
+}
+
+view QuestionStrip() {
+  <div class="strip" role="group" aria-label="Questions in order">
+    for analysis in session.analyses {
+      found = verdict_on(analysis)
+      <button
+        class="plain bubble {tone(found)}"
+        class.dropped={found == :dropped}
+        aria-label="Q{analysis.question + 1}: {verdict_name(found)}"
+        aria-pressed={analysis.question == focus.question}
+        on.click={focus.open_question(analysis.question)}
+      >
+        "{analysis.question + 1}"
+      </button>
+    }
+  </div>
+}
