@@ -10,14 +10,15 @@
   --desk: light-dark(#f6f2ea, #141312);
 }
 
-body { background: var(--desk) }
+html, body { background: var(--desk) }
+h2, h3, p { margin: 0 }
 main { max-width: 88rem; margin: 0 auto; padding: 1.25rem clamp(0.75rem, 2.5vw, 2rem) 3rem }
 h1 { font-size: clamp(1.7rem, 4vw, 2.3rem); line-height: 1.15 }
 h1 em { color: var(--destructive) }
-h2 { font-size: 1.4rem; line-height: 1.25 }
+h2 { font: 700 1.45rem/1.25 var(--font-heading); text-wrap: pretty }
 h3 { font: 600 1rem var(--font-sans) }
 
-.masthead { display: flex; flex-wrap: wrap; gap: 0.75rem 2rem; justify-content: space-between; align-items: center }
+.masthead { margin-bottom: 0.75rem; display: flex; flex-wrap: wrap; gap: 0.75rem 2rem; justify-content: space-between; align-items: center }
 .masthead hgroup { min-width: 0; overflow-wrap: anywhere }
 .masthead select { width: auto }
 .card { min-width: 0; padding: clamp(0.9rem, 2vw, 1.4rem); scroll-margin: 1rem }
@@ -59,3 +60,21 @@ h3 { font: 600 1rem var(--font-sans) }
 .chart .tick.x { text-anchor: middle }
 .chart .tick.y { text-anchor: end; dominant-baseline: central }
 .chart .axis { fill: var(--foreground); font-weight: 600; text-anchor: middle }
+
+.card-top { display: flex; gap: 0.25rem; align-items: start }
+.card-top > :first-child { flex: 1; min-width: 0 }
+.eyebrow { color: var(--muted-foreground); font-size: 0.75rem; font-weight: 700; letter-spacing: 0.06em; text-transform: uppercase }
+
+.figures { display: flex; flex-wrap: wrap; gap: 0.5rem 1rem; margin: 0; padding-top: 0.75rem; border-top: 1px solid var(--border) }
+.figures > div { flex: 1 }
+.figures dt { color: var(--muted-foreground); font-size: 0.8rem; font-weight: 400; white-space: nowrap }
+.figures dd { margin: 0; font-size: 1.35rem; font-weight: 600; font-variant-numeric: tabular-nums; line-height: 1.2 }
+
+/* An answer has the same color everywhere. None is red or green, which are kept for verdicts. */
+.answer-a { --mark: light-dark(#2563c9, #7fb0ff) }
+.answer-b { --mark: light-dark(#a85f00, #f0b04f) }
+.answer-c { --mark: light-dark(#047b86, #4fcfd8) }
+.answer-d { --mark: light-dark(#a2379f, #e897e4) }
+.answer-blank { --mark: var(--muted-foreground) }
+.answer-blank .bubble { border-style: dotted }
+.bubble.filled { background: var(--mark); color: var(--card) }

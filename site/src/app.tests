@@ -18,3 +18,15 @@ test "a dot is chosen by a click or by the keyboard" {
   tab.press_in("Question 7", "enter")
   expect tab.texts(css(".strip [aria-pressed=true]")) == ["7"]
 }
+
+test "the page opens on the worst question, and the arrows wrap round the paper" {
+  tab = open_tab("/")
+  expect tab.has_text(css(".verdict"), "The key says A, but it's D that strong students choose.")
+  expect tab.texts(css(".option .wording")) == ["1/2", "1/4", "2/3", "3/4", "Left blank"]
+  tab.click("Q1: Very easy")
+  expect tab.is_visible("What is the SI unit of force?")
+  tab.click("Previous question")
+  expect tab.is_visible("Question 36 · Mathematics")
+  tab.click("Next question")
+  expect tab.is_visible("Question 1 · Physics")
+}

@@ -41,6 +41,20 @@ pub fn place(wanted: [(Point, F64)], bounds: Area) -> List<Area> {
   taken[wanted.size..]
 }
 
+// Moves labels up where that's needed to keep them a line apart, and keeps their order.
+pub fn spread(levels: [F64]) -> List<F64> {
+  var moved = List.filled(levels.size, 0.0)
+  var floor = levels.max() else 0.0
+  for at in List.filled_by(levels.size, at => at).sorted_by(at => -levels[at]) {
+    moved[at] = min(levels[at], floor)
+    floor = moved[at] - label_height
+  }
+
+  moved
+}
+
+expect spread([99.0, 20.0, 100.0, 100.0]) == [74.0, 20.0, 100.0, 87.0]
+
 test "points in one spot at the edge get labels that are apart, and inside the chart" {
   bounds = Area { center: Point { x: 50.0, y: 50.0 }, width: 100.0, height: 100.0 }
   spot = Point { x: 88.0, y: 50.0 }

@@ -1,6 +1,6 @@
 // How figures and verdicts are put into words.
 import ../rules/analysis { Share }
-import ../rules/marking { Scheme }
+import ../rules/marking { Answer, Ruling, Scheme }
 import ../rules/verdict { Verdict }
 
 pub fn percent(share: Share) -> Text {
@@ -30,6 +30,39 @@ pub table verdict_name(verdict: Verdict) -> Str {
   :unmeasured       => "Can't be judged"
   :sound            => "Sound"
   :dropped          => "Dropped"
+}
+
+pub fn explanation(verdict: Verdict, ruling: Ruling) -> Text {
+  match verdict {
+    :wrong_key(choice) => "The key says {key_letters(ruling)}, but it's {choice.letter} that strong students choose. Work the question again."
+    :second_answer(choice) => "The key says {key_letters(ruling)}, but {choice.letter} attracts strong students too. Could it also be right?"
+    :confusing => "Marks here say little about ability. Look for a misprint, a missing figure or unclear wording."
+    :skipped =>
+      "Most students left it blank, and its marks say little about ability. Was it taught?"
+    :too_easy => "Nearly everyone is marked right, so it tells few students apart."
+    :unmeasured => "Everyone has the same marks, here or on the rest of the paper, so there's nothing to compare."
+    :sound => "Students who do well on the rest of the paper tend to do well here too."
+    :dropped =>
+      "It no longer counts toward anyone's score. These figures show how it would do if it did."
+  }
+}
+
+pub fn key_letters(ruling: Ruling) -> Text {
+  ruling.accepted.map(choice => choice.letter).join(" or ")
+}
+
+pub table answer_name(answer: Answer) -> Str {
+  :chose(choice) => choice.letter
+  :blank         => "Blank"
+}
+
+// Returns the class that colors an answer.
+pub table hue(answer: Answer) -> Literal {
+  :chose(:a) => "answer-a"
+  :chose(:b) => "answer-b"
+  :chose(:c) => "answer-c"
+  :chose(:d) => "answer-d"
+  :blank     => "answer-blank"
 }
 
 // Returns the class that colors a verdict.

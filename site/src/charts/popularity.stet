@@ -1,0 +1,86 @@
+// A line for each answer, showing how its popularity changes from weak students to strong ones.
+import ../rules/analysis { Curve }
+import ../rules/marking { Answer, Ruling }
+import ../rules/ranking { band_count }
+import ../views/words { answer_name, hue, percent }
+import ./frame { Point, Scale }
+import ./labels
+import ./viewport
+
+const height = 250.0
+const y = Scale { low: 0.0, high: 1.0, start: height - 44.0, end: 8.0 }
+const band_names: List<Text> = ["Weakest", "Weak", "Middle", "Strong", "Strongest"]
+
+// An empty band has no point, rather than one at 0%.
+fn points(curve: Curve, x: Scale) -> List<(Int, Point)> {
+  var found = List<(Int, Point)>()
+  for band, share in curve.shares {
+    if share.whole > 0 {
+      found.push((band, Point { x: x.at(F64(band)), y: y.at(share.fraction()) }))
+    }
+  }
+
+  found
+}
+
+fn end_of(curve: Curve, x: Scale) -> Point {
+  (points(curve, x).last() else panic("an exam has at least one student")).1
+}
+
+pub view PopularityChart(curves: [Curve], ruling: Ruling, picked: Answer?, on.pick: Answer) {
+  live width = min(viewport.chart_width, 380.0)
+  live x = Scale { low: 0.0, high: F64(band_count - 1), start: 46.0, end: @width - 48.0 }
+  live label_levels = labels.spread(curves.map(curve => end_of(curve, @x).y))
+
+  <svg
+    class="chart popularity"
+    viewBox="0 0 {@width} {height}"
+    role="group"
+    aria-label="Each answer's popularity by ability"
+  >
+    <Axes x={@x}/>
+    for at, curve in curves {
+      is_key = ruling.outcome(curve.answer) == :right
+      <g
+        class="curve {hue(curve.answer)}"
+        class.key={is_key}
+        class.faded={picked is not none and picked != curve.answer}
+        on.click={if not is_key { on.pick(curve.answer) }}
+      >
+        <Line curve={curve} x={@x}/>
+        <text x={@x.end + 9.0} y={@label_levels[at]}>
+          {answer_name(curve.answer)}
+          if is_key { " ✓" }
+        </text>
+      </g>
+    }
+  </svg>
+}
+
+view Axes(x: Scale) {
+  for quarter in 0..=4 {
+    level = y.at(F64(quarter) / 4.0)
+    <line class="rule" class.zero={quarter == 0} x1={x.start} x2={x.end} y1={level} y2={level}/>
+    <text class="tick y" x={x.start - 10.0} y={level}>"{25 * quarter}%"</text>
+  }
+  for band in 0..band_count by 2 {
+    <text class="tick x" x={x.at(F64(band))} y={y.start + 19.0}>{band_names[band]}</text>
+  }
+  <text class="axis" x={x.middle()} y={height - 4.0}>
+    "Students in fifths, by their other marks"
+  </text>
+}
+
+view Line(curve: Curve, x: Scale) {
+  found = points(curve, x)
+
+  for at in 1..found.size {
+    (from, to) = (found[at - 1].1, found[at].1)
+    <line x1={from.x} y1={from.y} x2={to.x} y2={to.y}/>
+  }
+  for (band, point) in found key band {
+    share = curve.shares[band]
+    tip = "{answer_name(curve.answer)} · {band_names[band]} fifth: {share.part} of {share.whole} ({percent(share)})"
+    <circle cx={point.x} cy={point.y} r="4" role="img" aria-label={tip} data-tip={tip}/>
+  }
+}
