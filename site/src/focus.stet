@@ -3,9 +3,11 @@ import ./rules/marking { Answer }
 import ./rules/verdict { suspects }
 import ./session
 
-pub var question: Size = suspects(session.analyses).first()?.question else 0
+var opened: Size = worst_question()
 var picked: Answer? = none
 
+// A shorter paper may arrive a moment before `start_over` hears of it.
+pub live question: Size = min(@opened, session.analyses.size - 1)
 pub live analysis = session.analyses[@question]
 
 // The wrong or blank answer that's being looked into. One that has become the key no longer counts.
@@ -16,9 +18,18 @@ pub live answer: Answer? = if @picked is some(picked)
   none
 }
 
+task start_over {
+  restart on session.sheets
+
+  @opened = worst_question()
+  @picked = none
+}
+
+fn worst_question() -> Size { suspects(session.analyses).first()?.question else 0 }
+
 pub fn open_question(chosen: Size) {
   if chosen == @question { return }
-  @question = chosen
+  @opened = chosen
   @picked = none
 }
 

@@ -1,13 +1,45 @@
 // The exam that's open, what's been decided about it, and all that follows from those two.
+import json { Json }
+import storage
 import ./rules/analysis { analyze }
 import ./rules/decisions { Decisions }
+import ./rules/exam { Exam }
 import ./rules/marking { Scheme }
+import ./rules/sheets_csv { read_exam }
 import ./sample/sitting { made_up_exam }
 
-pub live exam = made_up_exam()
-pub var decided = Decisions {}
+pub data SheetsFile { name: Text, text: Text }
+
+// The two are saved together, so that one exam can never get another's corrections. With no file,
+// the exam is the made-up one.
+data Saved { sheets: SheetsFile? = none, decided: Decisions = Decisions {} }
+Saved is Json
+
+live saved = storage.slot("questions-that-misfire", Saved {}, from_text: read_saved)
+
+pub live sheets = @saved.value.sheets
+pub live decided = @saved.value.decided
+pub live exam = exam_in(@sheets) else panic("sheets are checked as they're saved and loaded")
 
 pub live marked = @decided.mark(@exam)
 pub live analyses = List.filled_by(@exam.questions.size, question => analyze(@marked, question))
 
-pub fn set_scheme(scheme: Scheme) { @decided.scheme = scheme }
+fn exam_in(file: SheetsFile?) -> Exam? {
+  given = file else return made_up_exam()
+  read_exam(given.text) catch _ { return none }
+}
+
+fn read_saved(text: Str) -> Saved? {
+  found = try json.try_decode<Saved>(text)
+  if exam_in(found.sheets) is none { none } else { found }
+}
+
+// Starts afresh on these sheets, or fails and changes nothing if they can't be read.
+pub fn open_sheets(file: SheetsFile) {
+  _ = read_exam(file.text)
+  @saved.set(Saved { sheets: file, decided: @decided.as_printed() })
+}
+
+pub fn open_made_up() { @saved.set(Saved { decided: @decided.as_printed() }) }
+
+pub fn set_scheme(scheme: Scheme) { @saved.change(it => it.decided.scheme = scheme) }

@@ -45,6 +45,7 @@ pub view PopularityChart(curves: [Curve], ruling: Ruling, picked: Answer?, on.pi
         class="curve {hue(curve.answer)}"
         class.key={is_key}
         class.faded={picked is not none and picked != curve.answer}
+        role="presentation"
         on.click={if not is_key { on.pick(curve.answer) }}
       >
         <Line curve={curve} x={@x}/>

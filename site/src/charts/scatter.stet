@@ -70,6 +70,7 @@ view QuestionDot(dot: Dot, is_selected: Bool, on.select) {
     class.misfire={dot.verdict.is_misfire()}
     class.dropped={dot.verdict == :dropped}
     style.translate="{dot.point.x}px {dot.point.y}px"
+    role="presentation"
     on.click={on.select()}
   >
     if is_selected { <circle class="halo" r="13"/> }

@@ -1,15 +1,19 @@
+import icons { Icon }
 import ../rules/marking { Scheme }
 import ../rules/verdict { suspects }
 import ../session
+import ./sheets_dialog { SheetsDialog }
 import ./words { scheme_name }
 
 pub view Masthead() {
+  var is_opening = false
   live misfires = suspects(session.analyses).size
 
   <header class="masthead">
     <hgroup>
       <h1>"Questions That " <em>"Misfire"</em></h1>
       <p class="exam-summary">
+        "{session.sheets?.name else "A made-up mock exam"} · "
         "{session.exam.students.size.with_noun("student", "students")} · "
         "{session.exam.questions.size.with_noun("question", "questions")} · "
         if @misfires == 0 {
@@ -29,6 +33,8 @@ pub view Masthead() {
           <option value={scheme.name}>{scheme_name(scheme)}</option>
         }
       </select>
+      <button on.click={@is_opening = true}><Icon name={icons.folder_open}/>"Open sheets"</button>
     </div>
   </header>
+  if @is_opening { <SheetsDialog on.close={@is_opening = false}/> }
 }

@@ -1,0 +1,32 @@
+import test_tabs { css }
+import ./quiz { number_at, open_quiz }
+
+with test_tabs
+
+test "a question's figures are those worked out by hand, under either marking" {
+  tab = open_quiz()
+  expect tab.texts(css(".option .count")) == ["2", "3", "4", "0", "1"]
+  expect tab.texts(css(".option .share")) == ["20%", "30%", "40%", "0%", "10%"]
+  expect tab.texts(css(".option .filled")) == ["A"]
+  expect tab.texts(css("#question dd")) == ["20%", "70%", "10%", "−0.44"]
+  tab.type("Marking", "+1 right, no penalty")
+  expect tab.texts(css("#question dd")) == ["20%", "70%", "10%", "−0.50"]
+}
+
+test "each point of a curve is drawn at its fifth's share" {
+  tab = open_quiz()
+  for (answer, counts) in [
+    ("c", [0, 0, 0, 2, 2]),
+    ("b", [1, 1, 1, 0, 0]),
+    ("blank", [0, 0, 1, 0, 0]),
+  ] {
+    for band, count in counts {
+      point = ".curve.answer-{answer} circle:nth-of-type({band + 1})"
+      grid_line = ".popularity > .rule:nth-of-type({1 + 2 * count})"
+      expect number_at(tab, point, "cy") == number_at(tab, grid_line, "y1")
+    }
+  }
+
+  expect tab.attribute(css(".curve.answer-c circle:last-of-type"), "aria-label")
+    == "C · Strongest fifth: 2 of 2 (100%)"
+}

@@ -1,0 +1,35 @@
+// An exam that's small enough to mark by hand, for the page tests. Question 1 should be keyed C.
+import test_tabs { BrowserTab, css, open_tab }
+
+// At +4 and −1, the marks for questions 2 to 4 are 12, 8, 7, 4, 3, 2, 0, −1, −2 and −3, so for
+// question 1 each pair of rows is a fifth. The totals are 11, 7, 6, 3, 3, 1, 4, −2, 2 and −4.
+pub const quiz = """
+  Name,Class,Q1,Q2,Q3,Q4
+  Key,,A,B,C,D
+  Ada,East,C,B,C,D
+  Ben,East,C,B,C,-
+  Cy,West,C,B,C,A
+  Dee,East,C,B,-,-
+  Eli,West,-,B,A,-
+  Fay,West,B,B,A,A
+  Gus,West,A,-,-,-
+  Hal,East,B,-,A,-
+  Ivy,West,A,A,-,B
+  Jo,West,B,C,A,A
+  """
+
+pub fn drop_sheets(tab: BrowserTab, text: Str) {
+  tab.click("Open sheets")
+  tab.add_file("quiz.csv", "text/csv", text.bytes)
+  tab.drop_files(css(".drop-zone"), ["quiz.csv"])
+}
+
+pub fn open_quiz() -> BrowserTab {
+  tab = open_tab("/")
+  drop_sheets(tab, quiz)
+  tab
+}
+
+pub fn number_at(tab: BrowserTab, selector: Str, attribute: Str) -> F64 {
+  tab.attribute(css(selector), attribute)?.to_float() else panic("the attribute isn't a number")
+}

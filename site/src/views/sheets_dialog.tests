@@ -1,0 +1,46 @@
+import test_tabs { css, open_tab, role }
+import ./quiz { drop_sheets, open_quiz }
+
+with test_tabs
+
+test "opened sheets outlast a reload, until the made-up exam is asked for" {
+  tab = open_quiz()
+  tab.reload()
+  expect tab.texts(css(".exam-summary"))
+    == ["quiz.csv · 10 students · 4 questions · 2 to look into"]
+  tab.click("Open sheets")
+  tab.click("Use the made-up exam")
+  expect tab.is_visible("Question 29 · Mathematics")
+}
+
+test "a bad file is refused, and the exam that was open stays" {
+  tab = open_quiz()
+  drop_sheets(tab, "Name,Class,Q1\nKey,,A\nAda,East,X")
+  expect tab.is_visible("Line 3: question 1 should be A, B, C, D or empty.")
+  tab.click("Close")
+  drop_sheets(tab, "x".repeat(2_000_001))
+  expect tab.is_visible("That file is over 2 MB.")
+  tab.click("Close")
+  expect tab.has_text(css(".exam-summary"), "10 students")
+}
+
+test "a tab that's on a late question follows another to a shorter paper" {
+  first = open_tab("/")
+  _ = open_quiz()
+  expect first.texts(css("#question h2")) == ["Question 1"]
+}
+
+test "one student and one question leave nothing to plot, and the page says so" {
+  tab = open_tab("/")
+  drop_sheets(tab, "Name,Class,Q1\nKey,,A\nAda,East,B")
+  expect tab.count(css(".dot")) == 0
+  expect tab.is_visible("Not plotted: 1 question with no spread of marks to compare.")
+  expect tab.texts(css(".verdict b")) == ["Can't be judged"]
+}
+
+test "damaged saved sheets give way to the made-up exam" {
+  tab = open_tab("/")
+  tab.store(:local, "questions-that-misfire", `{"sheets":{"name":"x.csv","text":"x"}}`)
+  tab.reload()
+  expect tab.has_text(css(".exam-summary"), "600 students")
+}
