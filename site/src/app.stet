@@ -1,4 +1,6 @@
 import widgets/tooltips
+import ./focus
+import ./views/choosers_card { ChoosersCard }
 import ./views/masthead { Masthead }
 import ./views/overview { Overview }
 import ./views/question_card { QuestionCard }
@@ -8,7 +10,10 @@ view Page() {
     <Masthead/>
     <div class="workbench">
       <Overview/>
-      <div class="stack"><QuestionCard/></div>
+      <div class="stack">
+        <QuestionCard/>
+        if focus.answer is some(answer) { <ChoosersCard answer={answer} key={answer}/> }
+      </div>
     </div>
     <tooltips.Tooltips/>
   </main>

@@ -1,0 +1,24 @@
+import ./decisions { Correction, Decisions }
+import ./fixtures { exam_of, marked_of }
+
+test "a miss that they share comes before a question that everyone missed" {
+  // All four have the same marks on the rest, so they're in one band.
+  misses = other_misses(marked_of(["BDCA", "BD-A", "ADAB", "ADAB"], scheme: :plain), 0, :chose(:b))
+  expect misses.map(miss => (miss.question, miss.expected)) == [(2, 1.0), (1, 2.0)]
+  expect misses[0].tally == Tally { right: 0, wrong: 1, blank: 1 }
+  expect misses[1].favorite == (:d, 2)
+}
+
+test "a dropped question isn't missed" {
+  drop = Correction { question: 1, ruling: Ruling { accepted: [:a], is_dropped: true } }
+  marked = Decisions {}.corrected(drop).mark(exam_of(["BB-", "AAA"]))
+  misses = other_misses(marked, 0, :chose(:b))
+  expect misses.map(miss => miss.question) == [2]
+  expect misses[0].favorite is none
+}
+
+test "classes are ordered by their share, and not by their count" {
+  found = classes(exam_of(["B", "B", "A"]), 0, :chose(:b))
+  expect found.map(class => "{class.class_name} {class.share.part}/{class.share.whole}")
+    == ["West 1/1", "East 1/2"]
+}

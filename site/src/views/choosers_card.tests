@@ -1,0 +1,56 @@
+import test_tabs { css, open_tab }
+import ./quiz { open_quiz }
+
+with test_tabs
+
+test "a wrong option shows its students' classes and their other misses" {
+  tab = open_quiz()
+  tab.click(css(".option.answer-b"))
+  expect tab.is_visible("The 3 students who chose B")
+  expect tab.texts(css(".classes .title")) == ["West", "East"]
+  expect tab.texts(css(".classes .entry .note")) == ["2 of 6", "1 of 4"]
+  expect tab.texts(css(".misses .title")) == ["Q2", "Q3", "Q4"]
+  expect tab.texts(css(".misses .entry .note")) == [
+    "1 wrong (1 chose C) and 1 blank, against a usual 2",
+    "3 wrong (3 chose A) and 0 blank, against a usual 3",
+    "2 wrong (2 chose A) and 1 blank, against a usual 3",
+  ]
+  tab.click("Their names")
+  expect tab.texts(css(".names")) == ["West: Fay, Jo", "East: Hal"]
+}
+
+test "the bars are as long as their counts" {
+  tab = open_quiz()
+  tab.click(css(".option.answer-c"))
+  for (bar, style) in [
+    (".classes .entry:first-of-type .wrong", "width: 75%;"),
+    (".misses .entry:last-of-type .wrong", "width: 25%;"),
+    (".misses .entry:last-of-type .blank", "width: 50%;"),
+    (".misses .entry:last-of-type .usual", "left: 75%;"),
+  ] {
+    expect tab.attribute(css(bar), "style") == style
+  }
+}
+
+test "blanks are a group of their own, and an option may have nobody" {
+  tab = open_quiz()
+  tab.click(css(".option.answer-blank"))
+  expect tab.is_visible("The 1 student who left it blank")
+  tab.click(css(".option.answer-d"))
+  expect tab.is_visible("Nobody chose D")
+  tab.click(css(".option.answer-d"))
+  expect tab.count(css("#choosers")) == 0
+}
+
+test "one wrong option leads to the class and the questions that share a planted habit" {
+  tab = open_tab("/")
+  tab.click("Q2: Sound")
+  tab.click(css(".option.answer-a"))
+  expect tab.is_visible("Unusually common in Darwin.")
+  expect tab.texts(css(".misses .stands-out .title")).map(title => "{title.cut(' ').0}").sorted()
+    == ["Q12", "Q6", "Q9"]
+  tab.click("Show all 35")
+  expect tab.count(css(".misses .entry")) == 35
+  tab.click(css(".misses .entry:first-of-type"))
+  expect tab.is_visible("Question 9 · Physics") and tab.count(css("#choosers")) == 0
+}
