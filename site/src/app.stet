@@ -1,6 +1,7 @@
 import widgets/tooltips
 import ./focus
 import ./views/choosers_card { ChoosersCard }
+import ./views/correction_card { CorrectionCard }
 import ./views/masthead { Masthead }
 import ./views/overview { Overview }
 import ./views/question_card { QuestionCard }
@@ -13,6 +14,7 @@ view Page() {
       <div class="stack">
         <QuestionCard/>
         if focus.answer is some(answer) { <ChoosersCard answer={answer} key={answer}/> }
+        <CorrectionCard/>
       </div>
     </div>
     <tooltips.Tooltips/>

@@ -1,10 +1,13 @@
 // What the teacher is looking at. None of it is saved.
-import ./rules/marking { Answer }
+import ./rules/marking { Answer, Ruling }
 import ./rules/verdict { suspects }
 import ./session
 
 var opened: Size = worst_question()
 var picked: Answer? = none
+
+// A correction that's being tried out on the open question, and doesn't count yet.
+pub var draft: Ruling? = none
 
 // A shorter paper may arrive a moment before `start_over` hears of it.
 pub live question: Size = min(@opened, session.analyses.size - 1)
@@ -25,6 +28,12 @@ task start_over {
   @picked = none
 }
 
+task discard_stale_draft {
+  restart on session.sheets, @question, @analysis.ruling
+
+  @draft = none
+}
+
 fn worst_question() -> Size { suspects(session.analyses).first()?.question else 0 }
 
 pub fn open_question(chosen: Size) {
@@ -40,4 +49,14 @@ pub fn step(by: Int) {
 
 pub fn toggle_answer(chosen: Answer) {
   @picked = if @picked == chosen { none } else { chosen }
+}
+
+pub fn propose(ruling: Ruling) {
+  @draft = if ruling.is_same_as(@analysis.ruling) { none } else { ruling }
+}
+
+pub fn discard_draft() { @draft = none }
+
+pub fn apply_draft() {
+  if @draft.take() is some(ruling) { session.correct(@question, ruling) }
 }

@@ -2,9 +2,9 @@
 import json { Json }
 import storage
 import ./rules/analysis { analyze }
-import ./rules/decisions { Decisions }
+import ./rules/decisions { Correction, Decisions }
 import ./rules/exam { Exam }
-import ./rules/marking { Scheme }
+import ./rules/marking { Ruling, Scheme }
 import ./rules/sheets_csv { read_exam }
 import ./sample/sitting { made_up_exam }
 
@@ -43,3 +43,11 @@ pub fn open_sheets(file: SheetsFile) {
 pub fn open_made_up() { @saved.set(Saved { decided: @decided.as_printed() }) }
 
 pub fn set_scheme(scheme: Scheme) { @saved.change(it => it.decided.scheme = scheme) }
+
+pub fn correct(question: Size, ruling: Ruling) {
+  @saved.change(it => it.decided = it.decided.corrected(Correction { question, ruling }))
+}
+
+pub fn undo(question: Size) {
+  @saved.change(it => it.decided = it.decided.undone(question))
+}

@@ -36,8 +36,15 @@ pub fn Ruling.outcome(self, answer: Answer) -> Outcome {
   }
 }
 
-pub fn Ruling.also_accepting(self, extra: Choice) -> Ruling {
-  Ruling { accepted: Choice.all.filter(choice => choice == extra or @accepted.has(choice)) }
+// Adds an option to the key, or takes it off again. The first option always stays.
+pub fn Ruling.toggling(self, extra: Choice) -> Ruling {
+  if not @accepted.has(extra) { return Ruling { accepted: @accepted + [extra] } }
+  Ruling { accepted: [@accepted[0]] + @accepted[1..].filter(choice => choice != extra) }
+}
+
+pub fn Ruling.is_same_as(self, other: Ruling) -> Bool {
+  @is_dropped == other.is_dropped
+    and Choice.all.all(choice => @accepted.has(choice) == other.accepted.has(choice))
 }
 
 pub fn marks(answer: Answer, ruling: Ruling, scheme: Scheme) -> Int {

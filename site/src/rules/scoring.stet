@@ -1,6 +1,6 @@
 // Scores are never adjusted. They're worked out afresh from the sheets and the rubric in force.
 import ./exam { Exam }
-import ./marking { Answer, Ruling, Scheme, marks }
+import ./marking { Answer, Outcome, Ruling, Scheme, marks }
 
 // All that's needed to mark a sheet, with one ruling for each question.
 pub data Rubric { rulings: List<Ruling>, scheme: Scheme }
@@ -33,6 +33,13 @@ pub fn Marked.new(exam: Exam, rubric: Rubric) -> Marked {
   require rubric.rulings.size == exam.questions.size
 
   Marked { exam, rubric, totals: exam.students.map(student => rubric.total(student.answers)) }
+}
+
+pub fn Marked.outcomes_of(self, student: Size) -> List<Outcome> {
+  require student < @exam.students.size
+
+  answers = @exam.students[student].answers
+  List.filled_by(answers.size, question => @rubric.rulings[question].outcome(answers[question]))
 }
 
 // Returns the scores that a question is judged against: each student's marks on all the others.

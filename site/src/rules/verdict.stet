@@ -60,7 +60,7 @@ pub fn verdict_on(analysis: Analysis) -> Verdict {
 pub fn Verdict.remedy(self, ruling: Ruling) -> Ruling? {
   match self {
     :wrong_key(choice) => Ruling { accepted: [choice] }
-    :second_answer(choice) => ruling.also_accepting(choice)
+    :second_answer(choice) => ruling.toggling(choice)
     :confusing | :skipped => Ruling { ..ruling, is_dropped: true }
     else => none
   }

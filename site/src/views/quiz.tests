@@ -33,3 +33,8 @@ pub fn open_quiz() -> BrowserTab {
 pub fn number_at(tab: BrowserTab, selector: Str, attribute: Str) -> F64 {
   tab.attribute(css(selector), attribute)?.to_float() else panic("the attribute isn't a number")
 }
+
+// Returns the rank table's rows, with a bar between the cells.
+pub fn table_rows(tab: BrowserTab) -> List<Text> {
+  tab.texts(css("tbody tr > *")).chunks(tab.count(css("thead th"))).map(cells => cells.join(" | "))
+}

@@ -51,6 +51,19 @@ pub fn key_letters(ruling: Ruling) -> Text {
   ruling.accepted.map(choice => choice.letter).join(" or ")
 }
 
+pub fn ruling_name(ruling: Ruling) -> Text {
+  if ruling.is_dropped { return "Drop the question" }
+  if ruling.accepted.size == 1 {
+    "Rekey to {key_letters(ruling)}"
+  } else {
+    "Accept {key_letters(ruling)}"
+  }
+}
+
+pub fn whole(number: Int) -> Text {
+  if number < 0 { "−{-number}" } else { "{number}" }
+}
+
 pub table answer_name(answer: Answer) -> Str {
   :chose(choice) => choice.letter
   :blank         => "Blank"

@@ -1,0 +1,103 @@
+import test_tabs { css, open_tab }
+import ./quiz { open_quiz, table_rows }
+
+with test_tabs
+
+const rekeyed: List<Text> = [
+  "Dee | East | 4 | 5 | ▲ 1 | 3 → 8",
+  "Fay | West | 6 | 8 | ▲ 2 | 1",
+  "Gus | West | 7 | 4 | ▼ 3 | 4 → −1",
+  "Hal | East | 8 | 9 | ▲ 1 | −2",
+  "Ivy | West | 9 | 7 | ▼ 2 | 2 → −3",
+]
+
+test "a preview changes nothing, applying does what it showed, and undoing restores the page" {
+  tab = open_quiz()
+  at_first = tab.screen()
+  tab.click("Preview: Rekey to C")
+  expect table_rows(tab) == rekeyed
+  expect tab.texts(css("#rank-summary dd")) == ["3", "2", "5", "0"]
+  expect tab.texts(css(".option .filled")) == ["A"]
+  tab.click("Apply")
+  expect table_rows(tab) == rekeyed
+  expect tab.texts(css("#question dd")) == ["40%", "50%", "10%", "0.87"]
+  tab.click("Undo")
+  expect tab.screen() == at_first
+}
+
+test "a second answer costs nobody any marks, and can be taken off again" {
+  tab = open_quiz()
+  tab.click("Also accept C")
+  expect table_rows(tab) == [
+    "Dee | East | 4 | 5 | ▲ 1 | 3 → 8",
+    "Gus | West | 5 | 4 | ▼ 1 | 4",
+    "Eli | West | 6 | 5 | ▼ 1 | 3",
+  ]
+  tab.click("Also accept C")
+  expect not tab.is_visible("Apply")
+}
+
+test "dropping a question gives back its penalties" {
+  tab = open_quiz()
+  tab.click("Drop it")
+  tab.click("Apply")
+  expect table_rows(tab)[1..3]
+    == ["Fay | West | 6 | 8 | ▲ 2 | 1 → 2", "Gus | West | 7 | 4 | ▼ 3 | 4 → 0"]
+  expect tab.is_visible("Q1: Dropped") and tab.is_checked("Drop it")
+}
+
+test "undoing a second correction goes back to the first" {
+  tab = open_quiz()
+  for button in ["Key C", "Apply", "Drop it", "Apply"] { tab.click(button) }
+  expect tab.is_visible("Nobody's rank changes.")
+  tab.click("Undo")
+  expect table_rows(tab) == rekeyed and not tab.is_checked("Drop it")
+}
+
+test "a preview ends with Cancel, with the key in force, or on leaving the question" {
+  tab = open_quiz()
+  for way_out in ["Cancel", "Key A", "Next question"] {
+    tab.click("Key D")
+    expect tab.is_visible("Apply")
+    tab.click(way_out)
+    expect not tab.is_visible("Apply") and not tab.is_visible("Undo")
+  }
+}
+
+test "a preview follows a change of marking" {
+  tab = open_quiz()
+  tab.click("Key C")
+  tab.type("Marking", "+1 right, no penalty")
+  expect table_rows(tab).has("Gus | West | 7 | 4 | ▼ 3 | 1 → 0")
+}
+
+test "an option that becomes the key is no longer shown as a wrong answer" {
+  tab = open_quiz()
+  tab.click(css(".option.answer-c"))
+  tab.click("Key C")
+  expect tab.count(css("#choosers")) == 1
+  tab.click("Apply")
+  expect tab.count(css("#choosers")) == 0
+}
+
+test "two tabs that preview the same correction make it only once" {
+  first = open_quiz()
+  second = open_tab("/")
+  first.click("Key C")
+  second.click("Key C")
+  second.click("Apply")
+  expect not first.is_visible("Apply")
+  first.click("Undo")
+  expect second.texts(css(".option .filled")) == ["A"]
+}
+
+test "taking every suggestion leaves nothing flagged" {
+  tab = open_tab("/")
+  for question in [7, 11, 18, 21, 29] {
+    tab.click(css(".strip button:nth-child({question})"))
+    tab.click(css("#correction header button"))
+    tab.click("Apply")
+  }
+
+  expect tab.is_visible("none flagged")
+}

@@ -1,0 +1,117 @@
+// Whose rank differs between two markings of the exam.
+import fields
+import extra/data_table { Query, column }
+import ../rules/marking { tally }
+import ../rules/moves { Move, moves_between }
+import ../rules/scoring { Marked }
+import ./words { whole }
+
+const top = 10
+
+pub data Row {
+  student: Size,
+  name: Text,
+  class_name: Text,
+  old_rank: Int,
+  rank: Int,
+  places: Int,
+  old_total: Int,
+  total: Int,
+  right: Int,
+  wrong: Int,
+  blank: Int,
+}
+
+pub Row is fields.Fields
+
+fn row_for(move: Move, after: Marked) -> Row {
+  student = after.exam.students[move.student]
+  counts = tally(after.outcomes_of(move.student))
+  Row {
+    student: move.student,
+    name: student.name,
+    class_name: student.class_name,
+    old_rank: move.before.rank,
+    rank: move.after.rank,
+    places: move.places(),
+    old_total: move.before.total,
+    total: move.after.total,
+    right: counts.right,
+    wrong: counts.wrong,
+    blank: counts.blank,
+  }
+}
+
+pub view RankChanges(before: Marked, after: Marked, only_movers: Bool) {
+  live moves = moves_between(before.totals, after.totals)
+  live listed = @moves.filter(move => not only_movers or move.places() != 0)
+  live rows = @listed.map(move => row_for(move, after))
+
+  <div id="rank-summary" class="stack">
+    <dl class="figures">
+      <div><dt>"Rise"</dt><dd class="success">"{@moves.count(move => move.places() > 0)}"</dd></div>
+      <div><dt>"Fall"</dt><dd class="danger">"{@moves.count(move => move.places() < 0)}"</dd></div>
+      <div><dt>"Stay put"</dt><dd>"{@moves.count(move => move.places() == 0)}"</dd></div>
+      <div>
+        <dt>"Enter the top {top}"</dt>
+        <dd>"{@moves.count(move => move.after.rank <= top < move.before.rank)}"</dd>
+      </div>
+    </dl>
+  </div>
+  <RankTable rows={@rows} is_brief={only_movers}/>
+}
+
+view RankTable(rows: List<Row>, is_brief: Bool) {
+  var query = Query { page_size: if is_brief { 10 } else { 25 } }
+  live columns = [
+    column("name", "Student"),
+    column("class_name", "Class", filter: true),
+    column("rank", "Rank", searchable: false),
+    column("old_rank", "Was", searchable: false),
+    column("places", "Move", searchable: false),
+    column("total", "Score", searchable: false),
+    column("right", "Right", hidden: is_brief, searchable: false),
+    column("wrong", "Wrong", hidden: is_brief, searchable: false),
+    column("blank", "Blank", hidden: is_brief, searchable: false),
+  ]
+  live table = data_table.table(
+    rows,
+    row => "{row.student}",
+    @columns,
+    @query,
+    default_sort: "rank,name",
+    on.query: @query = value,
+  )
+
+  <data_table.DataTable
+    table={@table}
+    label="Ranks"
+    empty="Nobody's rank changes."
+    cards={false}
+    class="pin-first"
+  >
+    view cell(row, field) {
+      match field {
+        "rank" => <b>"{row.rank}"</b>
+        "places" => <Places places={row.places}/>
+        "total" => <Score before={row.old_total} after={row.total}/>
+        else => "{@table.cell_text(row, field)}"
+      }
+    }
+  </data_table.DataTable>
+}
+
+view Places(places: Int) {
+  if places > 0 {
+    <span class="success">"▲ {places}"</span>
+  } else if places < 0 {
+    <span class="danger">"▼ {-places}"</span>
+  } else {
+    <span class="muted">"–"</span>
+  }
+}
+
+view Score(before: Int, after: Int) {
+  if before != after { <span class="muted">"{whole(before)} → "</span> }
+  <span>{whole(after)}</span>
+}
