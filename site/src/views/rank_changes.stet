@@ -1,6 +1,8 @@
 // Whose rank differs between two markings of the exam.
 import fields
 import extra/data_table { Query, column }
+import ../charts/rank_flow { RankFlow }
+import ../charts/viewport
 import ../rules/marking { tally }
 import ../rules/moves { Move, moves_between }
 import ../rules/scoring { Marked }
@@ -57,6 +59,7 @@ pub view RankChanges(before: Marked, after: Marked, only_movers: Bool) {
         <dd>"{@moves.count(move => move.after.rank <= top < move.before.rank)}"</dd>
       </div>
     </dl>
+    <RankFlow moves={@moves} students={after.exam.students} width={viewport.chart_width}/>
   </div>
   <RankTable rows={@rows} is_brief={only_movers}/>
 }
