@@ -24,10 +24,11 @@ h3 { font: 600 1rem var(--font-sans) }
 .card { min-width: 0; padding: clamp(0.9rem, 2vw, 1.4rem); scroll-margin: 1rem }
 .note { color: var(--muted-foreground); font-size: 0.85rem }
 
-.workbench { display: grid; grid-template-columns: minmax(0, 1fr); gap: 1rem; align-items: start }
+.workbench, .results { display: grid; grid-template-columns: minmax(0, 1fr); gap: 1rem; align-items: start }
 
 @media (min-width: 62rem) {
   .workbench { grid-template-columns: minmax(0, 5fr) minmax(0, 6fr) }
+  .results { grid-template-columns: 19rem minmax(0, 1fr) }
 }
 
 @media (min-width: 62rem) and (min-height: 44rem) {

@@ -1,22 +1,60 @@
+import widgets/dialog
+import widgets/tabs
 import widgets/tooltips
 import ./focus
 import ./views/choosers_card { ChoosersCard }
 import ./views/correction_card { CorrectionCard }
+import ./views/correction_log { CorrectionLog }
 import ./views/masthead { Masthead }
 import ./views/overview { Overview }
 import ./views/question_card { QuestionCard }
+import ./views/rank_list { RankList }
+
+table Screen | title: Str {
+  questions  | "Questions"
+  ranks      | "Rank list"
+}
 
 view Page() {
+  var screen = Screen.questions
+
   <main>
     <Masthead/>
-    <div class="workbench">
-      <Overview/>
-      <div class="stack">
-        <QuestionCard/>
-        if focus.answer is some(answer) { <ChoosersCard answer={answer} key={answer}/> }
-        <CorrectionCard/>
-      </div>
-    </div>
+    <tabs.Tabs
+      id="screens"
+      aria-label="Screens"
+      items={Screen.all}
+      selected={@screen}
+      on.select={@screen = value}
+    >
+      view label(tab) { {tab.title} }
+    </tabs.Tabs>
+    <tabs.Panel id="screens">
+      match @screen {
+        :questions => <Workbench/>
+        :ranks => <div class="results">
+          <CorrectionLog
+            on.open={
+              focus.open_question(value)
+              @screen = :questions
+            }
+          />
+          <RankList/>
+        </div>
+      }
+    </tabs.Panel>
     <tooltips.Tooltips/>
+    <dialog.ConfirmDialog/>
   </main>
+}
+
+view Workbench() {
+  <div class="workbench">
+    <Overview/>
+    <div class="stack">
+      <QuestionCard/>
+      if focus.answer is some(answer) { <ChoosersCard answer={answer} key={answer}/> }
+      <CorrectionCard/>
+    </div>
+  </div>
 }

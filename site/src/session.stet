@@ -51,3 +51,5 @@ pub fn correct(question: Size, ruling: Ruling) {
 pub fn undo(question: Size) {
   @saved.change(it => it.decided = it.decided.undone(question))
 }
+
+pub fn undo_all() { @saved.change(it => it.decided = it.decided.as_printed()) }

@@ -28,7 +28,7 @@ fn end_of(curve: Curve, x: Scale) -> Point {
 }
 
 pub view PopularityChart(curves: [Curve], ruling: Ruling, picked: Answer?, on.pick: Answer) {
-  live width = min(viewport.chart_width, 380.0)
+  live width = viewport.fit(380.0)
   live x = Scale { low: 0.0, high: F64(band_count - 1), start: 46.0, end: @width - 48.0 }
   live label_levels = labels.spread(curves.map(curve => end_of(curve, @x).y))
 

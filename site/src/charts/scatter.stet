@@ -7,11 +7,12 @@ import ./scatter_layout { Dot, height, lay_out }
 import ./viewport
 
 pub view Scatter(analyses: [Analysis], selected: Size, on.select: Size) {
-  live layout = lay_out(analyses, viewport.chart_width)
+  live width = viewport.fit(560.0)
+  live layout = lay_out(analyses, @width)
 
   <svg
     class="chart scatter"
-    viewBox="0 0 {viewport.chart_width} {height}"
+    viewBox="0 0 {@width} {height}"
     role="group"
     aria-label="Questions by difficulty and separation"
   >

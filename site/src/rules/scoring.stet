@@ -1,6 +1,6 @@
 // Scores are never adjusted. They're worked out afresh from the sheets and the rubric in force.
 import ./exam { Exam }
-import ./marking { Answer, Outcome, Ruling, Scheme, marks }
+import ./marking { Answer, Outcome, Ruling, Scheme, Tally, marks, tally }
 
 // All that's needed to mark a sheet, with one ruling for each question.
 pub data Rubric { rulings: List<Ruling>, scheme: Scheme }
@@ -35,11 +35,17 @@ pub fn Marked.new(exam: Exam, rubric: Rubric) -> Marked {
   Marked { exam, rubric, totals: exam.students.map(student => rubric.total(student.answers)) }
 }
 
-pub fn Marked.outcomes_of(self, student: Size) -> List<Outcome> {
+// Counts a student's answers to the questions that haven't been dropped.
+pub fn Marked.tally_of(self, student: Size) -> Tally {
   require student < @exam.students.size
 
-  answers = @exam.students[student].answers
-  List.filled_by(answers.size, question => @rubric.rulings[question].outcome(answers[question]))
+  var outcomes = List<Outcome>()
+  for question, answer in @exam.students[student].answers {
+    ruling = @rubric.rulings[question]
+    if not ruling.is_dropped { outcomes.push(ruling.outcome(answer)) }
+  }
+
+  tally(outcomes)
 }
 
 // Returns the scores that a question is judged against: each student's marks on all the others.

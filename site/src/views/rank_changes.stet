@@ -3,7 +3,7 @@ import fields
 import extra/data_table { Query, column }
 import ../charts/rank_flow { RankFlow }
 import ../charts/viewport
-import ../rules/marking { tally }
+import ../rules/exam { Student }
 import ../rules/moves { Move, moves_between }
 import ../rules/scoring { Marked }
 import ./words { whole }
@@ -26,9 +26,9 @@ pub data Row {
 
 pub Row is fields.Fields
 
-fn row_for(move: Move, after: Marked) -> Row {
+pub fn row_for(move: Move, after: Marked) -> Row {
   student = after.exam.students[move.student]
-  counts = tally(after.outcomes_of(move.student))
+  counts = after.tally_of(move.student)
   Row {
     student: move.student,
     name: student.name,
@@ -49,19 +49,29 @@ pub view RankChanges(before: Marked, after: Marked, only_movers: Bool) {
   live listed = @moves.filter(move => not only_movers or move.places() != 0)
   live rows = @listed.map(move => row_for(move, after))
 
+  if before.rubric != after.rubric {
+    <Summary
+      moves={@moves}
+      students={after.exam.students}
+      width={viewport.fit(if only_movers { 640.0 } else { 940.0 })}
+    />
+  }
+  <RankTable rows={@rows} is_brief={only_movers}/>
+}
+
+view Summary(moves: [Move], students: [Student], width: F64) {
   <div id="rank-summary" class="stack">
     <dl class="figures">
-      <div><dt>"Rise"</dt><dd class="success">"{@moves.count(move => move.places() > 0)}"</dd></div>
-      <div><dt>"Fall"</dt><dd class="danger">"{@moves.count(move => move.places() < 0)}"</dd></div>
-      <div><dt>"Stay put"</dt><dd>"{@moves.count(move => move.places() == 0)}"</dd></div>
+      <div><dt>"Rise"</dt><dd class="success">"{moves.count(move => move.places() > 0)}"</dd></div>
+      <div><dt>"Fall"</dt><dd class="danger">"{moves.count(move => move.places() < 0)}"</dd></div>
+      <div><dt>"Stay put"</dt><dd>"{moves.count(move => move.places() == 0)}"</dd></div>
       <div>
         <dt>"Enter the top {top}"</dt>
-        <dd>"{@moves.count(move => move.after.rank <= top < move.before.rank)}"</dd>
+        <dd>"{moves.count(move => move.after.rank <= top < move.before.rank)}"</dd>
       </div>
     </dl>
-    <RankFlow moves={@moves} students={after.exam.students} width={viewport.chart_width}/>
+    <RankFlow moves={moves} students={students} width={width}/>
   </div>
-  <RankTable rows={@rows} is_brief={only_movers}/>
 }
 
 view RankTable(rows: List<Row>, is_brief: Bool) {

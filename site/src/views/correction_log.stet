@@ -1,0 +1,51 @@
+// Every correction that's been applied, oldest first.
+import widgets/dialog
+import ../session
+import ./words { ruling_name }
+
+action ask_to_undo_all() {
+  skip if running
+
+  is_sure = await dialog.confirm(
+    "Undo every correction?",
+    detail: "All scores go back to what the printed key gives.",
+    accept: "Undo them",
+    is_destructive: true,
+  )
+  if is_sure { session.undo_all() }
+}
+
+pub view CorrectionLog(on.open: Size) {
+  live corrections = session.decided.corrections
+
+  <section class="card stack log" aria-label="Corrections" tabindex="-1">
+    <h2>"Corrections"</h2>
+    if @corrections.is_empty() {
+      <p class="muted">"None yet. Rekey or drop a question, and it will be listed here."</p>
+    } else {
+      <ul class="list">
+        for at, correction in @corrections key at {
+          title = "Question {correction.question + 1}"
+          <li>
+            <div>
+              <button class="link" on.click={on.open(correction.question)}>{title}</button>
+              <small>{ruling_name(correction.ruling)}</small>
+            </div>
+            if session.decided.latest_for(correction.question) == at {
+              <button
+                class="small"
+                aria-label="Undo {title}"
+                on.click={session.undo(correction.question)}
+              >
+                "Undo"
+              </button>
+            } else {
+              <span class="note">"Replaced"</span>
+            }
+          </li>
+        }
+      </ul>
+      <button on.click={ask_to_undo_all()}>"Undo all"</button>
+    }
+  </section>
+}

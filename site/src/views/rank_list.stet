@@ -1,0 +1,40 @@
+// Everyone's rank with all the corrections in force, beside the one that the printed key gives.
+import browser
+import csv
+import icons { Icon }
+import ../rules/moves { moves_between }
+import ../rules/scoring { Marked }
+import ../session
+import ./rank_changes { RankChanges, row_for }
+
+fn ranks_csv(printed: Marked, now: Marked) -> Text {
+  rows = moves_between(printed.totals, now.totals).map(move => row_for(move, now))
+  var out = csv.Writer.for_people(',')
+  out.write_row([
+    "Name", "Class", "Rank", "Score", "Right", "Wrong", "Blank", "Old rank", "Old score",
+  ])
+  for row in rows.sorted_by(row => row.rank) {
+    numbers = [row.rank, row.total, row.right, row.wrong, row.blank, row.old_rank, row.old_total]
+    out.write_row([row.name, row.class_name] + numbers.map(number => "{number}"))
+  }
+
+  // Excel needs this mark to read the names as UTF-8.
+  "\u{feff}{out.take_text()}"
+}
+
+pub view RankList() {
+  live printed = session.decided.as_printed().mark(session.exam)
+
+  <section class="card stack" aria-label="Everyone's rank">
+    <header class="card-top">
+      <hgroup>
+        <h2>"Where everyone stands"</h2>
+        <p>"Compared with the printed key, under the same marking. Equal scores share a rank."</p>
+      </hgroup>
+      <button on.click={Files.download(File([ranks_csv(@printed, session.marked)], "ranks.csv"))}>
+        <Icon name={icons.download}/>"Download"
+      </button>
+    </header>
+    <RankChanges before={@printed} after={session.marked} only_movers={false}/>
+  </section>
+}
