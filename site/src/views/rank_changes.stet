@@ -6,7 +6,7 @@ import ../charts/viewport
 import ../rules/exam { Student }
 import ../rules/moves { Move, moves_between }
 import ../rules/scoring { Marked }
-import ./words { whole }
+import ./answer_sheet { AnswerSheet, Score }
 
 const top = 10
 
@@ -45,6 +45,7 @@ pub fn row_for(move: Move, after: Marked) -> Row {
 }
 
 pub view RankChanges(before: Marked, after: Marked, only_movers: Bool) {
+  var opened: Size? = none
   live moves = moves_between(before.totals, after.totals)
   live listed = @moves.filter(move => not only_movers or move.places() != 0)
   live rows = @listed.map(move => row_for(move, after))
@@ -56,7 +57,8 @@ pub view RankChanges(before: Marked, after: Marked, only_movers: Bool) {
       width={viewport.fit(if only_movers { 640.0 } else { 940.0 })}
     />
   }
-  <RankTable rows={@rows} is_brief={only_movers}/>
+  <RankTable rows={@rows} is_brief={only_movers} on.open={@opened = value}/>
+  if @opened is some(student) { <AnswerSheet student={student} before={before} after={after} on.close={@opened = none}/> }
 }
 
 view Summary(moves: [Move], students: [Student], width: F64) {
@@ -74,7 +76,7 @@ view Summary(moves: [Move], students: [Student], width: F64) {
   </div>
 }
 
-view RankTable(rows: List<Row>, is_brief: Bool) {
+view RankTable(rows: List<Row>, is_brief: Bool, on.open: Size) {
   var query = Query { page_size: if is_brief { 10 } else { 25 } }
   live columns = [
     column("name", "Student"),
@@ -105,6 +107,7 @@ view RankTable(rows: List<Row>, is_brief: Bool) {
   >
     view cell(row, field) {
       match field {
+        "name" => <button class="link" on.click={on.open(row.student)}>{row.name}</button>
         "rank" => <b>"{row.rank}"</b>
         "places" => <Places places={row.places}/>
         "total" => <Score before={row.old_total} after={row.total}/>
@@ -122,9 +125,4 @@ view Places(places: Int) {
   } else {
     <span class="muted">"–"</span>
   }
-}
-
-view Score(before: Int, after: Int) {
-  if before != after { <span class="muted">"{whole(before)} → "</span> }
-  <span>{whole(after)}</span>
 }
