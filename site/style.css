@@ -22,6 +22,8 @@ h3 { font: 600 1rem var(--font-sans) }
 .masthead hgroup { min-width: 0; overflow-wrap: anywhere }
 .masthead select { width: auto }
 .card { min-width: 0; padding: clamp(0.9rem, 2vw, 1.4rem); scroll-margin: 1rem }
+.card > header { margin: 0 }
+[role="tablist"] { margin-bottom: 1rem; font-weight: 600 }
 .note { color: var(--muted-foreground); font-size: 0.85rem }
 
 .workbench, .results { display: grid; grid-template-columns: minmax(0, 1fr); gap: 1rem; align-items: start }
@@ -31,7 +33,7 @@ h3 { font: 600 1rem var(--font-sans) }
   .results { grid-template-columns: 19rem minmax(0, 1fr) }
 }
 
-@media (min-width: 62rem) and (min-height: 44rem) {
+@media (min-width: 62rem) and (min-height: 46rem) {
   .overview { position: sticky; top: 1rem }
 }
 

@@ -30,3 +30,16 @@ test "the page opens on the worst question, and the arrows wrap round the paper"
   tab.click("Next question")
   expect tab.is_visible("Question 1 · Physics")
 }
+
+test "on a phone nothing spills sideways, and what's opened comes into view" {
+  tab = open_tab("/")
+  tab.resize(360, 740)
+  tab.click("Q7: Wrong key?")
+  expect tab.bounding_box(css(".verdict")).y < 400.0
+  tab.click(css(".option.answer-c"))
+  expect tab.bounding_box(css("#choosers h2")).y < 400.0
+  for button in ["Key C", "Apply", "Rank list"] {
+    tab.click(button)
+    expect not tab.overflows_horizontally(css("html"))
+  }
+}

@@ -37,6 +37,7 @@ task discard_stale_draft {
 fn worst_question() -> Size { suspects(session.analyses).first()?.question else 0 }
 
 pub fn open_question(chosen: Size) {
+  Window.scroll_into_view("question")
   if chosen == @question { return }
   @opened = chosen
   @picked = none

@@ -28,17 +28,22 @@ fn beside(point: Point, width: F64, direction: (F64, F64)) -> Area {
   Area { center: Point { x, y }, width, height: label_height }
 }
 
-// Given each point and its label's width, puts the labels one by one where they cover the least.
+// Given each point and its label's width, moves the labels one by one to where they cover the
+// least. Later rounds let an early label give way to one that had nowhere else to go.
 pub fn place(wanted: [(Point, F64)], bounds: Area) -> List<Area> {
-  var taken = wanted.map(((center, _)) => Area { center, width: dot_size, height: dot_size })
-  for (point, width) in wanted {
-    best = directions
-      .map(direction => beside(point, width, direction))
-      .min_by(area => (taken.sum(other => overlap(area, other)) - overlap(area, bounds)).round())
-    taken.push(best else panic("there are always eight directions"))
+  dots = wanted.map(((center, _)) => Area { center, width: dot_size, height: dot_size })
+  var placed = dots
+  for _ in 0..3 {
+    for at, (point, width) in wanted {
+      others = dots + placed[..at] + placed[at + 1..]
+      best = directions
+        .map(direction => beside(point, width, direction))
+        .min_by(area => (others.sum(other => overlap(area, other)) - overlap(area, bounds)).round())
+      placed[at] = best else panic("there are always eight directions")
+    }
   }
 
-  taken[wanted.size..]
+  placed
 }
 
 // Moves labels up where that's needed to keep them a line apart, and keeps their order.

@@ -4,7 +4,7 @@ import ../views/words { decimal, percent, verdict_name }
 import ./frame { Point, Scale }
 import ./labels { Area }
 
-pub const height = 400.0
+pub const height = 440.0
 
 pub data Dot {
   key question: Size,

@@ -3,7 +3,7 @@
 .halves { display: grid; grid-template-columns: minmax(0, 1fr); gap: 1.25rem 2rem; align-items: start }
 
 @container (min-width: 34rem) {
-  .halves { grid-template-columns: minmax(0, 5fr) minmax(0, 3fr) }
+  .halves { grid-template-columns: minmax(0, 2fr) minmax(0, 1fr) }
 }
 
 .half { display: grid; grid-template-columns: minmax(0, 1fr); gap: 0.75rem }
@@ -13,7 +13,8 @@
   display: grid; grid-template-columns: minmax(0, 1fr) auto; gap: 0.15rem 0;
   width: 100%; padding: 0; font-size: 0.9rem; text-align: start; white-space: normal;
 }
-.title { overflow: hidden; text-overflow: ellipsis; white-space: nowrap }
+.title { line-height: 1.3; overflow-wrap: anywhere }
+.entry .note { font-size: 0.8rem }
 .stands-out .title { font-weight: 700 }
 button:hover .title { text-decoration: underline }
 

@@ -13,6 +13,8 @@ pub view ChoosersCard(answer: Answer) {
   live total = @by_class.sum(class => class.share.part)
   live deed = if answer is :chose(choice) { "chose {choice.letter}" } else { "left it blank" }
 
+  task come_into_view { Window.scroll_into_view("choosers") }
+
   <section id="choosers" class="card stack {hue(answer)}" aria-label="Who gave this answer">
     <header class="card-top">
       <h2>
@@ -118,9 +120,9 @@ view MissRow(miss: Miss, total: Int) {
       <span class="usual" style.left="{each * miss.expected}%"></span>
     </span>
     <span class="note">
-      "{miss.tally.wrong} wrong"
+      "{miss.count()} missed it, against a usual {miss.expected.to_fixed(0)}: "
+      "{miss.tally.blank} blank, {miss.tally.wrong} wrong"
       if miss.favorite is some((choice, count)) { " ({count} chose {choice.letter})" }
-      " and {miss.tally.blank} blank, against a usual {miss.expected.to_fixed(0)}"
     </span>
   </button>
 }

@@ -11,9 +11,9 @@ test "a wrong option shows its students' classes and their other misses" {
   expect tab.texts(css(".classes .entry .note")) == ["2 of 6", "1 of 4"]
   expect tab.texts(css(".misses .title")) == ["Q2", "Q3", "Q4"]
   expect tab.texts(css(".misses .entry .note")) == [
-    "1 wrong (1 chose C) and 1 blank, against a usual 2",
-    "3 wrong (3 chose A) and 0 blank, against a usual 3",
-    "2 wrong (2 chose A) and 1 blank, against a usual 3",
+    "2 missed it, against a usual 2: 1 blank, 1 wrong (1 chose C)",
+    "3 missed it, against a usual 3: 0 blank, 3 wrong (3 chose A)",
+    "3 missed it, against a usual 3: 1 blank, 2 wrong (2 chose A)",
   ]
   tab.click("Their names")
   expect tab.texts(css(".names")) == ["West: Fay, Jo", "East: Hal"]

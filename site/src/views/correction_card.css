@@ -11,5 +11,5 @@ header { min-height: 2.4rem }
   padding: 0.5rem 0.6rem 0.5rem 0.85rem; border-radius: var(--radius);
   background: var(--wash); color: var(--foreground);
 }
-.banner p { flex: 1 1 14rem }
+.banner p { flex: 1 1 18rem }
 .banner b { color: var(--ink) }

@@ -5,6 +5,8 @@ import ../rules/verdict { verdict_on }
 import ../session
 import ./words { tone, verdict_name }
 
+const few_students = 100
+
 pub view Overview() {
   <section class="card stack overview" aria-label="The paper">
     <hgroup>
@@ -20,7 +22,15 @@ pub view Overview() {
     <p class="note">
       "Separation is the correlation between the marks for a question and the marks for all the "
       "others, so no question can vouch for itself."
+      if session.sheets is none {
+        " Sound questions have stories too: see who chose A on question 2."
+      }
     </p>
+    if session.exam.students.size < few_students {
+      <p class="alert warning">
+        "With under {few_students} students, chance alone can flag a question."
+      </p>
+    }
   </section>
 }
 

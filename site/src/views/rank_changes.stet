@@ -58,7 +58,9 @@ pub view RankChanges(before: Marked, after: Marked, only_movers: Bool) {
     />
   }
   <RankTable rows={@rows} is_brief={only_movers} on.open={@opened = value}/>
-  if @opened is some(student) { <AnswerSheet student={student} before={before} after={after} on.close={@opened = none}/> }
+  if @opened is some(student) {
+    <AnswerSheet student={student} before={before} after={after} on.close={@opened = none}/>
+  }
 }
 
 view Summary(moves: [Move], students: [Student], width: F64) {
@@ -80,9 +82,9 @@ view RankTable(rows: List<Row>, is_brief: Bool, on.open: Size) {
   var query = Query { page_size: if is_brief { 10 } else { 25 } }
   live columns = [
     column("name", "Student"),
-    column("class_name", "Class", filter: true),
+    column("class_name", "Class", filter: true, hidden: viewport.is_narrow),
     column("rank", "Rank", searchable: false),
-    column("old_rank", "Was", searchable: false),
+    column("old_rank", "Was", hidden: viewport.is_narrow, searchable: false),
     column("places", "Move", searchable: false),
     column("total", "Score", searchable: false),
     column("right", "Right", hidden: is_brief, searchable: false),
@@ -94,7 +96,7 @@ view RankTable(rows: List<Row>, is_brief: Bool, on.open: Size) {
     row => "{row.student}",
     @columns,
     @query,
-    default_sort: "rank,name",
+    default_sort: "rank",
     on.query: @query = value,
   )
 

@@ -1,0 +1,1 @@
+.link { color: inherit; text-decoration-color: var(--input); white-space: nowrap }
