@@ -43,3 +43,8 @@ test "on a phone nothing spills sideways, and what's opened comes into view" {
     expect not tab.overflows_horizontally(css("html"))
   }
 }
+
+test "random use doesn't break the page" {
+  set_time_limit(120s)
+  open_tab("/").run_random_steps(80)
+}

@@ -100,7 +100,10 @@ view Applied(ruling: Ruling) {
     <p role="status">
       <b>"Applied:"</b> " {ruling_name(ruling)}. This is the difference that it makes."
     </p>
-    <button on.click={session.undo(focus.question)}>"Undo"</button>
+    // The second click of a double click would undo an earlier correction too.
+    <button on.click={if event.click_count <= 1 { session.undo(focus.question) }}>
+      "Undo"
+    </button>
   </div>
   <RankChanges before={@without} after={session.marked} only_movers={true}/>
 }

@@ -101,3 +101,18 @@ test "taking every suggestion leaves nothing flagged" {
 
   expect tab.is_visible("none flagged")
 }
+
+test "a double click applies one correction, or undoes one" {
+  tab = open_quiz()
+  for button in ["Key C", "Apply", "Key B"] { tab.click(button) }
+  tab.double_click("Apply")
+  tab.double_click("Undo")
+  expect tab.texts(css(".option .filled")) == ["C"]
+}
+
+test "a correction still counts if the browser can't save it" {
+  tab = open_quiz()
+  tab.set_storage_full(true)
+  for button in ["Key C", "Apply", "Key B", "Apply", "Undo"] { tab.click(button) }
+  expect table_rows(tab) == rekeyed
+}

@@ -32,10 +32,11 @@ pub view CorrectionLog(on.open: Size) {
               <small>{ruling_name(correction.ruling)}</small>
             </div>
             if session.decided.latest_for(correction.question) == at {
+              // The second click of a double click would land on the next correction.
               <button
                 class="small"
                 aria-label="Undo {title}"
-                on.click={session.undo(correction.question)}
+                on.click={if event.click_count <= 1 { session.undo(correction.question) }}
               >
                 "Undo"
               </button>

@@ -79,3 +79,9 @@ test "the download has the corrected ranks, and the old ones" {
   expect lines[4..7]
     == ["Dee,East,4,4,1,0,2,5,3", "Eli,West,5,-1,0,1,2,5,3", "Gus,West,5,-1,0,1,2,4,4"]
 }
+
+test "a double click doesn't also undo the correction that slides under the pointer" {
+  tab = open_corrected()
+  tab.double_click("Undo Question 1")
+  expect tab.texts(css(".log small")) == ["Drop the question"]
+}
