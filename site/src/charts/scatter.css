@@ -3,7 +3,6 @@
 
 .dot { cursor: pointer }
 .dot text { fill: var(--muted-foreground); font-size: 11px; text-anchor: middle; dominant-baseline: central }
-.crowded .dot:not(.misfire, .dropped, .selected) text { display: none }
 .dot:is(.misfire, .selected) text { fill: var(--ink); font-size: 11.5px; font-weight: 700 }
 .dot:hover text { fill: var(--foreground) }
 

@@ -6,16 +6,12 @@ import ./frame { Scale }
 import ./scatter_layout { Dot, height, lay_out }
 import ./viewport
 
-// With less width than this for each dot, only those that matter get a label.
-const room_for_a_number = 11.0
-
 pub view Scatter(analyses: [Analysis], selected: Size, on.select: Size) {
   live width = viewport.fit(560.0)
   live layout = lay_out(analyses, @width)
 
   <svg
     class="chart scatter"
-    class.crowded={F64(@layout.dots.size) > @width / room_for_a_number}
     viewBox="0 0 {@width} {height}"
     role="group"
     aria-label="Questions by difficulty and separation"

@@ -6,6 +6,9 @@ import ./labels { Area }
 
 pub const height = 440.0
 
+const room_for_a_number = 11.0
+const most_verdicts = 8
+
 pub data Dot {
   key question: Size,
   verdict: Verdict,
@@ -27,11 +30,12 @@ pub fn lay_out(analyses: [Analysis], width: F64) -> Layout {
   x = Scale { low: 0.0, high: 1.0, start: 56.0, end: width - 18.0 }
   y = Scale { low: F64(lowest) / 10.0, high: F64(highest) / 10.0, start: height - 46.0, end: 10.0 }
 
+  captions = captions_for(measured, width)
   wanted = List.filled_by(
     measured.size,
     at => (
       Point { x: x.at(measured[at].share_right().fraction()), y: y.at(separations[at]) },
-      4.0 + 6.5 * F64(caption(measured[at]).char_count()),
+      4.0 + 6.5 * F64(captions[at].char_count()),
     ),
   )
   bounds = Area {
@@ -46,26 +50,34 @@ pub fn lay_out(analyses: [Analysis], width: F64) -> Layout {
     x,
     y,
     tenths: List.filled_by(highest - lowest + 1, step => lowest + step),
-    dots: List.filled_by(measured.size, at => dot(measured[at], wanted[at].0, placed[at])),
+    dots: List.filled_by(
+      measured.size,
+      at => dot(measured[at], wanted[at].0, captions[at], placed[at]),
+    ),
   }
 }
 
-fn caption(analysis: Analysis) -> Text {
-  found = verdict_on(analysis)
-  number = analysis.question + 1
-  if found.is_misfire() or found == :dropped {
-    "{number} {verdict_name(found)}"
-  } else {
-    "{number}"
-  }
+// Labels as much as there's room for. As the chart fills, unflagged questions lose their labels,
+// and verdicts are no longer spelled out. A wrong key always keeps its number.
+fn captions_for(analyses: [Analysis], width: F64) -> List<Text> {
+  numbers_fit = F64(analyses.size) * room_for_a_number <= width
+  verdicts_fit = analyses.count(analysis => is_notable(verdict_on(analysis))) <= most_verdicts
+  analyses.map(analysis => {
+    found = verdict_on(analysis)
+    number = analysis.question + 1
+    if is_notable(found) and verdicts_fit { return "{number} {verdict_name(found)}" }
+    if numbers_fit or found is :wrong_key(_) { "{number}" } else { "" }
+  })
 }
 
-fn dot(analysis: Analysis, point: Point, label: Area) -> Dot {
+fn is_notable(found: Verdict) -> Bool { found.is_misfire() or found == :dropped }
+
+fn dot(analysis: Analysis, point: Point, caption: Str, label: Area) -> Dot {
   Dot {
     question: analysis.question,
     verdict: verdict_on(analysis),
     point,
-    caption: caption(analysis),
+    caption,
     label,
     tip: "Q{analysis.question + 1}: {percent(analysis.share_right())} right, separation {decimal(analysis.separation)}",
   }

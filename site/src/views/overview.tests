@@ -1,5 +1,6 @@
-import test_tabs { BrowserTab, css }
-import ./quiz { number_at, open_quiz }
+import random
+import test_tabs { BrowserTab, css, open_tab }
+import ./quiz { drop_sheets, number_at, open_quiz }
 
 with test_tabs
 
@@ -19,4 +20,19 @@ test "each dot lies at its question's share of right answers and its separation"
   tab = open_quiz()
   expect [1, 2, 3, 4].map(number => read_dot(tab, number))
     == ["0.20, -0.44", "0.60, 0.11", "0.30, 0.50", "0.10, 0.40"]
+}
+
+test "a file near the size limit opens, and its dots aren't buried under labels" {
+  set_time_limit(120s)
+  var rng = random.new(1)
+  var text = "Name,Class{",Q".repeat(180)}\nKey,{",A".repeat(180)}"
+  for student in 0..5000 {
+    text.add("\nS{student},East")
+    for _ in 0..180 { text.add([",A", ",B", ",C", ",D", ","][rng.below(5)]) }
+  }
+
+  tab = open_tab("/")
+  drop_sheets(tab, text)
+  expect tab.is_visible("180 to look into")
+  expect tab.texts(css(".dot")) == List.filled(180, "")
 }
