@@ -1,3 +1,5 @@
+import ../sample/sitting { made_up_exam }
+import ./decisions { Correction, Decisions }
 import ./fixtures { marked_of }
 
 test "a question that has nothing to do with the others doesn't separate anyone" {
@@ -21,4 +23,15 @@ test "bands leave the question out" {
   found = curves(marked_of(["A----", "BA---", "-AA--", "CAAA-", "CAAAA"]), 0)
   expect found.map(curve => curve.shares.map(share => "{share.part}").join(""))
     == ["10000", "01000", "00011", "00000", "00100"]
+}
+
+test "correcting a question never changes which students its answers are seen to attract" {
+  exam = made_up_exam()
+  before = Decisions {}.mark(exam)
+  ruling = Ruling { accepted: [:c, :d], is_dropped: each(false, true) }
+  for question in 0..exam.questions.size {
+    after = Decisions {}.corrected(Correction { question, ruling }).mark(exam)
+    expect analyze(after, question).answers == analyze(before, question).answers
+    expect curves(after, question) == curves(before, question)
+  }
 }

@@ -21,6 +21,14 @@ pub fn Decisions.ruling_for(self, exam: Exam, question: Size) -> Ruling {
 }
 
 pub fn Decisions.mark(self, exam: Exam) -> Marked {
+  claim result.exam == exam and result.rubric.scheme == @scheme
+
+  // A question that was never corrected is marked by its printed key.
+  claim every at, question in exam.questions {
+    @corrections.any(correction => correction.question == at)
+      or result.rubric.rulings[at] == Ruling { accepted: [question.printed_key] }
+  }
+
   rulings = List.filled_by(exam.questions.size, question => @ruling_for(exam, question))
   Marked(exam, Rubric { rulings, scheme: @scheme })
 }

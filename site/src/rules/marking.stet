@@ -67,6 +67,8 @@ pub fn marks(answer: Answer, ruling: Ruling, scheme: Scheme) -> Int {
 pub data Tally { right: Size, wrong: Size, blank: Size }
 
 pub fn tally(outcomes: [Outcome]) -> Tally {
+  claim result.right == outcomes.count(outcome => outcome is :right)
+  claim result.blank == outcomes.count(outcome => outcome is :blank)
   claim result.right + result.wrong + result.blank == outcomes.size
 
   Tally {
