@@ -35,7 +35,7 @@ pub fn place(wanted: [(Point, F64)], bounds: Area) -> List<Area> {
   var placed = dots
   for _ in 0..3 {
     for at, (point, width) in wanted {
-      others = dots + placed[..at] + placed[at + 1..]
+      others = placed[..at] + placed[at + 1..] + dots
       best = directions
         .map(direction => beside(point, width, direction))
         .min_by(area => (others.sum(other => overlap(area, other)) - overlap(area, bounds)).round())
