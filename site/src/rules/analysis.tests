@@ -1,6 +1,6 @@
 import ../sample/sitting { made_up_exam }
 import ./decisions { Correction, Decisions }
-import ./fixtures { marked_of }
+import ./fixtures { exam_of, marked_of }
 
 test "a question that has nothing to do with the others doesn't separate anyone" {
   // Against totals that included it, this question would get 0.71.
@@ -34,4 +34,9 @@ test "correcting a question never changes which students its answers are seen to
     expect analyze(after, question).answers == analyze(before, question).answers
     expect curves(after, question) == curves(before, question)
   }
+}
+
+test "a dropped question keeps its separation" {
+  drop = Correction { question: 0, ruling: Ruling { accepted: [:a], is_dropped: true } }
+  expect analyze(Decisions {}.corrected(drop).mark(exam_of(["AA", "BB"])), 0).separation == 1.0
 }

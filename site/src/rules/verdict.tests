@@ -18,3 +18,6 @@ expect verdict_for("ABCD--DCBA") == :confusing
 expect verdict_for("-A-B--B-A-") == :skipped
 expect verdict_for("AAAAAAAAAA") == :too_easy
 expect verdict_for("BBBBBBBBBB") == :unmeasured
+
+// The strongest student's slip doesn't make a rival of an option that so few chose.
+expect verdict_for("BCBCBCBCAAAAAAAAAAAD") == :sound

@@ -1,5 +1,5 @@
 import test_tabs { css, open_tab }
-import ./quiz { open_quiz, table_rows }
+import ./quiz { drop_sheets, open_quiz, table_rows }
 
 with test_tabs
 
@@ -115,4 +115,12 @@ test "a correction still counts if the browser can't save it" {
   tab.set_storage_full(true)
   for button in ["Key C", "Apply", "Key B", "Apply", "Undo"] { tab.click(button) }
   expect table_rows(tab) == rekeyed
+}
+
+test "with a tie, more can enter the top ten than leave it" {
+  tab = open_tab("/")
+  drop_sheets(tab, "N,C,1,2\nKey,,A,A\n{"Sam,,,A\n".repeat(9)}Ada,,A,\nBen,,B,\nCy,,B,")
+  tab.click(css(".strip button:first-child"))
+  tab.click("Key B")
+  expect tab.texts(css("#rank-summary dd")) == ["2", "1", "9", "2"]
 }

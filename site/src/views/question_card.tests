@@ -27,6 +27,10 @@ test "each point of a curve is drawn at its fifth's share" {
     }
   }
 
+  strongest = ".popularity .tick:has(+ .axis)"
+  expect tab.texts(css(strongest)) == ["Strongest"]
+  expect number_at(tab, ".curve.answer-c circle:last-of-type", "cx")
+    == number_at(tab, strongest, "x")
   expect tab.attribute(css(".curve.answer-c circle:last-of-type"), "aria-label")
     == "C · Strongest fifth: 2 of 2 (100%)"
 }
