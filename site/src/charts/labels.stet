@@ -22,6 +22,8 @@ fn overlap(one: Area, other: Area) -> F64 {
     * shared_length(one.center.y, one.height, other.center.y, other.height)
 }
 
+fn covered(area: Area, others: [Area]) -> F64 { others.sum(other => overlap(area, other)) }
+
 fn beside(point: Point, width: F64, direction: (F64, F64)) -> Area {
   x = point.x + direction.0 * (width + dot_size + 2.0) / 2.0
   y = point.y + direction.1 * (label_height + dot_size + 2.0) / 2.0
@@ -35,10 +37,11 @@ pub fn place(wanted: [(Point, F64)], bounds: Area) -> List<Area> {
   var placed = dots
   for _ in 0..3 {
     for at, (point, width) in wanted {
-      others = placed[..at] + placed[at + 1..] + dots
-      best = directions
-        .map(direction => beside(point, width, direction))
-        .min_by(area => (others.sum(other => overlap(area, other)) - overlap(area, bounds)).round())
+      best = directions.map(direction => beside(point, width, direction)).min_by(area => {
+        on_labels = covered(area, placed[..at]) + covered(area, placed[at + 1..])
+        (on_labels + covered(area, dots) - overlap(area, bounds)).round()
+      })
+
       placed[at] = best else panic("there are always eight directions")
     }
   }

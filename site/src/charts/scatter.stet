@@ -75,7 +75,7 @@ view QuestionDot(dot: Dot, is_selected: Bool, on.select) {
     role="presentation"
     on.click={on.select()}
   >
-    if is_selected { <circle class="halo" r="13"/> }
+    if is_selected { <circle class="halo" r="10"/> }
     <circle
       class="spot"
       r="5"
