@@ -39,5 +39,46 @@ pub fn bands(scores: [Int]) -> List<Band> {
     every j, other in scores { one != other or result[i] == result[j] }
   }
 
+  // A student is in the strongest fifth if under a fifth scored higher, in the next if under two
+  // fifths did, and so on.
+  claim every at, score in scores {
+    (4 - result[at]) * scores.size
+      <= 5 * higher_than(scores, score)
+      < (5 - result[at]) * scores.size
+  }
+
+  // The fifths never run backward.
+  claim every i, one in scores {
+    every j, other in scores { one < other or result[i] >= result[j] }
+  }
+
   ranks(scores).map(rank => Band(band_count - 1 - (rank - 1) * band_count / scores.size))
+}
+
+spec fn higher_than(scores: [Int], score: Int) -> Int { scores.count(other => other > score) }
+
+// Only ties can make the fifths uneven. Without any, each is within one student of a true fifth.
+pub proof fn bands_are_fifths(scores: [Int], band: Band) {
+  require scores.all_distinct(score => score)
+  claim scores.size - 5 < 5 * bands(scores).count(found => found == band) < scores.size + 5
+
+  // The band is a stretch of the ranks, and with no ties each rank is held by one student.
+  spec places = ranks(scores)
+  spec first = ((4 - band) * scores.size + 4) / 5 + 1
+  spec next = ((5 - band) * scores.size + 4) / 5 + 1
+  prove places.all_distinct(place => place)
+  prove every place in places { 1 <= place <= scores.size }
+  each_rank_is_held(places, first, next)
+  prove every at, place in places { (bands(scores)[at] == band) == (first <= place < next) }
+  prove bands(scores).count(found => found == band) == places.count(place => first <= place < next)
+}
+
+proof fn each_rank_is_held(places: [Int], from: Int, to: Int) {
+  require places.all_distinct(place => place) and 1 <= from <= to <= places.size + 1
+  require every place in places { 1 <= place <= places.size }
+  claim places.count(place => from <= place < to) == to - from
+
+  pigeonhole_in_range(places.filter(place => place < from), place => place, 1, from)
+  pigeonhole_in_range(places.filter(place => from <= place < to), place => place, from, to)
+  pigeonhole_in_range(places.filter(place => to <= place), place => place, to, places.size + 1)
 }

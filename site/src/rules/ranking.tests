@@ -13,6 +13,12 @@ test "a tie stays in one band" {
   expect bands([]).is_empty()
 }
 
+test "a small exam leaves bands empty, and so does one where everyone ties" {
+  expect bands([7]) == [4]
+  expect bands([-1, 2]) == [2, 4]
+  expect bands([3, 3, 3, 3, 3, 3]) == [4, 4, 4, 4, 4, 4]
+}
+
 test "a higher score is never in a weaker band" (scores: List<Int>) {
   found = bands(scores)
   for i, one in scores {
