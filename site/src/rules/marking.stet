@@ -26,6 +26,11 @@ pub table Scheme  | reward: Int | penalty: Int {
   three_minus_one | 3           | 1
 }
 
+// What claims mean by a right answer.
+pub spec fn is_accepted(answer: Answer, ruling: Ruling) -> Bool {
+  answer is :chose(choice) and ruling.accepted.has(choice)
+}
+
 pub fn Ruling.outcome(self, answer: Answer) -> Outcome {
   claim (result == :blank) == (answer == :blank)
   claim (result == :right) == (any choice in @accepted { answer == :chose(choice) })
@@ -68,6 +73,7 @@ pub data Tally { right: Size, wrong: Size, blank: Size }
 
 pub fn tally(outcomes: [Outcome]) -> Tally {
   claim result.right == outcomes.count(outcome => outcome is :right)
+  claim result.wrong == outcomes.count(outcome => outcome is :wrong)
   claim result.blank == outcomes.count(outcome => outcome is :blank)
   claim result.right + result.wrong + result.blank == outcomes.size
 

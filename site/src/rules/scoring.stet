@@ -1,6 +1,6 @@
 // Scores are never adjusted. They're worked out afresh from the sheets and the rubric in force.
 import ./exam { Exam }
-import ./marking { Answer, Outcome, Ruling, Scheme, Tally, marks, tally }
+import ./marking { Answer, Outcome, Ruling, Scheme, Tally, is_accepted, marks, tally }
 
 // All that's needed to mark a sheet, with one ruling for each question.
 pub data Rubric { rulings: List<Ruling>, scheme: Scheme }
@@ -35,12 +35,43 @@ pub fn Marked.new(exam: Exam, rubric: Rubric) -> Marked {
   Marked { exam, rubric, totals: exam.students.map(student => rubric.total(student.answers)) }
 }
 
+// Says that these are a student's counts, over the questions that haven't been dropped.
+pub spec fn Rubric.gives_counts(
+  self,
+  answers: [Answer],
+  right: Int,
+  wrong: Int,
+  blank: Int,
+) -> Bool {
+  require answers.size == @rulings.size
+
+  counted = range_list(0, answers.size).filter(at => not @rulings[at].is_dropped)
+  blank == counted.count(at => answers[at] == :blank)
+    and right == counted.count(at => is_accepted(answers[at], @rulings[at]))
+    and right + wrong + blank == counted.size
+}
+
 // Counts a student's answers to the questions that haven't been dropped.
 pub fn Marked.tally_of(self, student: Size) -> Tally {
   require student < @exam.students.size
 
+  spec answers = @exam.students[student].answers
+  claim @rubric.gives_counts(answers, result.right, result.wrong, result.blank)
+
+  // The counts account for the score, to which a blank adds nothing.
+  claim @totals[student]
+    == result.right * @rubric.scheme.reward - result.wrong * @rubric.scheme.penalty
+
   var outcomes = List<Outcome>()
   for question, answer in @exam.students[student].answers {
+    invariant outcomes
+      == range_list(0, question)
+        .filter(at => not @rubric.rulings[at].is_dropped)
+        .map(at => @rubric.rulings[at].outcome(answers[at]))
+    invariant range_list(0, question).sum(at => @rubric.marks_for(answers, at))
+      == outcomes.count(outcome => outcome is :right) * @rubric.scheme.reward
+        - outcomes.count(outcome => outcome is :wrong) * @rubric.scheme.penalty
+
     ruling = @rubric.rulings[question]
     if not ruling.is_dropped { outcomes.push(ruling.outcome(answer)) }
   }

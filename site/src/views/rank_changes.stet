@@ -1,54 +1,19 @@
 // Whose rank differs between two markings of the exam.
-import fields
 import extra/data_table { Query, column }
 import ../charts/rank_flow { RankFlow }
 import ../charts/viewport
 import ../rules/exam { Student }
 import ../rules/moves { Move, moves_between }
+import ../rules/rank_rows { Row, rows_between }
 import ../rules/scoring { Marked }
 import ./answer_sheet { AnswerSheet, Score }
 
 const top = 10
 
-pub data Row {
-  student: Size,
-  name: Text,
-  class_name: Text,
-  old_rank: Int,
-  rank: Int,
-  places: Int,
-  old_total: Int,
-  total: Int,
-  right: Int,
-  wrong: Int,
-  blank: Int,
-}
-
-pub Row is fields.Fields
-
-pub fn row_for(move: Move, after: Marked) -> Row {
-  student = after.exam.students[move.student]
-  counts = after.tally_of(move.student)
-  Row {
-    student: move.student,
-    name: student.name,
-    class_name: student.class_name,
-    old_rank: move.before.rank,
-    rank: move.after.rank,
-    places: move.places(),
-    old_total: move.before.total,
-    total: move.after.total,
-    right: counts.right,
-    wrong: counts.wrong,
-    blank: counts.blank,
-  }
-}
-
 pub view RankChanges(before: Marked, after: Marked, only_movers: Bool) {
   var opened: Size? = none
   live moves = moves_between(before.totals, after.totals)
-  live listed = @moves.filter(move => not only_movers or move.places() != 0)
-  live rows = @listed.map(move => row_for(move, after))
+  live rows = rows_between(before, after, only_movers)
 
   if before.rubric != after.rubric {
     <Summary

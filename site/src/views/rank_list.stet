@@ -2,13 +2,13 @@
 import browser
 import csv
 import icons { Icon }
-import ../rules/moves { moves_between }
+import ../rules/rank_rows { rows_between }
 import ../rules/scoring { Marked }
 import ../session
-import ./rank_changes { RankChanges, row_for }
+import ./rank_changes { RankChanges }
 
 fn ranks_csv(printed: Marked, now: Marked) -> Text {
-  rows = moves_between(printed.totals, now.totals).map(move => row_for(move, now))
+  rows = rows_between(printed, now, false)
   var out = csv.Writer.for_people(',')
   out.write_row([
     "Name", "Class", "Rank", "Score", "Right", "Wrong", "Blank", "Old rank", "Old score",

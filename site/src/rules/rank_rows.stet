@@ -1,0 +1,76 @@
+// The rows of a rank table, which the page and the download both show.
+import fields
+import ./moves { Move, moves_between }
+import ./scoring { Marked }
+
+pub data Row {
+  student: Size,
+  name: Text,
+  class_name: Text,
+  old_rank: Int,
+  rank: Int,
+  places: Int,
+  old_total: Int,
+  total: Int,
+  right: Int,
+  wrong: Int,
+  blank: Int,
+}
+
+pub Row is fields.Fields
+
+spec fn rank_of(totals: [Int], student: Int) -> Int {
+  require 0 <= student < totals.size
+
+  1 + totals.count(other => other > totals[student])
+}
+
+// Says that every figure in a row is that student's own, and that the counts explain the score.
+spec fn is_true_of(row: Row, before: Marked, after: Marked) -> Bool {
+  if not row.student < before.totals.size == after.totals.size { return false }
+  (sheet, scheme) = (after.exam.students[row.student], after.rubric.scheme)
+  row.name == sheet.name
+    and row.class_name == sheet.class_name
+    and row.old_total == before.totals[row.student]
+    and row.total == after.totals[row.student]
+    and row.old_rank == rank_of(before.totals, row.student)
+    and row.rank == rank_of(after.totals, row.student)
+    and row.places == row.old_rank - row.rank
+    and after.rubric.gives_counts(sheet.answers, row.right, row.wrong, row.blank)
+    and row.total == row.right * scheme.reward - row.wrong * scheme.penalty
+}
+
+// Compares two markings of one exam, with the students in the order of their sheets.
+pub fn rows_between(before: Marked, after: Marked, only_movers: Bool) -> List<Row> {
+  require before.totals.size == after.totals.size
+  claim every row in result { is_true_of(row, before, after) }
+
+  // Nobody is listed twice, and nobody whose rank changes is left out.
+  claim result.map(row => Int(row.student)) == range_list(0, after.totals.size)
+    .filter(at => not only_movers or rank_of(before.totals, at) != rank_of(after.totals, at))
+
+  var rows = List<Row>()
+  for move in moves_between(before.totals, after.totals) {
+    if not only_movers or move.places() != 0 { rows.push(row_for(move, after)) }
+  }
+
+  rows
+}
+
+fn row_for(move: Move, after: Marked) -> Row {
+  student = after.exam.students[move.student]
+  counts = after.tally_of(move.student)
+  Row {
+    student: move.student,
+    name: student.name,
+    class_name: student.class_name,
+    old_rank: move.before.rank,
+    rank: move.after.rank,
+    places: move.places(),
+    old_total: move.before.total,
+    total: move.after.total,
+    right: counts.right,
+    wrong: counts.wrong,
+    blank: counts.blank,
+  }
+}
