@@ -1,8 +1,8 @@
 // Measures a question. Ability here always means a student's marks on all the other questions.
 import ./correlation { correlation }
-import ./marking { Answer, Ruling, Tally, every_answer, marks, tally }
-import ./ranking { band_count, bands }
-import ./scoring { Marked }
+import ./marking { Answer, Ruling, Scheme, Tally, every_answer, is_accepted, marks, tally }
+import ./ranking { Band, band_count, bands }
+import ./scoring { Marked, differ_only_at, rest_scores_agree }
 
 // Some students out of a group.
 pub data Share { part: Size, whole: Size }
@@ -32,8 +32,41 @@ pub fn Analysis.share_of(self, count: Size) -> Share {
 
 pub fn Analysis.share_right(self) -> Share { @share_of(@tally.right) }
 
+// What claims mean by the marks for an answer, whether or not its question is dropped.
+spec fn worth(answer: Answer, ruling: Ruling, scheme: Scheme) -> Int {
+  if answer == :blank {
+    0
+  } else if is_accepted(answer, ruling) {
+    scheme.reward
+  } else {
+    -scheme.penalty
+  }
+}
+
 pub fn analyze(marked: Marked, question: Size) -> Analysis {
   require question < marked.exam.questions.size
+  claim result.question == question and result.ruling == marked.rubric.rulings[question]
+
+  spec answers = marked.exam.answers_to(question)
+  claim result.tally.blank == answers.count_of(:blank)
+  claim result.tally.right == answers.count(answer => is_accepted(answer, result.ruling))
+  claim result.tally.right + result.tally.wrong + result.tally.blank == answers.size
+
+  // The separation and every pull are measured against the scores that leave the question out.
+  spec rest = marked.rest_scores(question)
+  claim identical(
+    result.separation,
+    correlation(answers.map(answer => worth(answer, result.ruling, marked.rubric.scheme)), rest),
+  )
+  claim result.answers.map(option => option.answer) == every_answer
+  claim every option in result.answers {
+    option.share.part == answers.count_of(option.answer)
+      and option.share.whole == answers.size
+      and identical(
+        option.pull,
+        correlation(answers.map(answer => Int(answer == option.answer)), rest),
+      )
+  }
 
   ruling = marked.rubric.rulings[question]
   given = marked.exam.answers_to(question)
@@ -55,7 +88,7 @@ pub fn analyze(marked: Marked, question: Size) -> Analysis {
 fn popularity(answer: Answer, given: [Answer], ability: [Int]) -> Popularity {
   Popularity {
     answer,
-    share: Share { part: given.count(other => other == answer), whole: given.size },
+    share: share_giving(answer, given),
     pull: correlation(given.map(other => Int(other == answer)), ability),
   }
 }
@@ -63,18 +96,55 @@ fn popularity(answer: Answer, given: [Answer], ability: [Int]) -> Popularity {
 // How many in each band of ability gave an answer, from the weakest band up.
 pub data Curve { key answer: Answer, shares: List<Share> }
 
+spec fn answers_in(band: Int, answers: [Answer], fifths: [Band]) -> [Answer] {
+  require answers.size <= fifths.size
+
+  range_list(0, answers.size).filter(at => fifths[at] == band).map(at => answers[at])
+}
+
 pub fn curves(marked: Marked, question: Size) -> List<Curve> {
   require question < marked.exam.questions.size
+  claim result.map(curve => curve.answer) == every_answer
+
+  // Each point counts one fifth of the students, by the scores that leave the question out.
+  spec answers = marked.exam.answers_to(question)
+  spec fifths = bands(marked.rest_scores(question))
+  claim every curve in result {
+    curve.shares.size == band_count and every band, share in curve.shares {
+      share.whole == answers_in(band, answers, fifths).size
+        and share.part == answers_in(band, answers, fifths).count_of(curve.answer)
+    }
+  }
 
   given = marked.exam.answers_to(question)
   var by_band = List.filled(band_count, List<Answer>())
-  for student, band in bands(marked.rest_scores(question)) { by_band[band].push(given[student]) }
+  for student, band in bands(marked.rest_scores(question)) {
+    invariant by_band.size == band_count
+    invariant every fifth, members in by_band {
+      members == range_list(0, student).filter(at => fifths[at] == fifth).map(at => answers[at])
+    }
+
+    by_band[band].push(given[student])
+  }
 
   every_answer.map(answer => Curve {
     answer,
-    shares: by_band.map(band => Share {
-      part: band.count(other => other == answer),
-      whole: band.size,
-    }),
+    shares: by_band.map(band => share_giving(answer, band)),
   })
+}
+
+fn share_giving(answer: Answer, given: [Answer]) -> Share {
+  claim result.part == given.count_of(answer) and result.whole == given.size
+
+  Share { part: given.count(other => other == answer), whole: given.size }
+}
+
+// However a question is keyed, and whether or not it's dropped, its answers are seen to attract the
+// same students. So a wrong key can't hide the evidence against it.
+pub proof fn key_cannot_sway_evidence(one: Marked, other: Marked, question: Size) {
+  require question < one.exam.questions.size and differ_only_at(one, other, question)
+  claim identical(analyze(one, question).answers, analyze(other, question).answers)
+  claim curves(one, question) == curves(other, question)
+
+  rest_scores_agree(one, other, question)
 }

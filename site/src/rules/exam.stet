@@ -14,6 +14,8 @@ pub data Exam { questions: List<Question>, students: List<Student> }
 // Returns what each student put for one question.
 pub fn Exam.answers_to(self, question: Size) -> List<Answer> {
   require question < @questions.size
+  claim result.size == @students.size
+  claim every at, student in @students { result[at] == student.answers[question] }
 
   @students.map(student => student.answers[question])
 }

@@ -108,3 +108,23 @@ pub proof fn question_is_left_out(one: Marked, other: Marked, left_out: Size, st
 
   claim one.rest_scores(left_out)[student] == other.rest_scores(left_out)[student]
 }
+
+// Says that these are one exam, marked alike apart from one question.
+pub spec fn differ_only_at(one: Marked, other: Marked, question: Size) -> Bool {
+  one.exam == other.exam
+    and one.rubric.scheme == other.rubric.scheme
+    and every at, ruling in one.rubric.rulings {
+      at == question or ruling == other.rubric.rulings[at]
+    }
+}
+
+pub proof fn rest_scores_agree(one: Marked, other: Marked, question: Size) {
+  require question < one.exam.questions.size and differ_only_at(one, other, question)
+  claim one.rest_scores(question) == other.rest_scores(question)
+
+  prove every student in 0..one.totals.size {
+    one.rest_scores(question)[student] == other.rest_scores(question)[student]
+  } by {
+    question_is_left_out(one, other, question, student)
+  }
+}
