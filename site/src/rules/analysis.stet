@@ -1,6 +1,6 @@
 // Measures a question. Ability here always means a student's marks on all the other questions.
 import ./correlation { correlation }
-import ./marking { Answer, Ruling, Scheme, Tally, every_answer, is_accepted, marks, tally }
+import ./marking { Answer, Ruling, Scheme, Tally, every_answer, is_accepted, marks }
 import ./ranking { Band, band_count, bands }
 import ./scoring { Marked, differ_only_at, rest_scores_agree }
 
@@ -79,7 +79,7 @@ pub fn analyze(marked: Marked, question: Size) -> Analysis {
   Analysis {
     question,
     ruling,
-    tally: tally(given.map(answer => ruling.outcome(answer))),
+    tally: ruling.tally(given),
     separation: correlation(earned, ability),
     answers: every_answer.map(answer => popularity(answer, given, ability)),
   }

@@ -1,9 +1,9 @@
 // Looks into the students who gave one answer: their classes, and what else they missed.
 import ./analysis { Share }
 import ./exam { Exam }
-import ./marking { Answer, Choice, Ruling, Tally, tally }
+import ./marking { Answer, Choice, Ruling, Tally, is_accepted }
 import ./ranking { Band, band_count, bands }
-import ./scoring { Marked }
+import ./scoring { Marked, differ_only_at, rest_scores_agree }
 
 pub data InClass { key class_name: Text, names: List<Text>, share: Share, stands_out: Bool }
 
@@ -30,9 +30,26 @@ fn stands_out(found: Share, expected: F64) -> Bool {
 // Returns every class, starting with the one where the largest share gave this answer.
 pub fn classes(exam: Exam, question: Size, answer: Answer) -> List<InClass> {
   require question < exam.questions.size
+  claim every student in exam.students {
+    result.any(class => class.class_name == student.class_name)
+  }
+
+  claim every class in result {
+    class.share.whole == exam.students.count(student => student.class_name == class.class_name)
+      and class.share.part == exam.students.count(
+        student => student.class_name == class.class_name and student.answers[question] == answer
+      )
+  }
 
   var sizes = Map<Text, Int>(), choosers = Map<Text, List<Text>>()
-  for student in exam.students {
+  for at, student in exam.students {
+    invariant every name: Text {
+      (sizes.get(name) else 0) == exam.students[..at].count(other => other.class_name == name)
+        and (choosers.get(name)?.size else 0) == exam.students[..at].count(
+          other => other.class_name == name and other.answers[question] == answer
+        )
+    }
+
     sizes.get_or_insert(student.class_name, 0) += 1
     edit names = choosers.get_or_insert(student.class_name, [])
     if student.answers[question] == answer { names.push(student.name) }
@@ -52,16 +69,71 @@ pub fn classes(exam: Exam, question: Size, answer: Answer) -> List<InClass> {
   found.sorted_by(class => -class.share.fraction())
 }
 
+// Returns the choosers' items, from a list that has one for each student.
+spec fn of_choosers<T: Exact>(items: [T], is_chooser: [Bool]) -> [T] {
+  require items.size <= is_chooser.size
+
+  range_list(0, items.size).filter(at => is_chooser[at]).map(at => items[at])
+}
+
+spec fn is_missed(marked: Marked, question: Size, is_chooser: [Bool]) -> Bool {
+  require question < marked.exam.questions.size and is_chooser.size == marked.exam.students.size
+
+  ruling = marked.rubric.rulings[question]
+  theirs = of_choosers(marked.exam.answers_to(question), is_chooser)
+  not ruling.is_dropped and theirs.count(answer => is_accepted(answer, ruling)) < theirs.size
+}
+
+// Says that a miss counts the choosers' own answers, and compares them with their own bands.
+spec fn is_true_of(miss: Miss, marked: Marked, is_chooser: [Bool], ability: [Band]) -> Bool {
+  require is_chooser.size == ability.size == marked.exam.students.size
+
+  if miss.question >= marked.exam.questions.size { return false }
+  (answers, ruling) = (marked.exam.answers_to(miss.question), marked.rubric.rulings[miss.question])
+  theirs = of_choosers(answers, is_chooser)
+  miss.tally.blank == theirs.count_of(:blank)
+    and miss.tally.right == theirs.count(answer => is_accepted(answer, ruling))
+    and miss.tally.right + miss.tally.wrong + miss.tally.blank == theirs.size
+    and identical(
+      miss.expected,
+      usual_misses(of_choosers(ability, is_chooser), missed_by_band(answers, ruling, ability)),
+    )
+}
+
 // Returns the other questions that any of them missed, starting with the one that they missed
 // furthest beyond what's expected. A dropped question can't be missed.
 pub fn other_misses(marked: Marked, question: Size, answer: Answer) -> List<Miss> {
   require question < marked.exam.questions.size
+  claim every miss in result {
+    miss.question < marked.exam.questions.size
+      and miss.question != question
+      and not marked.rubric.rulings[miss.question].is_dropped
+  }
+
+  // What's usual for them goes by the scores that leave this question out.
+  spec gave_it = marked.exam.answers_to(question).map(given => given == answer)
+  spec fifths = bands(marked.rest_scores(question))
+  claim every miss in result { is_true_of(miss, marked, gave_it, fifths) }
+
+  // Another question that counts is listed just when one of them didn't get it right.
+  claim every miss in result { miss.count() > 0 }
+  claim every other in 0..marked.exam.questions.size {
+    if other != question and is_missed(marked, other, gave_it) {
+      result.any(miss => miss.question == other)
+    }
+  }
 
   is_chooser = marked.exam.answers_to(question).map(given => given == answer)
   ability = bands(marked.rest_scores(question))
 
   var misses = List<Miss>()
   for other, ruling in marked.rubric.rulings {
+    invariant every done in 0..other {
+      if done != question and is_missed(marked, done, gave_it) {
+        misses.any(miss => miss.question == done)
+      }
+    }
+
     if other == question or ruling.is_dropped { continue }
     miss = miss_on(marked, other, is_chooser, ability)
     if miss.count() > 0 { misses.push(miss) }
@@ -71,21 +143,15 @@ pub fn other_misses(marked: Marked, question: Size, answer: Answer) -> List<Miss
 }
 
 fn miss_on(marked: Marked, question: Size, is_chooser: [Bool], ability: [Band]) -> Miss {
-  ruling = marked.rubric.rulings[question]
-  var missed = List.filled(band_count, Share { part: 0, whole: 0 })
-  var theirs = List<Answer>(), their_bands = List<Band>()
-  for student, given in marked.exam.answers_to(question) {
-    band = ability[student]
-    missed[band].whole += 1
-    if ruling.outcome(given) != :right { missed[band].part += 1 }
-    if is_chooser[student] {
-      theirs.push(given)
-      their_bands.push(band)
-    }
-  }
+  proved require question < marked.exam.questions.size
+  proved require is_chooser.size == ability.size == marked.exam.students.size
+  claim result.question == question and is_true_of(result, marked, is_chooser, ability)
 
-  found = tally(theirs.map(given => ruling.outcome(given)))
-  expected = their_bands.sum(band => missed[band].fraction())
+  (answers, ruling) = (marked.exam.answers_to(question), marked.rubric.rulings[question])
+  theirs = choosers_only(answers, is_chooser)
+  found = ruling.tally(theirs)
+  expected =
+    usual_misses(choosers_only(ability, is_chooser), missed_by_band(answers, ruling, ability))
   Miss {
     question,
     tally: found,
@@ -95,10 +161,67 @@ fn miss_on(marked: Marked, question: Size, is_chooser: [Bool], ability: [Band]) 
   }
 }
 
+fn choosers_only<T: Equal + Copy + Owned>(items: [T], is_chooser: [Bool]) -> List<T> {
+  require items.size == is_chooser.size
+  claim result == of_choosers(items, is_chooser)
+
+  var kept = List<T>()
+  for at, item in items {
+    if is_chooser[at] { kept.push(item) }
+  }
+
+  kept
+}
+
+// Returns how many in each band didn't get a question right, whether they were wrong or blank.
+fn missed_by_band(answers: [Answer], ruling: Ruling, ability: [Band]) -> List<Share> {
+  require answers.size == ability.size
+  claim result.size == band_count
+  claim every band, share in result {
+    share.whole == ability.count_of(band)
+      and share.part == range_list(0, answers.size)
+        .count(at => ability[at] == band and not is_accepted(answers[at], ruling))
+  }
+
+  var missed = List.filled(band_count, Share { part: 0, whole: 0 })
+  for student, given in answers {
+    invariant missed.size == band_count
+    invariant every band, share in missed {
+      share.whole == ability[..student].count_of(band)
+        and share.part == range_list(0, student)
+          .count(at => ability[at] == band and not is_accepted(answers[at], ruling))
+    }
+
+    missed[ability[student]].whole += 1
+    if ruling.outcome(given) != :right { missed[ability[student]].part += 1 }
+  }
+
+  missed
+}
+
+fn usual_misses(their_bands: [Band], missed: [Share]) -> F64 {
+  require missed.size == band_count
+
+  their_bands.sum(band => missed[band].fraction())
+}
+
 fn commonest_wrong(answers: [Answer], ruling: Ruling) -> (Choice, Size)? {
   wrong =
     Choice.all.filter(choice => not ruling.accepted.has(choice) and answers.has(:chose(choice)))
   wrong
     .map(choice => (choice, Size(answers.count(given => given == :chose(choice)))))
     .max_by(((_, count)) => count)
+}
+
+// However a question is keyed, those who gave an answer have the same misses, and the same usual.
+pub proof fn key_cannot_sway_misses(one: Marked, other: Marked, question: Size, answer: Answer) {
+  require question < one.exam.questions.size and differ_only_at(one, other, question)
+  claim every miss in other_misses(one, question, answer) {
+    every same in other_misses(other, question, answer) {
+      miss.question != same.question
+        or (miss.tally == same.tally and identical(miss.expected, same.expected))
+    }
+  }
+
+  rest_scores_agree(one, other, question)
 }

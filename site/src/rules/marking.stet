@@ -83,3 +83,12 @@ pub fn tally(outcomes: [Outcome]) -> Tally {
     blank: outcomes.count(outcome => outcome == :blank),
   }
 }
+
+// Counts some students' answers to one question.
+pub fn Ruling.tally(self, answers: [Answer]) -> Tally {
+  claim result.blank == answers.count_of(:blank)
+  claim result.right == answers.count(answer => is_accepted(answer, self))
+  claim result.right + result.wrong + result.blank == answers.size
+
+  tally(answers.map(answer => @outcome(answer)))
+}
