@@ -2,6 +2,7 @@ import widgets/dialog
 import widgets/tabs
 import widgets/tooltips
 import ./focus
+import ./session
 import ./views/choosers_card { ChoosersCard }
 import ./views/correction_card { CorrectionCard }
 import ./views/correction_log { CorrectionLog }
@@ -9,6 +10,9 @@ import ./views/masthead { Masthead }
 import ./views/overview { Overview }
 import ./views/question_card { QuestionCard }
 import ./views/rank_list { RankList }
+
+// Undo all can't be taken back, so the teacher is always asked first.
+claim before session.undo_all() { dialog.confirm returned true }
 
 table Screen | title: Str {
   questions  | "Questions"

@@ -1,7 +1,7 @@
 // What the teachers have decided since the exam: a marking scheme, and corrections to the key.
 // Corrections are a log that's laid over the printed key, so undoing one only takes it off the log.
 import ./exam { Exam }
-import ./marking { Ruling, Scheme }
+import ./marking { Answer, Choice, Ruling, Scheme }
 import ./scoring { Marked, Rubric }
 
 pub data Correction { question: Size, ruling: Ruling }
@@ -29,11 +29,20 @@ pub fn Decisions.mark(self, exam: Exam) -> Marked {
       or result.rubric.rulings[at] == Ruling { accepted: [question.printed_key] }
   }
 
+  // Any other is marked by its latest correction.
+  claim every at, correction in @corrections {
+    correction.question >= exam.questions.size
+      or @corrections[at + 1..].any(later => later.question == correction.question)
+      or result.rubric.rulings[correction.question] == correction.ruling
+  }
+
   rulings = List.filled_by(exam.questions.size, question => @ruling_for(exam, question))
   Marked(exam, Rubric { rulings, scheme: @scheme })
 }
 
 pub fn Decisions.corrected(self, correction: Correction) -> Decisions {
+  claim result.corrections == @corrections + [correction] and result.scheme == @scheme
+
   Decisions { ..self, corrections: @corrections + [correction] }
 }
 
@@ -43,7 +52,12 @@ pub fn Decisions.undone(self, question: Size) -> Decisions {
   Decisions { ..self, corrections: @corrections[..at] + @corrections[at + 1..] }
 }
 
-pub fn Decisions.as_printed(self) -> Decisions { Decisions { scheme: @scheme } }
+// Takes back every correction. The marking scheme isn't one, so it stays.
+pub fn Decisions.as_printed(self) -> Decisions {
+  claim result.corrections.is_empty() and result.scheme == @scheme
+
+  Decisions { scheme: @scheme }
+}
 
 // A correction takes effect on its own question, and on no other.
 pub proof fn corrects_one_question(
@@ -78,4 +92,30 @@ pub proof fn late_undo_leaves_no_trace(
   require never_made.corrections == earlier + later and never_made.scheme == made.scheme
   require every other in later { other.question != correction.question }
   claim made.undone(correction.question).mark(exam).totals == never_made.mark(exam).totals
+}
+
+// However many corrections were made and undone, Undo all gives the scores that the printed key
+// does. These are the rank list's old scores too.
+pub proof fn undo_all_gives_printed_scores(exam: Exam, decided: Decisions, student: Size) {
+  require student < exam.students.size
+
+  spec answers = exam.students[student].answers
+  claim decided.as_printed().mark(exam).totals[student] == range_list(0, answers.size)
+    .sum(at => printed_marks(answers[at], exam.questions[at].printed_key, decided.scheme))
+}
+
+spec fn printed_marks(answer: Answer, printed_key: Choice, scheme: Scheme) -> Int {
+  if answer == :blank {
+    0
+  } else if answer == :chose(printed_key) {
+    scheme.reward
+  } else {
+    -scheme.penalty
+  }
+}
+
+// Neither a correction nor an undo moves the rank list's old scores and ranks.
+pub proof fn printed_scores_stay_put(decided: Decisions, correction: Correction, question: Size) {
+  claim decided.corrected(correction).as_printed() == decided.as_printed()
+  claim decided.undone(question).as_printed() == decided.as_printed()
 }

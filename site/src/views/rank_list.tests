@@ -56,6 +56,15 @@ test "undoing everything asks first" {
   expect table_rows(tab) == as_printed
 }
 
+test "the old scores follow the marking, and undoing everything keeps it" {
+  tab = open_corrected()
+  tab.type("Marking", "+3 right, −1 wrong")
+  expect table_rows(tab)[0] == "Ada | East | 1 | 1 | – | 8 → 9 | 3 | 0 | 0"
+  tab.click("Undo all")
+  tab.click("Undo them")
+  expect table_rows(tab)[0] == "Ada | East | 1 | 1 | – | 8 | 3 | 1 | 0"
+}
+
 test "the log leads back to a question, and marks a correction that's been replaced" {
   tab = open_corrected()
   for button in ["Question 1", "Key B", "Apply", "Rank list"] { tab.click(button) }
