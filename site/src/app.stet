@@ -14,6 +14,12 @@ import ./views/rank_list { RankList }
 // Undo all can't be taken back, so the teacher is always asked first.
 claim before session.undo_all() { dialog.confirm returned true }
 
+// A correction is only applied while it's being previewed, and the preview is the exam as marked
+// with that correction added to those in force.
+claim before session.correct(correction) {
+  focus.preview?.totals == session.decided.corrected(correction).mark(session.exam).totals
+}
+
 table Screen | title: Str {
   questions  | "Questions"
   ranks      | "Rank list"

@@ -1,4 +1,5 @@
 // What the teacher is looking at. None of it is saved.
+import ./rules/decisions { Correction }
 import ./rules/marking { Answer, Ruling }
 import ./rules/verdict { suspects }
 import ./session
@@ -12,6 +13,12 @@ pub var draft: Ruling? = none
 // A shorter paper may arrive a moment before `start_over` hears of it.
 pub live question: Size = min(@opened, session.analyses.size - 1)
 pub live analysis = session.analyses[@question]
+
+// The preview and Apply both go by this one correction.
+live proposal = @draft.map(ruling => Correction { question: @question, ruling })
+
+pub live preview =
+  @proposal.map(correction => session.decided.corrected(correction).mark(session.exam))
 
 // The wrong or blank answer that's being looked into. One that has become the key no longer counts.
 pub live answer: Answer? = if @picked is some(picked)
@@ -59,5 +66,7 @@ pub fn propose(ruling: Ruling) {
 pub fn discard_draft() { @draft = none }
 
 pub fn apply_draft() {
-  if @draft.take() is some(ruling) { session.correct(@question, ruling) }
+  correction = @proposal else return
+  session.correct(correction)
+  @draft = none
 }

@@ -4,7 +4,7 @@ import storage
 import ./rules/analysis { analyze }
 import ./rules/decisions { Correction, Decisions }
 import ./rules/exam { Exam }
-import ./rules/marking { Ruling, Scheme }
+import ./rules/marking { Scheme }
 import ./rules/sheets_csv { read_exam }
 import ./sample/sitting { made_up_exam }
 
@@ -44,8 +44,8 @@ pub fn open_made_up() { @saved.set(Saved { decided: @decided.as_printed() }) }
 
 pub fn set_scheme(scheme: Scheme) { @saved.change(it => it.decided.scheme = scheme) }
 
-pub fn correct(question: Size, ruling: Ruling) {
-  @saved.change(it => it.decided = it.decided.corrected(Correction { question, ruling }))
+pub fn correct(correction: Correction) {
+  @saved.change(it => it.decided = it.decided.corrected(correction))
 }
 
 pub fn undo(question: Size) {
@@ -53,3 +53,9 @@ pub fn undo(question: Size) {
 }
 
 pub fn undo_all() { @saved.change(it => it.decided = it.decided.as_printed()) }
+
+// What's saved reads back the same, so a reload changes no score.
+pub proof fn saved_reads_back(file: SheetsFile?, made: Decisions) {
+  spec written = Saved { sheets: file, decided: made }
+  claim json.try_decode<Saved>(json.encode(written)) == written
+}

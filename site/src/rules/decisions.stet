@@ -43,7 +43,7 @@ pub fn Decisions.mark(self, exam: Exam) -> Marked {
 pub fn Decisions.corrected(self, correction: Correction) -> Decisions {
   claim result.corrections == @corrections + [correction] and result.scheme == @scheme
 
-  Decisions { ..self, corrections: @corrections + [correction] }
+  Decisions { ..self, corrections: copy @corrections + [correction] }
 }
 
 // Takes back a question's latest correction, if it has one.

@@ -1,7 +1,7 @@
 // Where a question is rekeyed or dropped. The ranks that would change are shown before it counts.
 import ../focus
-import ../rules/decisions { Correction }
 import ../rules/marking { Choice, Ruling }
+import ../rules/scoring { Marked }
 import ../rules/verdict { verdict_on }
 import ../session
 import ./rank_changes { RankChanges }
@@ -20,8 +20,8 @@ pub view CorrectionCard() {
       }
     </header>
     <KeyPicker shown={focus.draft else @in_force} in_force={@in_force}/>
-    if focus.draft is some(draft) {
-      <Preview ruling={draft}/>
+    if focus.draft is some(draft) and focus.preview is some(after) {
+      <Preview ruling={draft} after={after}/>
     } else if session.decided.latest_for(focus.question) is not none {
       <Applied ruling={@in_force} key={focus.question}/>
     } else {
@@ -79,10 +79,7 @@ view Bubble(choice: Choice, label: Str, is_on: Bool, ...button) {
   </button>
 }
 
-view Preview(ruling: Ruling) {
-  live proposed = session.decided.corrected(Correction { question: focus.question, ruling })
-  live after = @proposed.mark(session.exam)
-
+view Preview(ruling: Ruling, after: Marked) {
   task come_into_view { Window.scroll_into_view("rank-summary") }
 
   <div class="banner warning">
@@ -90,7 +87,7 @@ view Preview(ruling: Ruling) {
     <button class="primary" on.click={focus.apply_draft()}>"Apply"</button>
     <button on.click={focus.discard_draft()}>"Cancel"</button>
   </div>
-  <RankChanges before={session.marked} after={@after} only_movers={true}/>
+  <RankChanges before={session.marked} after={after} only_movers={true}/>
 }
 
 view Applied(ruling: Ruling) {

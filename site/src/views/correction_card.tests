@@ -25,6 +25,23 @@ test "a preview changes nothing, applying does what it showed, and undoing resto
   expect tab.screen() == at_first
 }
 
+test "a preview builds on the corrections already made, and the rank list then agrees with it" {
+  tab = open_quiz()
+  for button in ["Key C", "Apply", "Next question", "Drop it"] { tab.click(button) }
+  shown: List<Text> = [
+    "Gus | West | 5 | 7 | ▲ 2 | −1",
+    "Hal | East | 7 | 8 | ▲ 1 | −2",
+    "Ivy | West | 7 | 9 | ▲ 2 | −3 → −2",
+    "Fay | West | 9 | 6 | ▼ 3 | 1 → −3",
+    "Jo | West | 9 | 10 | ▲ 1 | −4 → −3",
+  ]
+  expect table_rows(tab) == shown
+  tab.click("Apply")
+  expect table_rows(tab) == shown
+  tab.click("Rank list")
+  expect tab.texts(css("tbody b")).join(" ") == "1 2 3 4 5 5 7 7 9 9"
+}
+
 test "a second answer costs nobody any marks, and can be taken off again" {
   tab = open_quiz()
   tab.click("Also accept C")
