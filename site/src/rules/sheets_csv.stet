@@ -14,7 +14,34 @@ pub data Unreadable { reason: Text }
 
 data Row { line: Size, cells: List<Text> }
 
+// The only ways to write each answer in a cell.
+spec fn spells(cell: Str, answer: Answer) -> Bool {
+  match answer {
+    :blank => cell == "" or cell == "-"
+    :chose(:a) => cell == "A" or cell == "a"
+    :chose(:b) => cell == "B" or cell == "b"
+    :chose(:c) => cell == "C" or cell == "c"
+    :chose(:d) => cell == "D" or cell == "d"
+  }
+}
+
+spec fn holds(row: Row, answers: [Answer]) -> Bool {
+  row.cells.size == first_answer + answers.size
+    and every at, answer in answers { spells(row.cells[first_answer + at], answer) }
+}
+
+// Says that the key and each student's answers are those in their own row, cell for cell.
+spec fn is_read_from(exam: Exam, rows: [Row]) -> Bool {
+  rows.size == 2 + exam.students.size
+    and holds(rows[1], exam.questions.map(question => Answer.chose(question.printed_key)))
+    and every at, student in exam.students {
+      holds(rows[2 + at], student.answers) and student.name == rows[2 + at].cells[0]
+    }
+}
+
 pub fn read_exam(text: Str) -> Exam {
+  claim if succeeds { is_read_from(result, filled_rows(text)) }
+
   rows = filled_rows(text) catch e { fail Unreadable { reason: "This isn't a CSV file: {e}" } }
   if rows.size < 3 {
     fail Unreadable { reason: "The file needs headings, a key and at least one student." }
@@ -49,6 +76,11 @@ fn filled_rows(text: Str) -> List<Row> {
 }
 
 fn read_key(row: Row) -> List<Question> {
+  require row.cells.size >= first_answer
+  claim if succeeds {
+    holds(row, result.map(question => Answer.chose(question.printed_key)))
+  }
+
   if row.cells[0].lower_ascii() != "key" {
     fail row.problem("expected the key, in a row named Key.")
   }
@@ -63,12 +95,19 @@ fn read_key(row: Row) -> List<Question> {
 }
 
 fn read_student(row: Row) -> Student {
+  require row.cells.size >= first_answer
+  claim if succeeds { holds(row, result.answers) and result.name == row.cells[0] }
+
   if row.cells[0].is_empty() { fail row.problem("the student has no name.") }
   class_name: Text = if row.cells[1].is_empty() { "No class" } else { row.cells[1] }
   Student { name: row.cells[0], class_name, answers: read_answers(row) }
 }
 
 fn read_answers(row: Row) -> List<Answer> {
+  require row.cells.size >= first_answer
+  claim if succeeds { holds(row, result) }
+  claim fails == row.cells[first_answer..].any(cell => read_answer(cell) is none)
+
   var answers = List<Answer>()
   for at, cell in row.cells[first_answer..] {
     answer =
@@ -80,6 +119,9 @@ fn read_answers(row: Row) -> List<Answer> {
 }
 
 fn read_answer(cell: Str) -> Answer? {
+  // A letter is never taken for a blank, and nor is anything that can't be read.
+  claim every answer: Answer { (result == answer) == spells(cell, answer) }
+
   if cell is "" | "-" { return Answer.blank }
   Answer.chose(try Choice.from_name(cell.lower_ascii()))
 }
@@ -101,3 +143,5 @@ table write_answer(answer: Answer) -> Text {
   :chose(choice) => choice.letter
   :blank         => ""
 }
+
+pub proof fn answers_read_back(answer: Answer) { claim read_answer(write_answer(answer)) == answer }

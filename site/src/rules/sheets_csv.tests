@@ -7,6 +7,10 @@ fn complaint(text: Str) -> Text {
   ""
 }
 
+fn paper_of(questions: Size) -> Text {
+  "N,C{",Q".repeat(questions)}\nKey,{",A".repeat(questions)}\nUma,{",".repeat(questions)}"
+}
+
 test "sheets are read as a spreadsheet saves them" {
   exam =
     read_exam("\u{feff}Name,Class,1,2\r\nKEY,,a,B\r\n\"Rao, Uma\",, c ,\r\n,,,\r\nJai,East,-,D")
@@ -26,6 +30,23 @@ test "a mistake is refused, and its line is named" {
   expect complaint("N,C,1\nJai,,A\nUma,,A") == "Line 2: expected the key, in a row named Key."
   expect complaint("N;C;1\nKey;;A\nUma;;A").starts_with("Line 1: expected a name, a class")
   expect complaint("{top}\"Uma").starts_with("This isn't a CSV file")
+}
+
+test "a blank keeps its column, and a student who left everything blank is kept" {
+  blank = each("", "-", " ", "\"\"", "\u{a0}", " - ")
+  exam = read_exam("{top}Uma,,{blank},b\nJai,,a,{blank}\nKim,,{blank},{blank}")
+  expect exam.students.map(student => student.answers)
+    == [[:blank, :chose(:b)], [:chose(:a), :blank], [:blank, :blank]]
+}
+
+test "a cell that's unclear is refused, and never taken for a blank or a letter" {
+  cell = each("AB", "A-", "--", "0", "?", "N/A", "blank", "\"A,B\"", "\u{410}")
+  expect complaint("{top}Uma,East,{cell},B") == "Line 3: question 1 should be A, B, C, D or empty."
+}
+
+test "a paper can have 300 questions, and no more" {
+  expect read_exam(paper_of(300)).questions.size == 300
+  expect complaint(paper_of(301)).starts_with("Line 1: expected a name, a class and 1 to 300")
 }
 
 test "what's written reads back" (sheets: List<(Answer, Answer)>) {
