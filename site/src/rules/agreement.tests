@@ -1,0 +1,154 @@
+// Compares the rules with the plain model, on generated exams and corrections.
+import ./analysis { analyze, curves }
+import ./choosers { classes, other_misses }
+import ./decisions { Correction, Decisions }
+import ./marking { Answer, Choice, Ruling, Scheme, Tally }
+import ./model { Marking, Model, Sheet }
+import ./rank_rows { rows_between }
+import ./scoring { Marked }
+import ./sheets_csv { read_exam }
+
+type Place = Int where 0 <= it < 3
+type Class = east | west | north
+type Sheets = List<(Class, [Answer; 3])> where 1 <= it.size <= 12
+type Step = correct(Place, Choice, Choice?, Bool) | undo(Place) | undo_all | mark_by(Scheme)
+type Steps = List<Step> where it.size <= 8
+
+const answers: List<Answer> = [:chose(:a), :chose(:b), :chose(:c), :chose(:d), :blank]
+
+fn letter(answer: Answer) -> Text {
+  if answer is :chose(choice) { choice.name.upper_ascii() } else { "-" }
+}
+
+fn cells(letters: Str) -> Text {
+  List.filled_by(letters.size, at => ",{letters[at..at + 1]}").join("")
+}
+
+fn take_step(step: Step, edit decided: Decisions, edit model: Model) {
+  match step {
+    :correct(question, main, extra, is_dropped) => {
+      accepted: List<Choice> = if extra is some(choice) { [main, choice] } else { [main] }
+      decided = decided.corrected(Correction { question, ruling: Ruling { accepted, is_dropped } })
+      letters = accepted.map(choice => letter(:chose(choice))).join("")
+      model.piles[question].push(Marking { letters, is_dropped })
+    }
+    :undo(question) => {
+      decided = decided.undone(question)
+      model.undo(question)
+    }
+    :undo_all => {
+      decided = decided.as_printed()
+      model.undo_all()
+    }
+    :mark_by(scheme) => {
+      decided.scheme = scheme
+      (model.reward, model.penalty) = match scheme {
+        :plain => (1, 0)
+        :four_minus_one => (4, 1)
+        :three_minus_one => (3, 1)
+      }
+    }
+  }
+}
+
+fn counts_in(tally: Tally) -> (Int, Int, Int) { (tally.right, tally.wrong, tally.blank) }
+
+// The two work out their fractions in different orders, so they can differ by a rounding.
+fn is_close(found: F64?, expected: F64?) -> Bool {
+  (some(one), some(other)) = (found, expected) else return found is none and expected is none
+  (one - other).abs() < 1e-12
+}
+
+fn expect_ranks(before: Marked, after: Marked, was: Model, model: Model) {
+  rows = rows_between(before, after, false)
+  expect rows.map(row => (row.old_total, row.old_rank, row.total, row.rank))
+    == model.students().map(at => (was.total(at), was.rank(at), model.total(at), model.rank(at)))
+  expect rows.map(row => (row.right, row.wrong, row.blank))
+    == model.students().map(at => model.counts(model.counted().map(question => (at, question))))
+}
+
+fn expect_evidence(marked: Marked, model: Model, question: Place) {
+  (analysis, lines) = (analyze(marked, question), curves(marked, question))
+  expect counts_in(analysis.tally) == model.counts(model.students().map(at => (at, Int(question))))
+  expect is_close(analysis.separation, model.separation(question))
+
+  fifths = List.filled_by(5, fifth => model.in_fifth(fifth, question))
+  for at, answer in answers {
+    gave_it =
+      model.students().map(student => Int(model.answer(student, question) == letter(answer)))
+    expect analysis.answers[at].answer == answer and lines[at].answer == answer
+    expect analysis.answers[at].share.part == gave_it.sum()
+    expect is_close(analysis.answers[at].pull, model.against_ability(gave_it, question))
+    expect lines[at].shares.map(share => (Int(share.part), Int(share.whole))) == fifths.map(
+      fifth => (Int(model.who_gave(fifth, question, letter(answer)).size), Int(fifth.size))
+    )
+  }
+}
+
+fn expect_misses(marked: Marked, model: Model, question: Place, answer: Answer) {
+  group = model.who_gave(model.students(), question, letter(answer))
+  misses = other_misses(marked, question, answer)
+  expect misses.map(miss => Int(miss.question)).sorted() == model.counted()
+    .filter(other => other != question and group.any(at => not model.is_right(at, other)))
+
+  for at, miss in misses {
+    expect counts_in(miss.tally)
+      == model.counts(group.map(student => (student, Int(miss.question))))
+    expect is_close(miss.expected, model.usual_misses(group, question, miss.question))
+
+    wrong = group.filter(student => not model.is_right(student, miss.question))
+    votes = ["A", "B", "C", "D"].map(option => model.who_gave(wrong, miss.question, option).size)
+    if miss.favorite is some((choice, count)) {
+      expect count > 0 and count == votes.max() and count == votes[Int(choice)]
+    } else {
+      expect votes.max() == 0
+    }
+
+    for later in misses[at + 1..] {
+      expect F64(miss.count()) - miss.expected >= F64(later.count()) - later.expected
+    }
+  }
+}
+
+fn expect_classes(marked: Marked, model: Model, question: Place, answer: Answer) {
+  found = classes(marked.exam, question, answer)
+  expect found.map(class => class.class_name).sorted()
+    == Set.of(model.sheets.map(sheet => sheet.class_name)).keys().sorted()
+
+  for class in found {
+    members = model.students().filter(at => model.sheets[at].class_name == class.class_name)
+    names = model.who_gave(members, question, letter(answer)).map(at => model.sheets[at].name)
+    expect (class.names, class.share.part, class.share.whole)
+      == (names.sorted(), names.size, members.size)
+  }
+}
+
+test "from a file to its figures, the rules agree with a plain model" (
+  keys: [Choice; 3],
+  given: Sheets,
+  steps: Steps,
+  question: Place,
+  answer: Answer,
+) {
+  printed_keys = keys.map(key => letter(:chose(key))).join("")
+  sheets = List.filled_by(given.size, at => Sheet {
+    name: "S{at}",
+    class_name: given[at].0.name,
+    answers: given[at].1.map(letter).join(""),
+  })
+
+  lines = sheets.map(sheet => "{sheet.name},{sheet.class_name}{cells(sheet.answers)}")
+  exam = read_exam("Name,Class,1,2,3\nKey,{cells(printed_keys)}\n{lines.join("\n")}")
+
+  var decided = Decisions {}, model = Model(printed_keys, sheets)
+  for step in steps {
+    (before, was) = (decided.mark(exam), copy model)
+    take_step(step, edit decided, edit model)
+    expect_ranks(before, decided.mark(exam), was, model)
+  }
+
+  marked = decided.mark(exam)
+  expect_evidence(marked, model, question)
+  expect_misses(marked, model, question, answer)
+  expect_classes(marked, model, question, answer)
+}

@@ -1,0 +1,120 @@
+// A slow, plain version of the rules, written from the spec, for tests to compare with. It shares
+// no code with them. An answer is a letter, or "-" for a blank.
+
+pub data Sheet { name: Text, class_name: Text, answers: Text }
+
+// A way of marking one question: the letters that earn its marks, with the main key first.
+pub data Marking { letters: Text, is_dropped: Bool = false }
+
+pub data Model {
+  sheets: List<Sheet>,
+
+  // Each question has a pile of markings, with the printed key at the bottom.
+  piles: List<List<Marking>>,
+  reward: Int = 4,
+  penalty: Int = 1,
+}
+
+pub fn Model.new(printed_keys: Str, sheets: List<Sheet>) -> Model {
+  Model {
+    sheets,
+    piles: List.filled_by(printed_keys.size, at => [Marking { letters: printed_keys[at..at + 1] }]),
+  }
+}
+
+pub fn Model.students(self) -> List<Int> { List.filled_by(@sheets.size, at => at) }
+
+pub fn Model.questions(self) -> List<Int> { List.filled_by(@piles.size, at => at) }
+
+pub fn Model.marking(self, question: Int) -> Marking {
+  @piles[question].last() else panic("the printed key is never taken off")
+}
+
+pub fn Model.undo(edit self, question: Int) {
+  if @piles[question].size > 1 { _ = @piles[question].pop() }
+}
+
+pub fn Model.undo_all(edit self) {
+  for edit pile in @piles { pile.truncate(1) }
+}
+
+pub fn Model.answer(self, student: Int, question: Int) -> Text {
+  @sheets[student].answers[question..question + 1]
+}
+
+pub fn Model.is_right(self, student: Int, question: Int) -> Bool {
+  @marking(question).letters.contains(@answer(student, question))
+}
+
+// What an answer is worth, supposing that its question counts.
+pub fn Model.worth(self, student: Int, question: Int) -> Int {
+  if @answer(student, question) == "-" { return 0 }
+  if @is_right(student, question) { @reward } else { -@penalty }
+}
+
+pub fn Model.counted(self) -> List<Int> {
+  @questions().filter(question => not @marking(question).is_dropped)
+}
+
+pub fn Model.total(self, student: Int) -> Int {
+  @counted().sum(question => @worth(student, question))
+}
+
+pub fn Model.rank(self, student: Int) -> Int {
+  1 + @students().count(other => @total(other) > @total(student))
+}
+
+// Adds up the other questions, where the rules subtract this one from the total.
+pub fn Model.ability(self, student: Int, left_out: Int) -> Int {
+  @counted().filter(question => question != left_out).sum(question => @worth(student, question))
+}
+
+// Starts at the strongest fifth, and steps down for each fifth of the students that's ahead.
+pub fn Model.fifth(self, student: Int, left_out: Int) -> Int {
+  ahead = @students().count(other => @ability(other, left_out) > @ability(student, left_out))
+  4 - [1, 2, 3, 4].count(fifths => 5 * ahead >= fifths * @sheets.size)
+}
+
+pub fn Model.in_fifth(self, fifth: Int, left_out: Int) -> List<Int> {
+  @students().filter(student => @fifth(student, left_out) == fifth)
+}
+
+pub fn Model.who_gave(self, students: [Int], question: Int, answer: Str) -> List<Int> {
+  students.filter(student => @answer(student, question) == answer)
+}
+
+// Returns how many of these answers, each a student and a question, are right, wrong and blank.
+pub fn Model.counts(self, answers: [(Int, Int)]) -> (Int, Int, Int) {
+  (
+    answers.count(((student, question)) => @is_right(student, question)),
+    answers.count(
+      ((student, question)) => @answer(student, question) != "-" and not @is_right(student, question)
+    ),
+    answers.count(((student, question)) => @answer(student, question) == "-"),
+  )
+}
+
+// Returns how many of these students would miss `other`, if each did as their fifth does.
+pub fn Model.usual_misses(self, students: [Int], left_out: Int, other: Int) -> F64 {
+  students.sum(student => {
+    peers = @in_fifth(@fifth(student, left_out), left_out)
+    F64(peers.count(peer => not @is_right(peer, other))) / F64(peers.size)
+  })
+}
+
+// The textbook's correlation, by distances from the mean, between `values` and ability.
+pub fn Model.against_ability(self, values: [Int], left_out: Int) -> F64? {
+  abilities = @students().map(student => @ability(student, left_out))
+  if values.min() == values.max() or abilities.min() == abilities.max() { return none }
+  (xs, ys) = (from_mean(values), from_mean(abilities))
+  @students().sum(at => xs[at] * ys[at]) / xs.sum(x => x * x).sqrt() / ys.sum(y => y * y).sqrt()
+}
+
+pub fn Model.separation(self, question: Int) -> F64? {
+  @against_ability(@students().map(student => @worth(student, question)), question)
+}
+
+fn from_mean(values: [Int]) -> List<F64> {
+  mean = F64(values.sum()) / F64(values.size)
+  values.map(value => F64(value) - mean)
+}
