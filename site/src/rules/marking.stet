@@ -43,11 +43,22 @@ pub fn Ruling.outcome(self, answer: Answer) -> Outcome {
 
 // Adds an option to the key, or takes it off again. The first option always stays.
 pub fn Ruling.toggling(self, extra: Choice) -> Ruling {
+  claim result.accepted[0] == @accepted[0]
+  claim if extra != @accepted[0] { result.accepted.has(extra) != @accepted.has(extra) }
+  claim every other: Choice { other == extra or result.accepted.has(other) == @accepted.has(other) }
+
   if not @accepted.has(extra) { return Ruling { accepted: @accepted + [extra] } }
   Ruling { accepted: [@accepted[0]] + @accepted[1..].filter(choice => choice != extra) }
 }
 
 pub fn Ruling.is_same_as(self, other: Ruling) -> Bool {
+  // A correction is only ignored as the same if it would change nobody's marks.
+  claim if result {
+    every answer: Answer {
+      every scheme: Scheme { marks(answer, self, scheme) == marks(answer, other, scheme) }
+    }
+  }
+
   @is_dropped == other.is_dropped
     and Choice.all.all(choice => @accepted.has(choice) == other.accepted.has(choice))
 }

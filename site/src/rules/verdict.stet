@@ -45,6 +45,15 @@ fn key_attracts_strong(analysis: Analysis) -> Bool {
 }
 
 pub fn verdict_on(analysis: Analysis) -> Verdict {
+  claim (result == :dropped) == analysis.ruling.is_dropped
+
+  // The page never urges a teacher to accept an option that's accepted already, or that nobody
+  // chose.
+  claim if result is :wrong_key(choice) | :second_answer(choice) {
+    not analysis.ruling.accepted.has(choice)
+      and analysis.answers.any(option => option.answer == :chose(choice) and option.share.part > 0)
+  }
+
   if analysis.ruling.is_dropped { return :dropped }
   if rival(analysis) is some(choice) {
     return if key_attracts_strong(analysis) { :second_answer(choice) } else { :wrong_key(choice) }

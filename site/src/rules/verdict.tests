@@ -1,5 +1,6 @@
-import ./analysis { analyze }
+import ./analysis { Popularity, Share, analyze }
 import ./fixtures { marked_of }
+import ./marking { Tally }
 
 // Judges a question from its answers, which are given from the weakest student to the strongest.
 fn verdict_for(answers: Str) -> Verdict {
@@ -21,3 +22,46 @@ expect verdict_for("BBBBBBBBBB") == :unmeasured
 
 // The strongest student's slip doesn't make a rival of an option that so few chose.
 expect verdict_for("BCBCBCBCAAAAAAAAAAAD") == :sound
+
+// The figures of a question that's keyed A, for 100 students. Whoever's wrong chose B.
+fn figures(
+  right: Size,
+  blank: Size,
+  separation: F64 = 0.0,
+  pull_of_a: F64 = 0.0,
+  pull_of_b: F64 = 0.0,
+) -> Analysis {
+  wrong = 100 - right - blank
+  Analysis {
+    question: 0,
+    ruling: Ruling { accepted: [:a] },
+    tally: Tally { right, wrong, blank },
+    separation,
+    answers: [
+      Popularity { answer: :chose(:a), share: Share { part: right, whole: 100 }, pull: pull_of_a },
+      Popularity { answer: :chose(:b), share: Share { part: wrong, whole: 100 }, pull: pull_of_b },
+      Popularity { answer: :blank, share: Share { part: blank, whole: 100 }, pull: 0.9 },
+    ],
+  }
+}
+
+test "a rival needs a tenth of the students, and a pull above 0.1" {
+  expect verdict_on(figures(50, 40, pull_of_b: 0.101)) == :wrong_key(:b)
+  expect verdict_on(figures(51, 40, pull_of_b: 0.101)) == :confusing
+  expect verdict_on(figures(50, 40, pull_of_b: 0.1)) == :confusing
+  expect verdict_on(figures(50, 40, pull_of_a: 0.001, pull_of_b: 0.101)) == :second_answer(:b)
+}
+
+test "a separation of 0.2 is sound, unless the key has a rival" {
+  expect verdict_on(figures(50, 0, separation: 0.2)) == :sound
+  expect verdict_on(figures(50, 0, separation: 0.199)) == :confusing
+  expect verdict_on(figures(50, 0, separation: 0.5, pull_of_a: 0.5, pull_of_b: 0.2))
+    == :second_answer(:b)
+}
+
+test "very easy takes nine tenths right, and mostly blank takes over half, not counting the wrong" {
+  expect verdict_on(figures(90, 0)) == :too_easy
+  expect verdict_on(figures(89, 0)) == :confusing
+  expect verdict_on(figures(0, 51)) == :skipped
+  expect verdict_on(figures(0, 50)) == :confusing
+}

@@ -13,3 +13,19 @@ test "a student's sheet shows where their marks changed" with test_tabs {
   tab.press("escape")
   expect tab.count(css("dialog")) == 0 and tab.is_visible("Apply")
 }
+
+test "a sheet shows a blank apart from a wrong answer, even when neither costs anything"
+    with test_tabs {
+  tab = open_quiz()
+  tab.type("Marking", "+1 right, no penalty")
+  tab.click("Rank list")
+  tab.click("Ben")
+  expect tab.texts(css("dialog .marks")) == ["0", "1", "1", "0"]
+  for (position, tone, label) in [
+    (1, "danger", "C, key A"),
+    (2, "success", "B, key B"),
+    (4, "quiet", "Blank, key D"),
+  ] {
+    expect tab.attribute(css("dialog li:nth-child({position}) .{tone}"), "aria-label") == label
+  }
+}
