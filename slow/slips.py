@@ -1,0 +1,111 @@
+#!/usr/bin/env python3
+"""Plants slips in a copy of the project, one at a time, and says what catches each.
+
+It takes about ten minutes. To try only some, give words from their names.
+"""
+import pathlib
+import re
+import subprocess
+import sys
+import tempfile
+
+# Each slip has a name, a file in site/src, the text that's there, and what replaces it.
+# These four got past the tests when the page was first built, so a test has to catch them.
+FIRST_FOUR = [
+    ("a dropped question loses its separation", "rules/analysis.stet",
+     "Ruling { ..ruling, is_dropped: false }", "copy ruling"),
+    ("an option that few chose is a rival", "rules/verdict.stet",
+     "const rival_share = 0.1", "const rival_share = 0.0"),
+    ("those who leave the top ten are counted as entering", "views/rank_changes.stet",
+     "move.after.rank <= top < move.before.rank", "move.before.rank <= top < move.after.rank"),
+    ("the curves are drawn from strong to weak", "charts/popularity.stet",
+     "Point { x: x.at(F64(band))", "Point { x: x.at(F64(band_count - 1 - band))"),
+]
+
+OTHERS = [
+    ("separation goes by totals", "rules/analysis.stet",
+     "separation: correlation(earned, ability)", "separation: correlation(earned, marked.totals)"),
+    ("pull goes by totals", "rules/analysis.stet",
+     "popularity(answer, given, ability)", "popularity(answer, given, marked.totals)"),
+    ("the curves go by totals", "rules/analysis.stet",
+     "in bands(marked.rest_scores(question))", "in bands(marked.totals)"),
+    ("the usual misses go by totals", "rules/choosers.stet",
+     "ability = bands(marked.rest_scores(question))", "ability = bands(marked.totals)"),
+    ("a blank isn't a usual miss", "rules/choosers.stet",
+     "ruling.outcome(given) != :right", "ruling.outcome(given) == :wrong"),
+    ("the favorite wrong option is the rarest", "rules/choosers.stet", ".max_by(", ".min_by("),
+    ("the curves ignore corrections", "views/question_card.stet",
+     "curves(session.marked,", "curves(session.decided.as_printed().mark(session.exam),"),
+    ("the misses ignore corrections", "views/choosers_card.stet",
+     "other_misses(session.marked,", "other_misses(session.decided.as_printed().mark(session.exam),"),
+    ("everyone is in one fifth", "rules/ranking.stet",
+     "(rank - 1) * band_count / scores.size", "(rank - 1) / scores.size"),
+    ("the fifths run backward", "rules/ranking.stet",
+     "Band(band_count - 1 - (rank - 1)", "Band((rank - 1)"),
+    ("a row's wrong count takes in blanks", "rules/rank_rows.stet",
+     "wrong: counts.wrong,", "wrong: counts.wrong + counts.blank,"),
+    ("wrong answers count toward mostly blank", "rules/verdict.stet",
+     "share_of(analysis.tally.blank)", "share_of(analysis.tally.blank + analysis.tally.wrong / 4)"),
+    ("a sheet draws a blank as wrong", "views/answer_sheet.stet",
+     ':blank => "quiet"', ':blank => "danger"'),
+    ("an unclear cell is read as a blank", "rules/sheets_csv.stet",
+     'if cell is "" | "-" {', 'if cell is "" | "-" | "x" {'),
+    ("Undo all resets the marking", "rules/decisions.stet",
+     "Decisions { scheme: @scheme }", "Decisions {}"),
+    ("Undo all doesn't wait for a yes", "views/correction_log.stet",
+     "if is_sure {", "if is_sure or session.decided.corrections.size == 1 {"),
+    ("a change of marking loses the corrections", "session.stet",
+     "it.decided.scheme = scheme", "it.decided = Decisions { scheme }"),
+    ("a preview forgets earlier corrections", "focus.stet",
+     "session.decided.corrected(correction)", "session.decided.as_printed().corrected(correction)"),
+    ("a preview is compared with the printed key", "views/correction_card.stet",
+     "before={session.marked}", "before={session.decided.as_printed().mark(session.exam)}"),
+    ("Apply corrects another question", "focus.stet",
+     "session.correct(correction)", "session.correct(Correction { ..correction, question: 0 })"),
+]
+
+
+def stet(command, folder):
+    """Returns the verdict if the command fails, and None if it passes."""
+    run = subprocess.run(["stet", command], cwd=folder, capture_output=True, text=True)
+    if run.returncode == 0:
+        return None
+    return re.findall(rf"^{command}: .*", run.stdout + run.stderr, re.MULTILINE)[-1]
+
+
+def first_failure(commands, folder):
+    return next(filter(None, (stet(command, folder) for command in commands)), None)
+
+
+def main():
+    project = pathlib.Path(__file__).resolve().parent.parent
+    names = subprocess.check_output(["git", "ls-files"], cwd=project, text=True).splitlines()
+    slips = [(slip, ["test"]) for slip in FIRST_FOUR] + [(slip, ["prove", "test"]) for slip in OTHERS]
+    uncaught = 0
+    with tempfile.TemporaryDirectory() as folder:
+        for name in names:
+            copied = pathlib.Path(folder, name)
+            copied.parent.mkdir(parents=True, exist_ok=True)
+            copied.write_bytes((project / name).read_bytes())
+
+        if failure := first_failure(["prove", "test"], folder):
+            sys.exit(f"It fails with no slip. {failure}")
+
+        for (name, file, right, wrong), commands in slips:
+            if sys.argv[1:] and not any(word in name for word in sys.argv[1:]):
+                continue
+            path = pathlib.Path(folder, "site/src", file)
+            source = path.read_text()
+            path.write_text(source.replace(right, wrong))
+            if source.count(right) != 1 or stet("check", folder):
+                sys.exit(f"This slip no longer fits the code: {name}")
+
+            failure = first_failure(commands, folder)
+            uncaught += failure is None
+            print(f"{name}\n  {failure or 'NOT CAUGHT'}", flush=True)
+            path.write_text(source)
+
+    sys.exit(f"{uncaught} not caught." if uncaught else 0)
+
+
+main()
