@@ -185,7 +185,6 @@ fn missed_by_band(answers: [Answer], ruling: Ruling, ability: [Band]) -> List<Sh
 
   var missed = List.filled(band_count, Share { part: 0, whole: 0 })
   for student, given in answers {
-    invariant missed.size == band_count
     invariant every band, share in missed {
       share.whole == ability[..student].count_of(band)
         and share.part == range_list(0, student)

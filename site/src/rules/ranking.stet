@@ -66,8 +66,6 @@ pub proof fn bands_are_fifths(scores: [Int], band: Band) {
   spec places = ranks(scores)
   spec first = ((4 - band) * scores.size + 4) / 5 + 1
   spec next = ((5 - band) * scores.size + 4) / 5 + 1
-  prove places.all_distinct(place => place)
-  prove every place in places { 1 <= place <= scores.size }
   each_rank_is_held(places, first, next)
   prove every at, place in places { (bands(scores)[at] == band) == (first <= place < next) }
   prove bands(scores).count(found => found == band) == places.count(place => first <= place < next)
