@@ -45,7 +45,9 @@ pub fn Ruling.outcome(self, answer: Answer) -> Outcome {
 pub fn Ruling.toggling(self, extra: Choice) -> Ruling {
   claim result.accepted[0] == @accepted[0]
   claim if extra != @accepted[0] { result.accepted.has(extra) != @accepted.has(extra) }
-  claim every other: Choice { other == extra or result.accepted.has(other) == @accepted.has(other) }
+  claim every other: Choice {
+    other == extra or result.accepted.has(other) == @accepted.has(other)
+  }
 
   if not @accepted.has(extra) { return Ruling { accepted: @accepted + [extra] } }
   Ruling { accepted: [@accepted[0]] + @accepted[1..].filter(choice => choice != extra) }

@@ -88,7 +88,8 @@ pub fn Model.counts(self, answers: [(Int, Int)]) -> (Int, Int, Int) {
   (
     answers.count(((student, question)) => @is_right(student, question)),
     answers.count(
-      ((student, question)) => @answer(student, question) != "-" and not @is_right(student, question)
+      ((student, question)) => @answer(student, question) != "-"
+        and not @is_right(student, question)
     ),
     answers.count(((student, question)) => @answer(student, question) == "-"),
   )
