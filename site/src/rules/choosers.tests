@@ -9,6 +9,13 @@ test "a miss that they share comes before a question that everyone missed" {
   expect misses[1].favorite == (:d, 2)
 }
 
+test "missing a question doesn't make it usual for them to miss it" {
+  // Apart from these two questions all twenty are alike, and half of them missed the second.
+  marked = marked_of(List.filled_by(20, at => if at < 10 { "BBA" } else { "AAA" }))
+  misses = other_misses(marked, 0, :chose(:b))
+  expect misses.map(miss => (miss.count(), miss.expected, miss.stands_out)) == [(10, 5.0, true)]
+}
+
 test "a dropped question isn't missed" {
   drop = Correction { question: 1, ruling: Ruling { accepted: [:a], is_dropped: true } }
   marked = Decisions {}.corrected(drop).mark(exam_of(["BB-", "AAA"]))
