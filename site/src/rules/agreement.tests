@@ -72,7 +72,7 @@ fn expect_evidence(marked: Marked, model: Model, question: Place) {
   expect counts_in(analysis.tally) == model.counts(model.students().map(at => (at, Int(question))))
   expect is_close(analysis.separation, model.separation(question))
 
-  fifths = List.filled_by(5, fifth => model.in_fifth(fifth, question))
+  fifths = List.filled_by(5, fifth => model.in_fifth(fifth, [Int(question)]))
   for at, answer in answers {
     gave_it =
       model.students().map(student => Int(model.answer(student, question) == letter(answer)))

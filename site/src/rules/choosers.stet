@@ -110,10 +110,11 @@ pub fn other_misses(marked: Marked, question: Size, answer: Answer) -> List<Miss
       and not marked.rubric.rulings[miss.question].is_dropped
   }
 
-  // What's usual for them goes by the scores that leave this question out.
+  // What's usual for them goes by the scores that leave out this question and the one that's listed.
   spec gave_it = marked.exam.answers_to(question).map(given => given == answer)
-  spec fifths = bands(marked.rest_scores(question))
-  claim every miss in result { is_true_of(miss, marked, gave_it, fifths) }
+  claim every miss in result {
+    is_true_of(miss, marked, gave_it, bands(marked.scores_without(question, miss.question)))
+  }
 
   // Another question that counts is listed just when one of them didn't get it right.
   claim every miss in result { miss.count() > 0 }

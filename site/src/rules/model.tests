@@ -64,18 +64,18 @@ pub fn Model.rank(self, student: Int) -> Int {
   1 + @students().count(other => @total(other) > @total(student))
 }
 
-// Adds up the other questions, where the rules subtract this one from the total.
-pub fn Model.ability(self, student: Int, left_out: Int) -> Int {
-  @counted().filter(question => question != left_out).sum(question => @worth(student, question))
+// Adds up the other questions, where the rules subtract these from the total.
+pub fn Model.ability(self, student: Int, left_out: [Int]) -> Int {
+  @counted().filter(question => not left_out.has(question)).sum(question => @worth(student, question))
 }
 
 // Starts at the strongest fifth, and steps down for each fifth of the students that's ahead.
-pub fn Model.fifth(self, student: Int, left_out: Int) -> Int {
+pub fn Model.fifth(self, student: Int, left_out: [Int]) -> Int {
   ahead = @students().count(other => @ability(other, left_out) > @ability(student, left_out))
   4 - [1, 2, 3, 4].count(fifths => 5 * ahead >= fifths * @sheets.size)
 }
 
-pub fn Model.in_fifth(self, fifth: Int, left_out: Int) -> List<Int> {
+pub fn Model.in_fifth(self, fifth: Int, left_out: [Int]) -> List<Int> {
   @students().filter(student => @fifth(student, left_out) == fifth)
 }
 
@@ -95,8 +95,10 @@ pub fn Model.counts(self, answers: [(Int, Int)]) -> (Int, Int, Int) {
   )
 }
 
-// Returns how many of these students would miss `other`, if each did as their fifth does.
-pub fn Model.usual_misses(self, students: [Int], left_out: Int, other: Int) -> F64 {
+// Returns how many of these students would miss `other`, if each did as their fifth does. Neither
+// `other` nor the question that's open has a say in the fifths.
+pub fn Model.usual_misses(self, students: [Int], opened: Int, other: Int) -> F64 {
+  left_out = [opened, other]
   students.sum(student => {
     peers = @in_fifth(@fifth(student, left_out), left_out)
     F64(peers.count(peer => not @is_right(peer, other))) / F64(peers.size)
@@ -105,7 +107,7 @@ pub fn Model.usual_misses(self, students: [Int], left_out: Int, other: Int) -> F
 
 // The textbook's correlation, by distances from the mean, between `values` and ability.
 pub fn Model.against_ability(self, values: [Int], left_out: Int) -> F64? {
-  abilities = @students().map(student => @ability(student, left_out))
+  abilities = @students().map(student => @ability(student, [left_out]))
   if values.min() == values.max() or abilities.min() == abilities.max() { return none }
   (xs, ys) = (from_mean(values), from_mean(abilities))
   @students().sum(at => xs[at] * ys[at]) / xs.sum(x => x * x).sqrt() / ys.sum(y => y * y).sqrt()

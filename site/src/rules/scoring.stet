@@ -93,6 +93,19 @@ pub fn Marked.rest_scores(self, left_out: Size) -> List<Int> {
   )
 }
 
+// Returns the scores for judging one question by the answers to another, which leave out both.
+pub fn Marked.scores_without(self, one: Size, other: Size) -> List<Int> {
+  require one < @exam.questions.size and other < @exam.questions.size and one != other
+  claim result.size == @exam.students.size
+  claim every at, student in @exam.students {
+    result[at] == @rest_scores(one)[at] - @rubric.marks_for(student.answers, other)
+  }
+
+  var scores = @rest_scores(one)
+  for at, student in @exam.students { scores[at] -= @rubric.marks_for(student.answers, other) }
+  scores
+}
+
 // A question can't vouch for itself. Whatever a student put for it, and however it's keyed, the
 // score that it's judged against stays the same.
 pub proof fn question_is_left_out(one: Marked, other: Marked, left_out: Size, student: Size) {

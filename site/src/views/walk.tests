@@ -86,7 +86,7 @@ fn expect_evidence(tab: BrowserTab, model: Model, question: Int) {
   ]
 
   fifths = List
-    .filled_by(5, fifth => model.in_fifth(fifth, question))
+    .filled_by(5, fifth => model.in_fifth(fifth, [question]))
     .filter(fifth => not fifth.is_empty())
   for (line, answer) in [("a", "A"), ("blank", "-")] {
     for at, fifth in fifths {
