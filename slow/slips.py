@@ -30,7 +30,7 @@ OTHERS = [
     ("the curves go by totals", "rules/analysis.stet",
      "in bands(marked.rest_scores(question))", "in bands(marked.totals)"),
     ("the usual misses go by totals", "rules/choosers.stet",
-     "ability = bands(marked.rest_scores(question))", "ability = bands(marked.totals)"),
+     "ability = bands(marked.scores_without(question, other))", "ability = bands(marked.totals)"),
     ("a blank isn't a usual miss", "rules/choosers.stet",
      "ruling.outcome(given) != :right", "ruling.outcome(given) == :wrong"),
     ("the favorite wrong option is the rarest", "rules/choosers.stet", ".max_by(", ".min_by("),

@@ -110,7 +110,7 @@ pub fn other_misses(marked: Marked, question: Size, answer: Answer) -> List<Miss
       and not marked.rubric.rulings[miss.question].is_dropped
   }
 
-  // What's usual for them goes by the scores that leave out this question and the one that's listed.
+  // What's usual for them goes by scores that leave out both this question and the listed one.
   spec gave_it = marked.exam.answers_to(question).map(given => given == answer)
   claim every miss in result {
     is_true_of(miss, marked, gave_it, bands(marked.scores_without(question, miss.question)))
@@ -125,7 +125,6 @@ pub fn other_misses(marked: Marked, question: Size, answer: Answer) -> List<Miss
   }
 
   is_chooser = marked.exam.answers_to(question).map(given => given == answer)
-  ability = bands(marked.rest_scores(question))
 
   var misses = List<Miss>()
   for other, ruling in marked.rubric.rulings {
@@ -136,6 +135,7 @@ pub fn other_misses(marked: Marked, question: Size, answer: Answer) -> List<Miss
     }
 
     if other == question or ruling.is_dropped { continue }
+    ability = bands(marked.scores_without(question, other))
     miss = miss_on(marked, other, is_chooser, ability)
     if miss.count() > 0 { misses.push(miss) }
   }

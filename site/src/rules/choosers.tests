@@ -2,8 +2,8 @@ import ./decisions { Correction, Decisions }
 import ./fixtures { exam_of, marked_of }
 
 test "a miss that they share comes before a question that everyone missed" {
-  // All four have the same marks on the rest, so they're in one band.
-  misses = other_misses(marked_of(["BDCA", "BD-A", "ADAB", "ADAB"], scheme: :plain), 0, :chose(:b))
+  // Apart from the first question and the third, all four have the same marks.
+  misses = other_misses(marked_of(["BDCA", "BD-A", "ADAA", "ADAA"], scheme: :plain), 0, :chose(:b))
   expect misses.map(miss => (miss.question, miss.expected)) == [(2, 1.0), (1, 2.0)]
   expect misses[0].tally == Tally { right: 0, wrong: 1, blank: 1 }
   expect misses[1].favorite == (:d, 2)

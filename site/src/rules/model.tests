@@ -66,7 +66,9 @@ pub fn Model.rank(self, student: Int) -> Int {
 
 // Adds up the other questions, where the rules subtract these from the total.
 pub fn Model.ability(self, student: Int, left_out: [Int]) -> Int {
-  @counted().filter(question => not left_out.has(question)).sum(question => @worth(student, question))
+  @counted()
+    .filter(question => not left_out.has(question))
+    .sum(question => @worth(student, question))
 }
 
 // Starts at the strongest fifth, and steps down for each fifth of the students that's ahead.

@@ -9,10 +9,10 @@ test "a wrong option shows its students' classes and their other misses" {
   expect tab.is_visible("The 3 students who chose B")
   expect tab.texts(css(".classes .title")) == ["West", "East"]
   expect tab.texts(css(".classes .entry .note")) == ["2 of 6", "1 of 4"]
-  expect tab.texts(css(".misses .title")) == ["Q2", "Q3", "Q4"]
+  expect tab.texts(css(".misses .title")) == ["Q3", "Q2", "Q4"]
   expect tab.texts(css(".misses .entry .note")) == [
-    "2 missed it, against a usual 2: 1 blank, 1 wrong (1 chose C)",
     "3 missed it, against a usual 3: 0 blank, 3 wrong (3 chose A)",
+    "2 missed it, against a usual 2: 1 blank, 1 wrong (1 chose C)",
     "3 missed it, against a usual 3: 1 blank, 2 wrong (2 chose A)",
   ]
   tab.click("Their names")
@@ -24,9 +24,9 @@ test "the bars are as long as their counts" {
   tab.click(css(".option.answer-c"))
   for (bar, style) in [
     (".classes .entry:first-of-type .wrong", "width: 75%;"),
-    (".misses .entry:last-of-type .wrong", "width: 25%;"),
-    (".misses .entry:last-of-type .blank", "width: 50%;"),
-    (".misses .entry:last-of-type .usual", "left: 75%;"),
+    (".misses .entry:first-of-type .wrong", "width: 25%;"),
+    (".misses .entry:first-of-type .blank", "width: 50%;"),
+    (".misses .entry:first-of-type .usual", "left: 75%;"),
   ] {
     expect tab.attribute(css(bar), "style") == style
   }
