@@ -31,6 +31,13 @@ test "the page opens on the worst question, and the arrows wrap round the paper"
   expect tab.is_visible("Question 1 · Physics")
 }
 
+test "a wrong key is exposed on a question that nearly everyone can do" {
+  tab = open_tab("/")
+  for button in ["Q1: Very easy", "Key A", "Apply"] { tab.click(button) }
+  expect tab.texts(css(".verdict b, #correction header button"))
+    == ["Wrong key?", "Preview: Rekey to B"]
+}
+
 test "on a phone nothing spills sideways, and what's opened comes into view" {
   tab = open_tab("/")
   tab.resize(360, 740)
