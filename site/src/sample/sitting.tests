@@ -1,6 +1,6 @@
 import ../rules/analysis { analyze }
-import ../rules/decisions { Decisions }
-import ../rules/marking { Scheme }
+import ../rules/decisions { Correction, Decisions }
+import ../rules/marking { Choice, Ruling, Scheme }
 import ../rules/verdict { Verdict, verdict_on }
 
 test "every planted flaw is found, and no sound question is accused" {
@@ -15,6 +15,20 @@ test "every planted flaw is found, and no sound question is accused" {
     }
 
     expect (question, verdict_on(analyze(marked, question))) == (question, expected)
+  }
+}
+
+test "whichever good question is miskeyed, and to whatever, the true answer is suggested" {
+  exam = made_up_exam(seed: each(1, 2, 3, 4))
+  printed = Decisions { scheme: Scheme.all[each(0..3)] }
+  for question, item in paper.items() {
+    if item.flaw is not :flawless | :trap(_, _) { continue }
+    truth = item.question.printed_key
+    for mistake in Choice.all.filter(choice => choice != truth) {
+      miskey = Correction { question, ruling: Ruling { accepted: [mistake] } }
+      found = verdict_on(analyze(printed.corrected(miskey).mark(exam), question))
+      expect found == :wrong_key(truth) or found == :second_answer(truth)
+    }
   }
 }
 
