@@ -36,6 +36,19 @@ fn rival(analysis: Analysis) -> Choice? {
   best
 }
 
+// Returns the wrong option that nearly everyone chose, if there is one. It can't be found by its
+// pull, since the weak choose it as well as the strong.
+fn consensus(analysis: Analysis) -> Choice? {
+  for option in analysis.answers {
+    :chose(choice) = option.answer else continue
+    if not analysis.ruling.accepted.has(choice) and option.share.fraction() >= easy_share {
+      return choice
+    }
+  }
+
+  none
+}
+
 fn key_attracts_strong(analysis: Analysis) -> Bool {
   analysis.answers.any(
     option => analysis.ruling.outcome(option.answer) == :right
@@ -60,6 +73,7 @@ pub fn verdict_on(analysis: Analysis) -> Verdict {
   }
 
   if analysis.separation is some(separation) and separation >= sound_separation { return :sound }
+  if consensus(analysis) is some(choice) { return :wrong_key(choice) }
   if analysis.share_right().fraction() >= easy_share { return :too_easy }
   if analysis.share_of(analysis.tally.blank).fraction() > skipped_share { return :skipped }
   if analysis.separation is none { :unmeasured } else { :confusing }

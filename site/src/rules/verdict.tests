@@ -18,7 +18,8 @@ expect verdict_for("CDCDABBAAB") == :second_answer(:b)
 expect verdict_for("ABCD--DCBA") == :confusing
 expect verdict_for("-A-B--B-A-") == :skipped
 expect verdict_for("AAAAAAAAAA") == :too_easy
-expect verdict_for("BBBBBBBBBB") == :unmeasured
+expect verdict_for("BBBBBBBBBB") == :wrong_key(:b)
+expect verdict_for("BCCBDDBCCB") == :unmeasured
 
 // The strongest student's slip doesn't make a rival of an option that so few chose.
 expect verdict_for("BCBCBCBCAAAAAAAAAAAD") == :sound
@@ -57,6 +58,12 @@ test "a separation of 0.2 is sound, unless the key has a rival" {
   expect verdict_on(figures(50, 0, separation: 0.199)) == :confusing
   expect verdict_on(figures(50, 0, separation: 0.5, pull_of_a: 0.5, pull_of_b: 0.2))
     == :second_answer(:b)
+}
+
+test "a wrong option that nine tenths chose doubts the key, unless the question is sound" {
+  expect verdict_on(figures(10, 0)) == :wrong_key(:b)
+  expect verdict_on(figures(11, 0)) == :confusing
+  expect verdict_on(figures(10, 0, separation: 0.2)) == :sound
 }
 
 test "very easy takes nine tenths right, and mostly blank takes over half, not counting the wrong" {
