@@ -1,5 +1,5 @@
 import test_tabs { css, open_tab, role }
-import ./quiz { drop_sheets, open_quiz }
+import ./quiz { drop_sheets, open_quiz, quiz }
 
 with test_tabs
 
@@ -40,9 +40,19 @@ test "one student and one question leave nothing to plot, and the page says so" 
   expect tab.texts(css(".verdict b")) == ["Can't be judged"]
 }
 
-test "damaged saved sheets give way to the made-up exam" {
+test "saved work that can't be read gives way to the made-up exam, and the page says so" {
+  damaged = each(
+    `{"sheets":{"name":"x.csv","text":"x"}}`,
+    `{"decided":{"corrections":[{"question":0,"ruling":{"accepted":[]}}]}}`,
+    `{"decided":{"scheme":"five_minus_two"}}`,
+    `{"decided":`,
+  )
   tab = open_tab("/")
-  tab.store(:local, "questions-that-misfire", `{"sheets":{"name":"x.csv","text":"x"}}`)
+  tab.store(:local, "questions-that-misfire", damaged)
   tab.reload()
   expect tab.has_text(css(".exam-summary"), "600 students")
+  expect tab.texts(role(:alert))
+    == ["The work that was saved in this browser can't be read, so this is the made-up exam."]
+  drop_sheets(tab, quiz)
+  expect tab.texts(role(:alert)) == []
 }
