@@ -17,6 +17,7 @@ Saved is Json
 
 live saved = storage.slot("questions-that-misfire", Saved {}, from_text: read_saved)
 
+pub live is_unreadable = @saved.is_unreadable
 pub live sheets = @saved.value.sheets
 pub live decided = @saved.value.decided
 pub live exam = exam_in(@sheets) else panic("sheets are checked as they're saved and loaded")

@@ -36,5 +36,10 @@ pub view Masthead() {
       <button on.click={@is_opening = true}><Icon name={icons.folder_open}/>"Open sheets"</button>
     </div>
   </header>
+  if session.is_unreadable {
+    <p class="alert warning" role="alert">
+      "The work that was saved in this browser can't be read, so this is the made-up exam."
+    </p>
+  }
   if @is_opening { <SheetsDialog on.close={@is_opening = false}/> }
 }
