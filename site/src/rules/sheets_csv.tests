@@ -32,6 +32,15 @@ test "a mistake is refused, and its line is named" {
   expect complaint("{top}\"Uma").starts_with("This isn't a CSV file")
 }
 
+test "a file with no column for the class is refused, and doesn't lose its first question" {
+  expect complaint("Name,Q1,Q2\nKey,B,C\nUma,B,\nJai,A,C")
+    == "Line 2: the key should start in the third column, since the second is for the class."
+}
+
+test "a second key is refused, and isn't ranked as a student" {
+  expect complaint("{top}Uma,East,A,C\nKEY,,A,B\nJai,West,A,") == "Line 4: there's a key already."
+}
+
 test "a blank keeps its column, and a student who left everything blank is kept" {
   blank = each("", "-", " ", "\"\"", "\u{a0}", " - ")
   exam = read_exam("{top}Uma,,{blank},b\nJai,,a,{blank}\nKim,,{blank},{blank}")
