@@ -39,8 +39,21 @@ spec fn is_read_from(exam: Exam, rows: [Row]) -> Bool {
     }
 }
 
+spec fn is_letter(cell: Str) -> Bool {
+  any choice: Choice { spells(cell, :chose(choice)) }
+}
+
 pub fn read_exam(text: Str) -> Exam {
   claim if succeeds { is_read_from(result, filled_rows(text)) }
+
+  // However the file is laid out, no question that has a key goes unmarked, and no key is ranked.
+  claim if succeeds {
+    filled_rows(text)[1].cells.count(is_letter) == result.questions.size
+  }
+
+  claim if succeeds {
+    result.students.all(student => student.name.lower_ascii() != "key")
+  }
 
   rows = filled_rows(text) catch e { fail Unreadable { reason: "This isn't a CSV file: {e}" } }
   if rows.size < 3 {
