@@ -94,8 +94,15 @@ fn read_key(row: Row) -> List<Question> {
     holds(row, result.map(question => Answer.chose(question.printed_key)))
   }
 
+  claim if succeeds { row.cells.count(is_letter) == result.size }
+
   if row.cells[0].lower_ascii() != "key" {
     fail row.problem("expected the key, in a row named Key.")
+  }
+
+  // A letter here means that the file has no column for the class.
+  if read_answer(row.cells[1]) is some(:chose(_)) {
+    fail row.problem("the key should start in the third column, since the second is for the class.")
   }
 
   var questions = List<Question>()
@@ -110,8 +117,10 @@ fn read_key(row: Row) -> List<Question> {
 fn read_student(row: Row) -> Student {
   require row.cells.size >= first_answer
   claim if succeeds { holds(row, result.answers) and result.name == row.cells[0] }
+  claim if succeeds { result.name.lower_ascii() != "key" }
 
   if row.cells[0].is_empty() { fail row.problem("the student has no name.") }
+  if row.cells[0].lower_ascii() == "key" { fail row.problem("there's a key already.") }
   class_name: Text = if row.cells[1].is_empty() { "No class" } else { row.cells[1] }
   Student { name: row.cells[0], class_name, answers: read_answers(row) }
 }
