@@ -1,4 +1,4 @@
-import test_tabs { css, open_tab }
+import test_tabs { BrowserTab, css, open_tab }
 import ./views/quiz { drop_sheets, open_quiz, quiz }
 
 with test_tabs
@@ -23,5 +23,35 @@ test "a yes to Undo all doesn't reach an exam that was opened after the question
   drop_sheets(other, quiz.replace("Ada", "Amy"))
   for button in ["Key B", "Apply"] { other.click(button) }
   tab.click("Undo them")
+  expect tab.texts(css(".log small")) == ["Rekey to B"]
+}
+
+// Every way that a teacher can change what's saved.
+type Step = correct | undo | undo_from_log | undo_all | mark_by | open_file | open_made_up
+
+fn take_step(tab: BrowserTab, step: Step) {
+  match step {
+    :correct => for button in ["Drop it", "Apply"] { tab.click(button) }
+    :undo => tab.click("Undo")
+    :undo_from_log => for button in ["Rank list", "Undo Question 1"] { tab.click(button) }
+    :undo_all => for button in ["Rank list", "Undo all", "Undo them"] { tab.click(button) }
+    :mark_by => tab.type("Marking", "+1 right, no penalty")
+    :open_file => drop_sheets(tab, quiz.replace("Jo", "Joy"))
+    :open_made_up => for button in ["Open sheets", "Use the made-up exam"] { tab.click(button) }
+  }
+}
+
+test "no step changes work that its tab hasn't shown" {
+  set_time_limit(120s)
+  (tab, other) = (open_quiz(), open_tab("/", browser: "other"))
+  for button in ["Key C", "Apply"] { tab.click(button) }
+  drop_sheets(other, each(quiz, quiz.replace("Ada", "Amy")))
+  for button in ["Key B", "Apply"] { other.click(button) }
+  tab.store(:local, key, other.stored(:local, key), is_heard: false)
+
+  take_step(tab, Step.all[each(0..Step.all.size)])
+  expect tab.stored(:local, key) == other.stored(:local, key)
+  expect tab.value("Marking") == other.value("Marking")
+  tab.click("Rank list")
   expect tab.texts(css(".log small")) == ["Rekey to B"]
 }
