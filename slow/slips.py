@@ -55,7 +55,7 @@ OTHERS = [
     ("Undo all doesn't wait for a yes", "views/correction_log.stet",
      "if is_sure {", "if is_sure or session.decided.corrections.size == 1 {"),
     ("a change of marking loses the corrections", "session.stet",
-     "it.decided.scheme = scheme", "it.decided = Decisions { scheme }"),
+     "Decisions { ..@decided, scheme }", "Decisions { scheme }"),
     ("a preview forgets earlier corrections", "focus.stet",
      "session.decided.corrected(correction)", "session.decided.as_printed().corrected(correction)"),
     ("a preview is compared with the printed key", "views/correction_card.stet",

@@ -1,5 +1,6 @@
 import widgets/dialog
 import widgets/tabs
+import widgets/toasts
 import widgets/tooltips
 import ./focus
 import ./session
@@ -12,13 +13,16 @@ import ./views/question_card { QuestionCard }
 import ./views/rank_list { RankList }
 
 // Undo all can't be taken back, so the teacher is always asked first.
-claim before session.undo_all() { dialog.confirm returned true }
+claim before session.undo_all(_) { dialog.confirm returned true }
 
 // A correction is only applied while it's being previewed, and the preview is the exam as marked
 // with that correction added to those in force.
 claim before session.correct(correction) {
   focus.preview?.totals == session.decided.corrected(correction).mark(session.exam).totals
 }
+
+// Nothing is saved without checking that another tab hasn't got there first.
+claim never uses Storage.set except [session.save]
 
 table Screen | title: Str {
   questions  | "Questions"
@@ -54,6 +58,7 @@ view Page() {
       }
     </tabs.Panel>
     <tooltips.Tooltips/>
+    <toasts.ToastList/>
     <dialog.ConfirmDialog/>
   </main>
 }

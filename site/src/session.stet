@@ -1,6 +1,7 @@
 // The exam that's open, what's been decided about it, and all that follows from those two.
 import json { Json }
 import storage
+import widgets/toasts
 import ./rules/analysis { analyze }
 import ./rules/decisions { Correction, Decisions }
 import ./rules/exam { Exam }
@@ -8,18 +9,22 @@ import ./rules/marking { Scheme }
 import ./rules/sheets_csv { read_exam }
 import ./sample/sitting { made_up_exam }
 
+const overtaken =
+  "That wasn't done, because another tab had changed the exam. Check it and try again."
+
 pub data SheetsFile { name: Text, text: Text }
 
 // The two are saved together, so that one exam can never get another's corrections. With no file,
 // the exam is the made-up one.
-data Saved { sheets: SheetsFile? = none, decided: Decisions = Decisions {} }
+pub type Saved { sheets: SheetsFile? = none, decided: Decisions = Decisions {} }
 Saved is Json
 
 live saved = storage.slot("questions-that-misfire", Saved {}, from_text: read_saved)
 
+pub live current = @saved.value
 pub live is_unreadable = @saved.is_unreadable
-pub live sheets = @saved.value.sheets
-pub live decided = @saved.value.decided
+pub live sheets = @current.sheets
+pub live decided = @current.decided
 pub live exam = exam_in(@sheets) else panic("sheets are checked as they're saved and loaded")
 
 pub live marked = @decided.mark(@exam)
@@ -35,25 +40,36 @@ fn read_saved(text: Str) -> Saved? {
   if exam_in(found.sheets) is none { none } else { found }
 }
 
+// Every step is saved here. It was chosen by looking at `seen`, so it's refused if another tab has
+// saved anything else since.
+fn save(seen: Saved, next: Saved) {
+  is_saved = @saved.change(it => {
+    if it != seen { return false }
+    it = copy next
+    true
+  })
+
+  if not is_saved { toasts.show(overtaken, kind: :warning, duration: 15s) }
+}
+
+fn decide(seen: Saved, next: Decisions) { save(seen, Saved { ..seen, decided: next }) }
+
 // Starts afresh on these sheets, or fails and changes nothing if they can't be read.
 pub fn open_sheets(file: SheetsFile) {
   _ = read_exam(file.text)
-  @saved.set(Saved { sheets: file, decided: @decided.as_printed() })
+  save(@current, Saved { sheets: file, decided: @decided.as_printed() })
 }
 
-pub fn open_made_up() { @saved.set(Saved { decided: @decided.as_printed() }) }
+pub fn open_made_up() { save(@current, Saved { decided: @decided.as_printed() }) }
 
-pub fn set_scheme(scheme: Scheme) { @saved.change(it => it.decided.scheme = scheme) }
+pub fn set_scheme(scheme: Scheme) { decide(@current, Decisions { ..@decided, scheme }) }
 
-pub fn correct(correction: Correction) {
-  @saved.change(it => it.decided = it.decided.corrected(correction))
-}
+pub fn correct(correction: Correction) { decide(@current, @decided.corrected(correction)) }
 
-pub fn undo(question: Size) {
-  @saved.change(it => it.decided = it.decided.undone(question))
-}
+pub fn undo(question: Size) { decide(@current, @decided.undone(question)) }
 
-pub fn undo_all() { @saved.change(it => it.decided = it.decided.as_printed()) }
+// `seen` is what was current when the teacher was asked.
+pub fn undo_all(seen: Saved) { decide(seen, seen.decided.as_printed()) }
 
 // What's saved reads back the same, so a reload changes no score.
 pub proof fn saved_reads_back(file: SheetsFile?, made: Decisions) {

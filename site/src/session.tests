@@ -51,6 +51,7 @@ test "no step changes work that its tab hasn't shown" {
 
   take_step(tab, Step.all[each(0..Step.all.size)])
   expect tab.stored(:local, key) == other.stored(:local, key)
+  expect tab.has_text(css("body"), "That wasn't done, because another tab had changed the exam.")
   expect tab.value("Marking") == other.value("Marking")
   tab.click("Rank list")
   expect tab.texts(css(".log small")) == ["Rekey to B"]

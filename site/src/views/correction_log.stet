@@ -6,13 +6,14 @@ import ./words { ruling_name }
 action ask_to_undo_all() {
   skip if running
 
+  seen = copy session.current
   is_sure = await dialog.confirm(
     "Undo every correction?",
     detail: "All scores go back to what the printed key gives.",
     accept: "Undo them",
     is_destructive: true,
   )
-  if is_sure { session.undo_all() }
+  if is_sure { session.undo_all(seen) }
 }
 
 pub view CorrectionLog(on.open: Size) {
