@@ -13,6 +13,26 @@ test "opened sheets outlast a reload, until the made-up exam is asked for" {
   expect tab.is_visible("Question 29 · Mathematics")
 }
 
+test "corrections are only discarded for another exam after a yes" {
+  tab = open_quiz()
+  for button in ["Key C", "Apply", "Next question", "Drop it", "Apply", "Rank list"] {
+    tab.click(button)
+  }
+
+  if each(true, false) {
+    drop_sheets(tab, quiz)
+  } else {
+    for button in ["Open sheets", "Use the made-up exam"] { tab.click(button) }
+  }
+
+  expect tab.count(css(".log li")) == 2
+  tab.click("Keep them")
+  tab.click("Close")
+  tab.reload()
+  tab.click("Rank list")
+  expect tab.texts(css(".log small")) == ["Rekey to C", "Drop the question"]
+}
+
 test "a bad file is refused, and the exam that was open stays" {
   tab = open_quiz()
   drop_sheets(tab, "Name,Class,Q1\nKey,,A\nAda,East,X")
