@@ -15,6 +15,11 @@ import ./views/rank_list { RankList }
 // Undo all can't be taken back, so the teacher is always asked first.
 claim before session.undo_all(_) { dialog.confirm returned true }
 
+// Nor are corrections discarded in any other way without a yes.
+claim before session.save(seen, next) {
+  not session.discards_work(seen, next) or dialog.confirm returned true
+}
+
 // A correction is only applied while it's being previewed, and the preview is the exam as marked
 // with that correction added to those in force.
 claim before session.correct(correction) {

@@ -40,6 +40,16 @@ fn read_saved(text: Str) -> Saved? {
   if exam_in(found.sheets) is none { none } else { found }
 }
 
+// Says that a step loses more of a teacher's corrections than one Undo would.
+pub spec fn discards_work(seen: Saved, next: Saved) -> Bool {
+  made = seen.decided.corrections
+  if next.sheets == seen.sheets {
+    next.decided.corrections.size < made.size - 1
+  } else {
+    not made.is_empty()
+  }
+}
+
 // Every step is saved here. It was chosen by looking at `seen`, so it's refused if another tab has
 // saved anything else since.
 fn save(seen: Saved, next: Saved) {
