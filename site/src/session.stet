@@ -21,6 +21,7 @@ Saved is Json
 
 live saved = storage.slot("questions-that-misfire", Saved {}, from_text: read_saved)
 
+// A step that waits for a yes takes this first, and passes it back as `seen`.
 pub live current = @saved.value
 pub live is_unreadable = @saved.is_unreadable
 pub live sheets = @current.sheets
@@ -64,13 +65,12 @@ fn save(seen: Saved, next: Saved) {
 
 fn decide(seen: Saved, next: Decisions) { save(seen, Saved { ..seen, decided: next }) }
 
-// Starts afresh on these sheets, or fails and changes nothing if they can't be read.
-pub fn open_sheets(file: SheetsFile) {
-  _ = read_exam(file.text)
-  save(@current, Saved { sheets: file, decided: @decided.as_printed() })
+// Starts afresh on these sheets, or with none on the made-up exam. It fails and changes nothing if
+// they can't be read.
+pub fn open_exam(seen: Saved, file: SheetsFile?) {
+  if file is some(given) { _ = read_exam(given.text) }
+  save(seen, Saved { sheets: file, decided: seen.decided.as_printed() })
 }
-
-pub fn open_made_up() { save(@current, Saved { decided: @decided.as_printed() }) }
 
 pub fn set_scheme(scheme: Scheme) { decide(@current, Decisions { ..@decided, scheme }) }
 
@@ -78,7 +78,6 @@ pub fn correct(correction: Correction) { decide(@current, @decided.corrected(cor
 
 pub fn undo(question: Size) { decide(@current, @decided.undone(question)) }
 
-// `seen` is what was current when the teacher was asked.
 pub fn undo_all(seen: Saved) { decide(seen, seen.decided.as_printed()) }
 
 // What's saved reads back the same, so a reload changes no score.

@@ -36,8 +36,13 @@ fn take_step(tab: BrowserTab, step: Step) {
     :undo_from_log => for button in ["Rank list", "Undo Question 1"] { tab.click(button) }
     :undo_all => for button in ["Rank list", "Undo all", "Undo them"] { tab.click(button) }
     :mark_by => tab.type("Marking", "+1 right, no penalty")
-    :open_file => drop_sheets(tab, quiz.replace("Jo", "Joy"))
-    :open_made_up => for button in ["Open sheets", "Use the made-up exam"] { tab.click(button) }
+    :open_file => {
+      drop_sheets(tab, quiz.replace("Jo", "Joy"))
+      tab.click("Discard them")
+    }
+    :open_made_up => for button in ["Open sheets", "Use the made-up exam", "Discard them"] {
+      tab.click(button)
+    }
   }
 }
 

@@ -77,6 +77,7 @@ test "another exam starts with no corrections, after a warning" {
   expect tab.is_visible("Opening another exam discards your 2 corrections.")
   tab.click("Close")
   drop_sheets(tab, quiz)
+  tab.click("Discard them")
   expect table_rows(tab) == as_printed
 }
 

@@ -2,7 +2,7 @@
 import browser
 import uploads
 import widgets/dialog
-import ../rules/sheets_csv { Unreadable, write_exam }
+import ../rules/sheets_csv { Unreadable, read_exam, write_exam }
 import ../sample/sitting { made_up_exam }
 import ../session { SheetsFile }
 
@@ -23,7 +23,29 @@ fn read_file(file: File) -> SheetsFile {
 
   text = await Files.read_text(file)
     else fail Unreadable { reason: "That isn't UTF-8 text. Save it as CSV UTF-8." }
+
+  // A bad file is refused before the teacher is asked to give anything up for it.
+  _ = read_exam(text)
   SheetsFile { name: Files.name(file), text }
+}
+
+// Returns false if the teacher would rather keep their corrections.
+fn ask_to_open(file: SheetsFile?) -> Bool {
+  seen = copy session.current
+  made = session.decided.corrections.size
+  if made > 0 {
+    is_sure = await dialog.confirm(
+      "Discard your {made.with_noun("correction", "corrections")}?",
+      detail: "The exam that you open starts from its printed key.",
+      accept: "Discard them",
+      decline: "Keep them",
+      is_destructive: true,
+    )
+    if not is_sure { return false }
+  }
+
+  session.open_exam(seen, file)
+  true
 }
 
 pub view SheetsDialog(on.close) {
@@ -33,12 +55,13 @@ pub view SheetsDialog(on.close) {
     restart if running
 
     file = files.first() else return
-    session.open_sheets(await read_file(file)) catch e {
+    @problem = none
+    is_open = (await ask_to_open(await read_file(file))) catch e {
       @problem = e.reason
       return
     }
 
-    await on.close()
+    if is_open { await on.close() }
   }
 
   <dialog.Dialog aria-label="Open answer sheets" on.close={on.close()}>
@@ -72,12 +95,7 @@ pub view SheetsDialog(on.close) {
           "Download an example"
         </button>
         if session.sheets is not none {
-          <button
-            on.click={
-              session.open_made_up()
-              on.close()
-            }
-          >
+          <button on.click={if await ask_to_open(none) { await on.close() }}>
             "Use the made-up exam"
           </button>
         }
