@@ -5,6 +5,14 @@ with test_tabs
 
 const key = "questions-that-misfire"
 
+// A test can't kill the browser, and this is the one area that Stet restores after that.
+test "a correction is saved where it outlasts a crash" {
+  tab = open_quiz()
+  for button in ["Key C", "Apply"] { tab.click(button) }
+  kept = read_saved(tab.stored(:unsent, key) else "")
+  expect kept?.decided.corrections.size == 1
+}
+
 test "a tab that hasn't heard of another exam doesn't give it a correction" {
   (tab, other) = (open_tab("/"), open_tab("/", browser: "other"))
   drop_sheets(other, quiz)
