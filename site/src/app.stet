@@ -26,8 +26,8 @@ claim before session.correct(correction) {
   focus.preview?.totals == session.decided.corrected(correction).mark(session.exam).totals
 }
 
-// Nothing is saved without checking that another tab hasn't got there first.
-claim never uses Storage.set except [session.save]
+// No step is saved without checking that another tab hasn't got there first.
+claim never uses Storage.set except [session.save, session.move_older_save]
 
 table Screen | title: Str {
   questions  | "Questions"

@@ -19,7 +19,12 @@ pub data SheetsFile { name: Text, text: Text }
 pub type Saved { sheets: SheetsFile? = none, decided: Decisions = Decisions {} }
 Saved is Json
 
-live saved = storage.slot("questions-that-misfire", Saved {}, from_text: read_saved)
+const key = "questions-that-misfire"
+
+// A browser that's killed can lose a minute of saves from any other area.
+live saved = storage.slot(key, Saved {}, from_text: read_saved, area: :unsent)
+
+task on_opening { move_older_save() }
 
 // A step that waits for a yes takes this first, and passes it back as `seen`.
 pub live current = @saved.value
@@ -39,6 +44,16 @@ fn exam_in(file: SheetsFile?) -> Exam? {
 fn read_saved(text: Str) -> Saved? {
   found = try json.try_decode<Saved>(text)
   if exam_in(found.sheets) is none { none } else { found }
+}
+
+// Earlier versions of the page saved in `:local`.
+fn move_older_save() {
+  text = Storage.get(:local, key) else return
+  if Storage.get(:unsent, key) is not none { return }
+
+  // There may not be room for two copies.
+  _ = Storage.set(:local, key, none)
+  if not Storage.set(:unsent, key, text) { _ = Storage.set(:local, key, text) }
 }
 
 // Says that a step loses more of a teacher's corrections than one Undo would.

@@ -1,9 +1,7 @@
-import test_tabs { BrowserTab, css, open_tab }
+import test_tabs { BrowserTab, css, open_blank_tab, open_tab }
 import ./views/quiz { drop_sheets, open_quiz, quiz }
 
 with test_tabs
-
-const key = "questions-that-misfire"
 
 // A test can't kill the browser, and this is the one area that Stet restores after that.
 test "a correction is saved where it outlasts a crash" {
@@ -13,11 +11,25 @@ test "a correction is saved where it outlasts a crash" {
   expect kept?.decided.corrections.size == 1
 }
 
+test "what an earlier version saved is moved, and never replaces newer work" {
+  older = `{"sheets":{"name":"old.csv","text":"N,C,1\nKey,,A\nAda,,B"},"decided":{"scheme":"plain","corrections":[{"question":0,"ruling":{"accepted":["b"],"is_dropped":false}}]}}`
+  tab = open_blank_tab()
+  tab.store(:local, key, older)
+  tab.visit("/")
+  expect tab.has_text(css(".exam-summary"), "old.csv") and tab.stored(:local, key) is none
+  expect tab.texts(css(".option .filled")) == ["B"]
+
+  tab.click("Undo")
+  tab.store(:local, key, older)
+  tab.reload()
+  expect tab.texts(css(".option .filled")) == ["A"]
+}
+
 test "a tab that hasn't heard of another exam doesn't give it a correction" {
   (tab, other) = (open_tab("/"), open_tab("/", browser: "other"))
   drop_sheets(other, quiz)
   for button in ["Q2: Sound", "Key A"] { tab.click(button) }
-  tab.store(:local, key, other.stored(:local, key), is_heard: false)
+  tab.store(:unsent, key, other.stored(:unsent, key), is_heard: false)
   tab.click("Apply")
   tab.click("Rank list")
   expect tab.has_text(css(".exam-summary"), "10 students")
@@ -60,10 +72,10 @@ test "no step changes work that its tab hasn't shown" {
   for button in ["Key C", "Apply"] { tab.click(button) }
   drop_sheets(other, each(quiz, quiz.replace("Ada", "Amy")))
   for button in ["Key B", "Apply"] { other.click(button) }
-  tab.store(:local, key, other.stored(:local, key), is_heard: false)
+  tab.store(:unsent, key, other.stored(:unsent, key), is_heard: false)
 
   take_step(tab, Step.all[each(0..Step.all.size)])
-  expect tab.stored(:local, key) == other.stored(:local, key)
+  expect tab.stored(:unsent, key) == other.stored(:unsent, key)
   expect tab.has_text(css("body"), "That wasn't done, because another tab had changed the exam.")
   expect tab.value("Marking") == other.value("Marking")
   tab.click("Rank list")

@@ -68,7 +68,7 @@ test "saved work that can't be read gives way to the made-up exam, and the page 
     `{"decided":`,
   )
   tab = open_tab("/")
-  tab.store(:local, "questions-that-misfire", damaged)
+  tab.store(:unsent, "questions-that-misfire", damaged)
   tab.reload()
   expect tab.has_text(css(".exam-summary"), "600 students")
   expect tab.texts(role(:alert))
