@@ -1,4 +1,4 @@
-import test_tabs { css }
+import test_tabs { css, role, wait }
 import ./quiz { number_at, open_quiz }
 
 with test_tabs
@@ -33,4 +33,14 @@ test "each point of a curve is drawn at its fifth's share" {
     == number_at(tab, strongest, "x")
   expect tab.attribute(css(".curve.answer-c circle:last-of-type"), "aria-label")
     == "C · Strongest fifth: 2 of 2 (100%)"
+}
+
+test "a curve's counts can be read with the keyboard" {
+  tab = open_quiz()
+  tab.focus(css(".option.answer-blank"))
+  for _ in 0..3 { tab.press("tab") }
+  wait(1s)
+  expect tab.texts(role(:tooltip)) == [
+    "C · Weakest 0 of 2 (0%), Weak 0 of 2 (0%), Middle 0 of 2 (0%), Strong 2 of 2 (100%), Strongest 2 of 2 (100%)",
+  ]
 }
