@@ -19,6 +19,15 @@ test "a dot is chosen by a click or by the keyboard" {
   expect tab.texts(css(".strip [aria-pressed=true]")) == ["7"]
 }
 
+test "every tip can be reached by the keyboard, by itself or as part of a larger one" {
+  tab = open_tab("/")
+  reached = "[data-tip]:is(button, [tabindex='0'])"
+  for target in [css(".option.answer-b"), "Key D", "Apply", "Rank list"] {
+    tab.click(target)
+    expect tab.count(css("[data-tip]")) == tab.count(css("{reached}, {reached} [data-tip]"))
+  }
+}
+
 test "the page opens on the worst question, and the arrows wrap round the paper" {
   tab = open_tab("/")
   expect tab.has_text(css(".verdict"), "The key says A, but it's D that strong students choose.")
