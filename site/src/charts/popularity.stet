@@ -1,5 +1,5 @@
 // A line for each answer, showing how its popularity changes from weak students to strong ones.
-import ../rules/analysis { Curve }
+import ../rules/analysis { Curve, Share }
 import ../rules/marking { Answer, Ruling }
 import ../rules/ranking { band_count }
 import ../views/words { answer_name, hue, percent }
@@ -27,6 +27,18 @@ fn end_of(curve: Curve, x: Scale) -> Point {
   (points(curve, x).last() else panic("an exam has at least one student")).1
 }
 
+fn counts(share: Share) -> Text { "{share.part} of {share.whole} ({percent(share)})" }
+
+// A whole line is one stop for the keyboard, so its tip has every point's counts.
+fn summary(curve: Curve) -> Text {
+  var parts = List<Text>()
+  for band, share in curve.shares {
+    if share.whole > 0 { parts.push("{band_names[band]} {counts(share)}") }
+  }
+
+  "{answer_name(curve.answer)} · {parts.join(", ")}"
+}
+
 pub view PopularityChart(curves: [Curve], ruling: Ruling, picked: Answer?, on.pick: Answer) {
   live width = viewport.fit(380.0)
   live x = Scale { low: 0.0, high: F64(band_count - 1), start: 46.0, end: @width - 48.0 }
@@ -41,18 +53,20 @@ pub view PopularityChart(curves: [Curve], ruling: Ruling, picked: Answer?, on.pi
     <Axes x={@x}/>
     for at, curve in curves {
       is_key = ruling.outcome(curve.answer) == :right
-      <g
-        class="curve {hue(curve.answer)}"
-        class.key={is_key}
-        class.faded={picked is not none and picked != curve.answer}
-        role="presentation"
-        on.click={if not is_key { on.pick(curve.answer) }}
-      >
-        <Line curve={curve} x={@x}/>
-        <text x={@x.end + 9.0} y={@label_levels[at]}>
-          {answer_name(curve.answer)}
-          if is_key { " ✓" }
-        </text>
+      <g role="group" tabindex="0" aria-label="Line for {answer_name(curve.answer)}" data-tip={summary(curve)}>
+        <g
+          class="curve {hue(curve.answer)}"
+          class.key={is_key}
+          class.faded={picked is not none and picked != curve.answer}
+          role="presentation"
+          on.click={if not is_key { on.pick(curve.answer) }}
+        >
+          <Line curve={curve} x={@x}/>
+          <text x={@x.end + 9.0} y={@label_levels[at]}>
+            {answer_name(curve.answer)}
+            if is_key { " ✓" }
+          </text>
+        </g>
       </g>
     }
   </svg>
@@ -80,8 +94,7 @@ view Line(curve: Curve, x: Scale) {
     <line x1={from.x} y1={from.y} x2={to.x} y2={to.y}/>
   }
   for (band, point) in found key band {
-    share = curve.shares[band]
-    tip = "{answer_name(curve.answer)} · {band_names[band]} fifth: {share.part} of {share.whole} ({percent(share)})"
+    tip = "{answer_name(curve.answer)} · {band_names[band]} fifth: {counts(curve.shares[band])}"
     <circle cx={point.x} cy={point.y} r="4" role="img" aria-label={tip} data-tip={tip}/>
   }
 }
