@@ -61,6 +61,9 @@ pub fn Ruling.is_same_as(self, other: Ruling) -> Bool {
     }
   }
 
+  // And one that would only list the same options in another order is ignored.
+  claim if @is_dropped == other.is_dropped and is_permutation(@accepted, other.accepted) { result }
+
   @is_dropped == other.is_dropped
     and Choice.all.all(choice => @accepted.has(choice) == other.accepted.has(choice))
 }
