@@ -53,7 +53,12 @@ pub view PopularityChart(curves: [Curve], ruling: Ruling, picked: Answer?, on.pi
     <Axes x={@x}/>
     for at, curve in curves {
       is_key = ruling.outcome(curve.answer) == :right
-      <g role="group" tabindex="0" aria-label="Line for {answer_name(curve.answer)}" data-tip={summary(curve)}>
+      <g
+        role="group"
+        tabindex="0"
+        aria-label="Line for {answer_name(curve.answer)}"
+        data-tip={summary(curve)}
+      >
         <g
           class="curve {hue(curve.answer)}"
           class.key={is_key}
