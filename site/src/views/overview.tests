@@ -1,6 +1,6 @@
 import random
 import test_tabs { BrowserTab, css, open_tab }
-import ./quiz { drop_sheets, number_at, open_quiz }
+import ./quiz { drop_sheets, number_at, open_quiz, open_sheets }
 
 with test_tabs
 
@@ -20,6 +20,24 @@ test "each dot lies at its question's share of right answers and its separation"
   tab = open_quiz()
   expect [1, 2, 3, 4].map(number => read_dot(tab, number))
     == ["0.20, -0.44", "0.60, 0.11", "0.30, 0.50", "0.10, 0.40"]
+}
+
+test "a question that nobody got right is flagged, though its marks have no spread" {
+  tab = open_sheets(["BAA", "CAA", "DAA", "BBB", "CBB", "DBB"])
+  tab.type("Marking", "+1 right, no penalty")
+  for label in ["Q1: Nobody right", "Q2: Sound", "Q3: Sound", "1 to look into"] {
+    expect tab.is_visible(label)
+  }
+
+  expect tab.texts(css(".strip .warning")) == ["1"]
+  expect tab.texts(css(".verdict b, #correction header button"))
+    == ["Nobody right", "Preview: Drop the question"]
+}
+
+test "a question that nobody got right isn't sound because the strong left it blank" {
+  tab = open_sheets(["-AA", "-AA", "BBB", "CBB", "DBB", "BBB"])
+  expect tab.is_visible("Q1: Nobody right")
+  expect tab.texts(css(".dot.misfire")) == ["1 Nobody right"]
 }
 
 test "a file near the size limit opens, and its dots aren't buried under labels" {

@@ -30,6 +30,20 @@ pub fn open_quiz() -> BrowserTab {
   tab
 }
 
+// Opens an exam whose questions are all keyed A. A sheet is its answers, with "-" for a blank.
+pub fn open_sheets(sheets: [Str]) -> BrowserTab {
+  questions = sheets[0].size
+  var text = "Name,Class{",Q".repeat(questions)}\nKey,{",A".repeat(questions)}"
+  for at, sheet in sheets {
+    text.add("\nS{at},East")
+    for letter in sheet.chars { text.add(",{letter}") }
+  }
+
+  tab = open_tab("/")
+  drop_sheets(tab, text)
+  tab
+}
+
 pub fn number_at(tab: BrowserTab, selector: Str, attribute: Str) -> F64 {
   tab.attribute(css(selector), attribute)?.to_float() else panic("the attribute isn't a number")
 }
