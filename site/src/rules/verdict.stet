@@ -1,6 +1,7 @@
 // Reads a question's figures as an examiner would. The thresholds are rules of thumb.
-import ./analysis { Analysis }
-import ./marking { Choice, Ruling }
+import ./analysis { Analysis, analyze }
+import ./marking { Choice, Ruling, is_accepted }
+import ./scoring { Marked }
 
 // A question that separates students this well is doing its job.
 pub const sound_separation = 0.2
@@ -60,6 +61,9 @@ fn key_attracts_strong(analysis: Analysis) -> Bool {
 pub fn verdict_on(analysis: Analysis) -> Verdict {
   claim (result == :dropped) == analysis.ruling.is_dropped
 
+  // A question that counts, and that nobody got right, is flagged whatever its other figures are.
+  claim if not analysis.ruling.is_dropped and analysis.tally.right == 0 { result.is_misfire() }
+
   // The page never urges a teacher to accept an option that's accepted already, or that nobody
   // chose.
   claim if result is :wrong_key(choice) | :second_answer(choice) {
@@ -95,7 +99,28 @@ pub fn Verdict.is_misfire(self) -> Bool {
 
 // Returns the questions that misfire, starting with the one that separates students worst.
 pub fn suspects(analyses: [Analysis]) -> List<Analysis> {
+  claim every analysis in analyses {
+    if verdict_on(analysis).is_misfire() {
+      result.any(suspect => suspect.question == analysis.question)
+    }
+  }
+
   analyses
     .filter(analysis => verdict_on(analysis).is_misfire())
     .sorted_by(analysis => analysis.separation else 0.0)
+}
+
+// The same goes from the sheets, under any marking. The teacher is offered a correction too.
+pub proof fn nobody_right_is_flagged(marked: Marked, question: Size) {
+  require question < marked.exam.questions.size
+
+  spec ruling = marked.rubric.rulings[question]
+
+  require not ruling.is_dropped
+  require every student in marked.exam.students {
+    not is_accepted(student.answers[question], ruling)
+  }
+
+  spec found = verdict_on(analyze(marked, question))
+  claim found.is_misfire() and found.remedy(ruling) is not none
 }
