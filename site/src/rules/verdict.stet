@@ -18,6 +18,7 @@ pub type Verdict =
   | second_answer(Choice)
   | confusing
   | skipped
+  | nobody_right
   | too_easy
   | unmeasured
   | sound
@@ -72,6 +73,15 @@ pub fn verdict_on(analysis: Analysis) -> Verdict {
   }
 
   if analysis.ruling.is_dropped { return :dropped }
+  is_mostly_blank = analysis.share_of(analysis.tally.blank).fraction() > skipped_share
+
+  // With nobody right, a separation only tells the blanks from the wrong, so it has no say.
+  if analysis.tally.right == 0 {
+    if rival(analysis) is some(choice) { return :wrong_key(choice) }
+    if consensus(analysis) is some(choice) { return :wrong_key(choice) }
+    return if is_mostly_blank { :skipped } else { :nobody_right }
+  }
+
   if rival(analysis) is some(choice) {
     return if key_attracts_strong(analysis) { :second_answer(choice) } else { :wrong_key(choice) }
   }
@@ -79,7 +89,7 @@ pub fn verdict_on(analysis: Analysis) -> Verdict {
   if analysis.separation is some(separation) and separation >= sound_separation { return :sound }
   if consensus(analysis) is some(choice) { return :wrong_key(choice) }
   if analysis.share_right().fraction() >= easy_share { return :too_easy }
-  if analysis.share_of(analysis.tally.blank).fraction() > skipped_share { return :skipped }
+  if is_mostly_blank { return :skipped }
   if analysis.separation is none { :unmeasured } else { :confusing }
 }
 
@@ -88,17 +98,18 @@ pub fn Verdict.remedy(self, ruling: Ruling) -> Ruling? {
   match self {
     :wrong_key(choice) => Ruling { accepted: [choice] }
     :second_answer(choice) => ruling.toggling(choice)
-    :confusing | :skipped => Ruling { ..ruling, is_dropped: true }
+    :confusing | :skipped | :nobody_right => Ruling { ..ruling, is_dropped: true }
     else => none
   }
 }
 
 pub fn Verdict.is_misfire(self) -> Bool {
-  self is :wrong_key(_) | :second_answer(_) | :confusing | :skipped
+  self is :wrong_key(_) | :second_answer(_) | :confusing | :skipped | :nobody_right
 }
 
 // Returns the questions that misfire, starting with the one that separates students worst.
 pub fn suspects(analyses: [Analysis]) -> List<Analysis> {
+  claim every suspect in result { verdict_on(suspect).is_misfire() }
   claim every analysis in analyses {
     if verdict_on(analysis).is_misfire() {
       result.any(suspect => suspect.question == analysis.question)
@@ -121,6 +132,7 @@ pub proof fn nobody_right_is_flagged(marked: Marked, question: Size) {
     not is_accepted(student.answers[question], ruling)
   }
 
-  spec found = verdict_on(analyze(marked, question))
-  claim found.is_misfire() and found.remedy(ruling) is not none
+  claim if verdict_on(analyze(marked, question)) returns found {
+    found.is_misfire() and found.remedy(ruling) is not none
+  }
 }

@@ -19,7 +19,12 @@ expect verdict_for("ABCD--DCBA") == :confusing
 expect verdict_for("-A-B--B-A-") == :skipped
 expect verdict_for("AAAAAAAAAA") == :too_easy
 expect verdict_for("BBBBBBBBBB") == :wrong_key(:b)
-expect verdict_for("BCCBDDBCCB") == :unmeasured
+expect verdict_for("BCCBDDBCCB") == :nobody_right
+expect verdict_for("BCDBC-----") == :nobody_right
+expect verdict_for("BCDB------") == :skipped
+expect verdict_for("BBBBBBBBB-") == :wrong_key(:b)
+expect verdict_for("DBDB--CCCC") == :wrong_key(:c)
+expect verdict_on(analyze(marked_of(["A", "B"]), 0)) == :unmeasured
 
 // The strongest student's slip doesn't make a rival of an option that so few chose.
 expect verdict_for("BCBCBCBCAAAAAAAAAAAD") == :sound
@@ -69,6 +74,16 @@ test "a wrong option that nine tenths chose doubts the key, unless the question 
 test "very easy takes nine tenths right, and mostly blank takes over half, not counting the wrong" {
   expect verdict_on(figures(90, 0)) == :too_easy
   expect verdict_on(figures(89, 0)) == :confusing
-  expect verdict_on(figures(0, 51)) == :skipped
-  expect verdict_on(figures(0, 50)) == :confusing
+  expect verdict_on(figures(1, 51)) == :skipped
+  expect verdict_on(figures(1, 50)) == :confusing
+}
+
+test "with nobody right, the same thresholds choose the flag, and the separation has no say" {
+  separation = each(-0.5, 0.0, 0.2, 0.9)
+  expect verdict_on(figures(0, 90, separation: separation, pull_of_b: 0.101)) == :wrong_key(:b)
+  expect verdict_on(figures(0, 91, separation: separation, pull_of_b: 0.101)) == :skipped
+  expect verdict_on(figures(0, 10, separation: separation)) == :wrong_key(:b)
+  expect verdict_on(figures(0, 11, separation: separation)) == :nobody_right
+  expect verdict_on(figures(0, 51, separation: separation)) == :skipped
+  expect verdict_on(figures(0, 50, separation: separation)) == :nobody_right
 }

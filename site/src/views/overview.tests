@@ -40,6 +40,12 @@ test "a question that nobody got right isn't sound because the strong left it bl
   expect tab.texts(css(".dot.misfire")) == ["1 Nobody right"]
 }
 
+test "nor is it sound because most left it blank" {
+  tab = open_sheets(["-AA", "-AA", "-AA", "BBB", "CBB"])
+  expect tab.texts(css(".verdict"))
+    == ["Mostly blank Most students left it blank, and nobody is marked right. Was it taught?"]
+}
+
 test "a file near the size limit opens, and its dots aren't buried under labels" {
   set_time_limit(120s)
   var rng = random.new(1)

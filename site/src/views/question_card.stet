@@ -17,7 +17,7 @@ pub view QuestionCard() {
   <section id="question" class="card stack" aria-label="The question">
     <Heading question={@question}/>
     <p class="verdict {tone(@found)}">
-      <b>{verdict_name(@found)}</b> " {explanation(@found, @ruling)}"
+      <b>{verdict_name(@found)}</b> " {explanation(@found, focus.analysis)}"
     </p>
     <div class="evidence">
       <div class="options">

@@ -57,6 +57,8 @@ test "one student and one question leave nothing to plot, and the page says so" 
   expect tab.is_visible("Not plotted: 1 question with no spread of marks to compare.")
   expect tab.texts(css(".verdict b")) == ["Wrong key?"]
   drop_sheets(tab, "Name,Class,Q1\nKey,,A\nAda,East,B\nBen,East,C")
+  expect tab.texts(css(".verdict b")) == ["Nobody right"]
+  drop_sheets(tab, "Name,Class,Q1\nKey,,A\nAda,East,A\nBen,East,C")
   expect tab.texts(css(".verdict b")) == ["Can't be judged"]
 }
 

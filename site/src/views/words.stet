@@ -1,5 +1,5 @@
 // How figures and verdicts are put into words.
-import ../rules/analysis { Share }
+import ../rules/analysis { Analysis, Share }
 import ../rules/marking { Answer, Ruling, Scheme }
 import ../rules/verdict { Verdict }
 
@@ -26,19 +26,24 @@ pub table verdict_name(verdict: Verdict) -> Str {
   :second_answer(_) => "Two answers?"
   :confusing        => "Confusing?"
   :skipped          => "Mostly blank"
+  :nobody_right     => "Nobody right"
   :too_easy         => "Very easy"
   :unmeasured       => "Can't be judged"
   :sound            => "Sound"
   :dropped          => "Dropped"
 }
 
-pub fn explanation(verdict: Verdict, ruling: Ruling) -> Text {
+pub fn explanation(verdict: Verdict, analysis: Analysis) -> Text {
+  ruling = analysis.ruling
   match verdict {
     :wrong_key(choice) => "The key says {key_letters(ruling)}, but it's {choice.letter} that strong students choose. Work the question again."
     :second_answer(choice) => "The key says {key_letters(ruling)}, but {choice.letter} attracts strong students too. Could it also be right?"
     :confusing => "Marks here say little about ability. Look for a misprint, a missing figure or unclear wording."
+    :skipped if analysis.tally.right == 0 =>
+      "Most students left it blank, and nobody is marked right. Was it taught?"
     :skipped =>
       "Most students left it blank, and its marks say little about ability. Was it taught?"
+    :nobody_right => "No student chose {key_letters(ruling)}, and no other option stands out. Check the key, and look for a misprint."
     :too_easy => "Nearly everyone is marked right, so it tells few students apart."
     :unmeasured => "Everyone has the same marks, here or on the rest of the paper, so there's nothing to compare."
     :sound => "Students who do well on the rest of the paper tend to do well here too."
@@ -80,10 +85,11 @@ pub table hue(answer: Answer) -> Literal {
 
 // Returns the class that colors a verdict.
 pub table tone(verdict: Verdict) -> Literal {
-  :wrong_key(_)                               => "danger"
-  :second_answer(_) or :confusing or :skipped => "warning"
-  :sound                                      => "success"
-  else                                        => "quiet"
+  :wrong_key(_)                   => "danger"
+  :second_answer(_) or :confusing => "warning"
+  :skipped or :nobody_right       => "warning"
+  :sound                          => "success"
+  else                            => "quiet"
 }
 
 expect percent(Share { part: 2, whole: 3 }) == "67%"
