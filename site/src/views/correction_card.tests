@@ -1,5 +1,5 @@
 import test_tabs { css, open_tab }
-import ./quiz { drop_sheets, open_quiz, table_rows }
+import ./quiz { drop_sheets, open_quiz, open_sheets, table_rows }
 
 with test_tabs
 
@@ -61,6 +61,24 @@ test "dropping a question gives back its penalties" {
   expect table_rows(tab)[1..3]
     == ["Fay | West | 6 | 8 | ▲ 2 | 1 → 2", "Gus | West | 7 | 4 | ▼ 3 | 4 → 0"]
   expect tab.is_visible("Q1: Dropped") and tab.is_checked("Drop it")
+}
+
+test "ending a drop is called bringing it back, and not rekeying" {
+  (accepts_b, words) =
+    each((false, "Bring it back, keyed A"), (true, "Bring it back, keyed A or B"))
+  tab = open_sheets(["BAA", "CAA", "DAA", "BBB", "CBB", "DBB"])
+  tab.type("Marking", "+1 right, no penalty")
+  tab.click("Q2: Sound")
+  if accepts_b {
+    for button in ["Also accept B", "Apply"] { tab.click(button) }
+  }
+
+  for button in ["Drop it", "Apply", "Drop it"] { tab.click(button) }
+  expect tab.is_visible("Preview: {words}. Nothing has changed yet.")
+  tab.click("Apply")
+  expect tab.is_visible("Applied: {words}. This is the difference that it makes.")
+  tab.click("Rank list")
+  expect tab.texts(css(".log small"))[Int(accepts_b)..] == ["Drop the question", words]
 }
 
 test "undoing a second correction goes back to the first" {
