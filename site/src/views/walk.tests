@@ -47,6 +47,28 @@ fn row_text(student: Int, was: Model, now: Model) -> Text {
 
 fn by_rank(model: Model) -> List<Int> { model.students().sorted_by(student => model.rank(student)) }
 
+// Says what each of a question's corrections did to the marking under it, oldest first.
+fn deeds(pile: [Marking]) -> List<Text> {
+  List.filled_by(pile.size - 1, at => {
+    (was, now) = (pile[at], pile[at + 1])
+    keys = List.filled_by(now.letters.size, place => now.letters[place..place + 1]).join(" or ")
+    if now.is_dropped { return "Drop the question" }
+    if was.is_dropped { return "Bring it back, keyed {keys}" }
+    if now.letters.size == 1 { "Rekey to {keys}" } else { "Accept {keys}" }
+  })
+}
+
+fn expect_banner(tab: BrowserTab, title: Str, pile: [Marking]) {
+  deed = deeds(pile).last() else panic("the question has a correction")
+  expect tab.texts(css("#correction .banner p"))[0].starts_with("{title}: {deed}. ")
+}
+
+fn expect_log(tab: BrowserTab, model: Model) {
+  entries = tab.texts(css(".log li div > *")).chunks(2).map(entry => entry.join(": "))
+  expect entries.sorted_by(entry => "{entry.cut(':').0}") == model.questions()
+    .flat_map(at => deeds(model.piles[at]).map(deed => "Question {at + 1}: {deed}"))
+}
+
 fn expect_movers(tab: BrowserTab, was: Model, now: Model) {
   movers = by_rank(now).filter(student => was.rank(student) != now.rank(student))
   if movers.is_empty() {
@@ -129,8 +151,10 @@ fn correct(tab: BrowserTab, button: Str, edit model: Model, question: Int, marki
   }
 
   model.piles[question].push(marking)
+  expect_banner(tab, "Preview", model.piles[question])
   expect_movers(tab, was, model)
   tab.click("Apply")
+  expect_banner(tab, "Applied", model.piles[question])
   expect_movers(tab, was, model)
 }
 
@@ -165,6 +189,7 @@ fn take_step(step: Step, bench: BrowserTab, list: BrowserTab, edit model: Model)
     }
     :undo(question) => if model.piles[question].size > 1 {
       open_question(bench, question)
+      expect_banner(bench, "Applied", model.piles[question])
       was = copy model
       model.undo(question)
       expect_movers(bench, model, was)
@@ -194,6 +219,7 @@ fn walk(steps: [Step]) {
   for step in steps {
     take_step(step, bench, list, edit model)
     expect_rank_list(list, model)
+    expect_log(list, model)
   }
 
   for question in model.questions() {
@@ -218,6 +244,22 @@ test "every kind of step leaves both tabs showing what the model does" {
     :undo(0),
     :toggle_drop(1),
     :undo_from_log(2),
+  ])
+}
+
+test "however a drop ends, both tabs say what each correction did" {
+  set_time_limit(180s)
+  walk([
+    :toggle_drop(0),
+    :rekey(1, :c),
+    :rekey(0, :c),
+    :toggle_extra(0, :b),
+    :toggle_drop(0),
+    :toggle_drop(1),
+    :toggle_drop(0),
+    :undo(0),
+    :rekey(0, :a),
+    :rekey(0, :d),
   ])
 }
 
