@@ -20,6 +20,14 @@ pub fn Decisions.ruling_for(self, exam: Exam, question: Size) -> Ruling {
   @corrections[at].ruling
 }
 
+// Says whether the correction at this place in the log was made to a dropped question.
+pub fn Decisions.follows_drop(self, at: Size) -> Bool {
+  require at < @corrections.size
+
+  replaced = @corrections[..at].last_where(earlier => earlier.question == @corrections[at].question)
+  replaced?.ruling.is_dropped else false
+}
+
 pub fn Decisions.mark(self, exam: Exam) -> Marked {
   claim result.exam == exam and result.rubric.scheme == @scheme
 

@@ -5,7 +5,7 @@ import ../rules/scoring { Marked }
 import ../rules/verdict { verdict_on }
 import ../session
 import ./rank_changes { RankChanges }
-import ./words { hue, ruling_name }
+import ./words { correction_name, hue }
 
 pub view CorrectionCard() {
   live in_force = focus.analysis.ruling
@@ -15,15 +15,18 @@ pub view CorrectionCard() {
       <h2>"Correct question {focus.question + 1}"</h2>
       if focus.draft is none and verdict_on(focus.analysis).remedy(@in_force) is some(remedy) {
         <button class="primary end" on.click={focus.propose(remedy)}>
-          "Preview: {ruling_name(remedy)}"
+          "Preview: {correction_name(remedy, @in_force.is_dropped)}"
         </button>
       }
     </header>
     <KeyPicker shown={focus.draft else @in_force} in_force={@in_force}/>
     if focus.draft is some(draft) and focus.preview is some(after) {
-      <Preview ruling={draft} after={after}/>
-    } else if session.decided.latest_for(focus.question) is not none {
-      <Applied ruling={@in_force} key={focus.question}/>
+      <Preview name={correction_name(draft, @in_force.is_dropped)} after={after}/>
+    } else if session.decided.latest_for(focus.question) is some(at) {
+      <Applied
+        name={correction_name(@in_force, session.decided.follows_drop(at))}
+        key={focus.question}
+      />
     } else {
       <p class="note">"Pick another key, or drop the question, to see whose rank would change."</p>
     }
@@ -79,23 +82,23 @@ view Bubble(choice: Choice, label: Str, is_on: Bool, ...button) {
   </button>
 }
 
-view Preview(ruling: Ruling, after: Marked) {
+view Preview(name: Str, after: Marked) {
   task come_into_view { Window.scroll_into_view("rank-summary") }
 
   <div class="banner warning">
-    <p role="status"><b>"Preview:"</b> " {ruling_name(ruling)}. Nothing has changed yet."</p>
+    <p role="status"><b>"Preview:"</b> " {name}. Nothing has changed yet."</p>
     <button class="primary" on.click={focus.apply_draft()}>"Apply"</button>
     <button on.click={focus.discard_draft()}>"Cancel"</button>
   </div>
   <RankChanges before={session.marked} after={after} only_movers={true}/>
 }
 
-view Applied(ruling: Ruling) {
+view Applied(name: Str) {
   live without = session.decided.undone(focus.question).mark(session.exam)
 
   <div class="banner success">
     <p role="status">
-      <b>"Applied:"</b> " {ruling_name(ruling)}. This is the difference that it makes."
+      <b>"Applied:"</b> " {name}. This is the difference that it makes."
     </p>
     // The second click of a double click would undo an earlier correction too.
     <button on.click={if event.click_count <= 1 { session.undo(focus.question) }}>

@@ -1,7 +1,7 @@
 // Every correction that's been applied, oldest first.
 import widgets/dialog
 import ../session
-import ./words { ruling_name }
+import ./words { correction_name }
 
 action ask_to_undo_all() {
   skip if running
@@ -30,7 +30,7 @@ pub view CorrectionLog(on.open: Size) {
           <li>
             <div>
               <button class="link" on.click={on.open(correction.question)}>{title}</button>
-              <small>{ruling_name(correction.ruling)}</small>
+              <small>{correction_name(correction.ruling, session.decided.follows_drop(at))}</small>
             </div>
             if session.decided.latest_for(correction.question) == at {
               // The second click of a double click would land on the next correction.

@@ -56,8 +56,9 @@ pub fn key_letters(ruling: Ruling) -> Text {
   ruling.accepted.map(choice => choice.letter).join(" or ")
 }
 
-pub fn ruling_name(ruling: Ruling) -> Text {
+pub fn correction_name(ruling: Ruling, was_dropped: Bool) -> Text {
   if ruling.is_dropped { return "Drop the question" }
+  if was_dropped { return "Bring it back, keyed {key_letters(ruling)}" }
   if ruling.accepted.size == 1 {
     "Rekey to {key_letters(ruling)}"
   } else {
