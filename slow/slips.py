@@ -39,9 +39,9 @@ OTHERS = [
     ("the misses ignore corrections", "views/choosers_card.stet",
      "other_misses(session.marked,", "other_misses(session.decided.as_printed().mark(session.exam),"),
     ("everyone is in one fifth", "rules/ranking.stet",
-     "(rank - 1) * band_count / scores.size", "(rank - 1) / scores.size"),
+     "halves * band_count / (2", "halves / (2"),
     ("the fifths run backward", "rules/ranking.stet",
-     "Band(band_count - 1 - (rank - 1)", "Band((rank - 1)"),
+     "Band(band_count - 1 - halves", "Band(halves"),
     ("a row's wrong count takes in blanks", "rules/rank_rows.stet",
      "wrong: counts.wrong,", "wrong: counts.wrong + counts.blank,"),
     ("wrong answers count toward mostly blank", "rules/verdict.stet",

@@ -67,7 +67,7 @@ pub view PopularityChart(curves: [Curve], ruling: Ruling, picked: Answer?, on.pi
           on.click={if not is_key { on.pick(curve.answer) }}
         >
           <Line curve={curve} x={@x}/>
-          <text x={@x.end + 9.0} y={@label_levels[at]}>
+          <text x={end_of(curve, @x).x + 9.0} y={@label_levels[at]}>
             {answer_name(curve.answer)}
             if is_key { " ✓" }
           </text>

@@ -71,10 +71,13 @@ pub fn Model.ability(self, student: Int, left_out: [Int]) -> Int {
     .sum(question => @worth(student, question))
 }
 
-// Starts at the strongest fifth, and steps down for each fifth of the students that's ahead.
+// Starts at the strongest fifth, and steps down for each fifth of the students that's ahead. Each
+// of the others in a tie is half ahead.
 pub fn Model.fifth(self, student: Int, left_out: [Int]) -> Int {
-  ahead = @students().count(other => @ability(other, left_out) > @ability(student, left_out))
-  4 - [1, 2, 3, 4].count(fifths => 5 * ahead >= fifths * @sheets.size)
+  own = @ability(student, left_out)
+  others = @students().filter(other => other != student).map(other => @ability(other, left_out))
+  ahead = F64(others.count(other => other > own)) + F64(others.count(other => other == own)) / 2.0
+  4 - [1, 2, 3, 4].count(fifths => 5.0 * ahead >= F64(fifths * @sheets.size))
 }
 
 pub fn Model.in_fifth(self, fifth: Int, left_out: [Int]) -> List<Int> {

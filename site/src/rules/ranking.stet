@@ -15,6 +15,17 @@ fn count_above(ascending: [Int], score: Int) -> Size {
   ascending.size - ascending.partition_point(other => other <= score)
 }
 
+fn count_equal(ascending: [Int], score: Int) -> Size {
+  proved require every j in 0..ascending.size {
+    every i in 0..j { ascending[i] <= ascending[j] }
+  }
+
+  claim result == ascending.count_of(score)
+
+  ascending.partition_point(other => other <= score)
+    - ascending.partition_point(other => other < score)
+}
+
 // Returns each student's rank. After a tie the next rank is skipped, as in 1, 2, 2, 4.
 pub fn ranks(totals: [Int]) -> List<Int> {
   claim result.size == totals.size
@@ -31,20 +42,20 @@ pub proof fn ranks_are_fair(totals: [Int], one: Size, other: Size) {
   claim (ranks(totals)[one] < ranks(totals)[other]) == (totals[one] > totals[other])
 }
 
-// Returns each student's band. A tie that straddles two bands goes into the stronger one, so bands
-// differ a little in size, and in a small exam some may be empty.
+// Returns each student's band. A tie goes into the one where its middle falls, so bands differ in
+// size, and any of them may be empty.
 pub fn bands(scores: [Int]) -> List<Band> {
   claim result.size == scores.size
   claim every i, one in scores {
     every j, other in scores { one != other or result[i] == result[j] }
   }
 
-  // A student is in the strongest fifth if under a fifth scored higher, in the next if under two
-  // fifths did, and so on.
+  // A student is in the strongest fifth if under a fifth are above them, in the next if under two
+  // fifths are, and so on.
   claim every at, score in scores {
-    (4 - result[at]) * scores.size
-      <= 5 * higher_than(scores, score)
-      < (5 - result[at]) * scores.size
+    (4 - result[at]) * 2 * scores.size
+      <= 5 * halves_above(scores, score)
+      < (5 - result[at]) * 2 * scores.size
   }
 
   // The fifths never run backward.
@@ -52,10 +63,29 @@ pub fn bands(scores: [Int]) -> List<Band> {
     every j, other in scores { one < other or result[i] >= result[j] }
   }
 
-  ranks(scores).map(rank => Band(band_count - 1 - (rank - 1) * band_count / scores.size))
+  prove every one in scores {
+    every other in scores {
+      one < other or halves_above(scores, one) <= halves_above(scores, other)
+    }
+  } by {
+    prove if one > other {
+      scores.count(score => score > one) + scores.count_of(one)
+        <= scores.count(score => score > other)
+    }
+  }
+
+  ascending = scores.sorted()
+  scores.map(score => {
+    halves = 2 * count_above(ascending, score) + count_equal(ascending, score) - 1
+    Band(band_count - 1 - halves * band_count / (2 * scores.size))
+  })
 }
 
-spec fn higher_than(scores: [Int], score: Int) -> Int { scores.count(other => other > score) }
+// Above a student are all who scored higher, and half of the others in their tie. Counting them in
+// halves leaves nothing to round.
+spec fn halves_above(scores: [Int], score: Int) -> Int {
+  2 * scores.count(other => other > score) + scores.count_of(score) - 1
+}
 
 // Only ties can make the fifths uneven. Without any, each is within one student of a true fifth.
 pub proof fn bands_are_fifths(scores: [Int], band: Band) {

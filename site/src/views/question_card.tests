@@ -1,5 +1,5 @@
 import test_tabs { css, role, wait }
-import ./quiz { number_at, open_quiz }
+import ./quiz { number_at, open_quiz, open_sheets }
 
 with test_tabs
 
@@ -43,4 +43,21 @@ test "a curve's counts can be read with the keyboard" {
   expect tab.texts(role(:tooltip)) == [
     "C · Weakest 0 of 2 (0%), Weak 0 of 2 (0%), Middle 0 of 2 (0%), Strong 2 of 2 (100%), Strongest 2 of 2 (100%)",
   ]
+}
+
+test "a tie is drawn in the fifth where its middle falls, and keeps its rank" {
+  tab = open_sheets(List.filled_by(10, at => if at == 0 { "AAA" } else { "BBB" }))
+  tab.click(css(".strip button:first-child"))
+  expect tab.attribute("Line for B", "data-tip")
+    == "B · Middle 9 of 9 (100%), Strongest 0 of 1 (0%)"
+  tab.click("Rank list")
+  expect tab.texts(css("tbody b")).join(" ") == "1 2 2 2 2 2 2 2 2 2"
+}
+
+test "a line's label stays at its end when a tie leaves the strongest fifth empty" {
+  tab = open_sheets(["AA", "AA", "AA", "AA", "BA"])
+  tab.click(css(".strip button:first-child"))
+  expect tab.attribute("Line for B", "data-tip") == "B · Middle 1 of 5 (20%)"
+  gap = number_at(tab, ".curve.answer-b text", "x") - number_at(tab, ".curve.answer-b circle", "cx")
+  expect 0.0 < gap < 15.0
 }
