@@ -24,8 +24,9 @@ pub fn Decisions.ruling_for(self, exam: Exam, question: Size) -> Ruling {
 pub fn Decisions.follows_drop(self, at: Size) -> Bool {
   require at < @corrections.size
 
-  replaced = @corrections[..at].last_where(earlier => earlier.question == @corrections[at].question)
-  replaced?.ruling.is_dropped else false
+  question = @corrections[at].question
+  @corrections[..at].find_last_where(earlier => earlier.question == question) is some(replaced)
+    and @corrections[replaced].ruling.is_dropped
 }
 
 pub fn Decisions.mark(self, exam: Exam) -> Marked {
