@@ -1,7 +1,14 @@
 import test_tabs { BrowserTab, css, open_blank_tab, open_tab }
-import ./views/quiz { drop_sheets, open_quiz, quiz }
+import ./views/quiz { drop_sheets, open_quiz, quiz, table_rows }
 
 with test_tabs
+
+fn open_saved(text: Str) -> BrowserTab {
+  tab = open_tab("/")
+  tab.store(:unsent, key, text)
+  tab.reload()
+  tab
+}
 
 // A test can't kill the browser, and this is the one area that Stet restores after that.
 test "a correction is saved where it outlasts a crash" {
@@ -23,6 +30,21 @@ test "what an earlier version saved is moved, and never replaces newer work" {
   tab.store(:local, key, older)
   tab.reload()
   expect tab.texts(css(".option .filled")) == ["A"]
+}
+
+test "a correction that was saved before headings counted stays on its column" {
+  older = `{"sheets":{"name":"old.csv","text":"N,C,Q2,Q1\nKey,,A,A\nAda,,B,C"},"decided":{"corrections":[{"question":0,"ruling":{"accepted":["b"]}}]}}`
+  tab = open_saved(older)
+  tab.click("Rank list")
+  expect tab.texts(css(".log li div > *")) == ["Question 2", "Rekey to B"]
+  expect table_rows(tab) == ["Ada | No class | 1 | 1 | – | −2 → 3 | 1 | 1 | 0"]
+}
+
+test "a correction that an earlier version saved past the paper's end can still be undone" {
+  older = `{"sheets":{"name":"old.csv","text":"N,C,Q31\nKey,,A\nAda,,B"},"decided":{"corrections":[{"question":8,"ruling":{"accepted":["b"]}}]}}`
+  tab = open_saved(older)
+  for button in ["Rank list", "Undo Question 9"] { tab.click(button) }
+  expect tab.is_visible("None yet. Rekey or drop a question, and it will be listed here.")
 }
 
 test "a tab that hasn't heard of another exam doesn't give it a correction" {

@@ -81,7 +81,7 @@ view QuestionDot(dot: Dot, is_selected: Bool, on.select) {
       r="5"
       role="button"
       tabindex="0"
-      aria-label="Question {dot.question + 1}"
+      aria-label="Question {dot.number}"
       aria-pressed={is_selected}
       data-tip={dot.tip}
       on.keydown.enter={on.select()}

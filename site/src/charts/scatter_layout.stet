@@ -11,6 +11,7 @@ const most_verdicts = 8
 
 pub data Dot {
   key question: Size,
+  number: Int,
   verdict: Verdict,
   point: Point,
   caption: Text,
@@ -64,7 +65,7 @@ fn captions_for(analyses: [Analysis], width: F64) -> List<Text> {
   verdicts_fit = analyses.count(analysis => is_notable(verdict_on(analysis))) <= most_verdicts
   analyses.map(analysis => {
     found = verdict_on(analysis)
-    number = analysis.question + 1
+    number = analysis.number
     if is_notable(found) and verdicts_fit { return "{number} {verdict_name(found)}" }
     if numbers_fit or found is :wrong_key(_) { "{number}" } else { "" }
   })
@@ -75,10 +76,11 @@ fn is_notable(found: Verdict) -> Bool { found.is_misfire() or found == :dropped 
 fn dot(analysis: Analysis, point: Point, caption: Str, label: Area) -> Dot {
   Dot {
     question: analysis.question,
+    number: analysis.number,
     verdict: verdict_on(analysis),
     point,
     caption,
     label,
-    tip: "Q{analysis.question + 1}: {percent(analysis.share_right())} right, separation {decimal(analysis.separation)}",
+    tip: "Q{analysis.number}: {percent(analysis.share_right())} right, separation {decimal(analysis.separation)}",
   }
 }

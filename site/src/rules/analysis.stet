@@ -20,6 +20,7 @@ pub data Popularity { answer: Answer, share: Share, pull: F64? }
 // so that, under penalty marking, a blank isn't taken for a wrong answer.
 pub data Analysis {
   key question: Size,
+  number: Int,
   ruling: Ruling,
   tally: Tally,
   separation: F64?,
@@ -78,6 +79,7 @@ pub fn analyze(marked: Marked, question: Size) -> Analysis {
 
   Analysis {
     question,
+    number: marked.exam.questions[question].number,
     ruling,
     tally: ruling.tally(given),
     separation: correlation(earned, ability),

@@ -1,7 +1,14 @@
 // The paper and the answer sheets. Nothing here changes once the exam has been sat.
 import ./marking { Answer, Choice }
 
-pub data Question { topic: Text, wording: Text, options: [Text; 4], printed_key: Choice }
+// `number` is what the paper calls it, and is only for showing.
+pub data Question {
+  number: Int,
+  topic: Text,
+  wording: Text,
+  options: [Text; 4],
+  printed_key: Choice,
+}
 
 pub data Student { name: Text, class_name: Text, answers: List<Answer> }
 

@@ -9,7 +9,14 @@ fn answer_of(letter: Char) -> Answer {
 
 // Every question's printed key is A. Students are in the classes East and West by turns.
 pub fn exam_of(sheets: [Str]) -> Exam {
-  question = Question { topic: "", wording: "", options: ["", "", "", ""], printed_key: :a }
+  questions = List.filled_by(sheets[0].size, at => Question {
+    number: at + 1,
+    topic: "",
+    wording: "",
+    options: ["", "", "", ""],
+    printed_key: :a,
+  })
+
   var students = List<Student>()
   for at, sheet in sheets {
     var answers = List<Answer>()
@@ -21,7 +28,7 @@ pub fn exam_of(sheets: [Str]) -> Exam {
     })
   }
 
-  Exam { questions: List.filled(sheets[0].size, question), students }
+  Exam { questions, students }
 }
 
 pub fn marked_of(sheets: [Str], scheme: Scheme = :four_minus_one) -> Marked {

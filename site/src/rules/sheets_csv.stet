@@ -10,6 +10,8 @@ const max_questions = 300
 // A row's answers come after its name and its class.
 const first_answer = 2
 
+type HeadingNumber = Int where 1 <= it <= 999
+
 pub data Unreadable { reason: Text }
 
 data Row { line: Size, cells: List<Text> }
@@ -55,6 +57,12 @@ pub fn read_exam(text: Str) -> Exam {
     result.students.all(student => student.name.lower_ascii() != "key")
   }
 
+  // Each question has the number of its own column.
+  claim if succeeds {
+    result.questions.map(question => question.number)
+      == question_numbers(filled_rows(text)[0].cells[first_answer..])
+  }
+
   rows = filled_rows(text) catch e { fail Unreadable { reason: "This isn't a CSV file: {e}" } }
   if rows.size < 3 {
     fail Unreadable { reason: "The file needs headings, a key and at least one student." }
@@ -72,7 +80,11 @@ pub fn read_exam(text: Str) -> Exam {
     fail uneven.problem("expected {width} cells, but found {uneven.cells.size}.")
   }
 
-  Exam { questions: read_key(rows[1]), students: rows[2..].map(read_student) }
+  numbers = question_numbers(rows[0].cells[first_answer..])
+  Exam {
+    questions: read_key(rows[1], numbers),
+    students: rows[2..].map(row => read_student(row, numbers)),
+  }
 }
 
 fn Row.problem(self, what: Str) -> Unreadable { Unreadable { reason: "Line {@line}: {what}" } }
@@ -88,8 +100,41 @@ fn filled_rows(text: Str) -> List<Row> {
   rows
 }
 
-fn read_key(row: Row) -> List<Question> {
-  require row.cells.size >= first_answer
+fn heading_number(heading: Str) -> HeadingNumber? {
+  digits = heading.strip_prefix("Q") else heading.strip_prefix("q") else heading
+  HeadingNumber.of(try digits.bytes.parse_digits(10))
+}
+
+// Returns the headings' numbers if each has one of its own, and otherwise counts from 1.
+fn question_numbers(headings: [Text]) -> List<Int> {
+  claim result.size == headings.size
+
+  spec is_numbered = headings.all(heading => heading_number(heading) is not none)
+    and headings.all_distinct(heading => heading_number(heading))
+  claim every at, number in result {
+    if is_numbered { heading_number(headings[at]) == number } else { number == at + 1 }
+  }
+
+  // A teacher who's told a number is never left with two questions to choose from.
+  claim result.all_distinct(number => number)
+
+  counted = List.filled_by(headings.size, at => at + 1)
+  var numbers = List<Int>()
+  for at, heading in headings {
+    invariant numbers.size == at and numbers.all_distinct(number => number)
+    invariant every done, found in numbers { heading_number(headings[done]) == found }
+
+    number = heading_number(heading) else return counted
+    if numbers.has(number) { return counted }
+    numbers.push(number)
+  }
+
+  numbers
+}
+
+fn read_key(row: Row, numbers: [Int]) -> List<Question> {
+  require row.cells.size == first_answer + numbers.size
+  claim if succeeds { result.map(question => question.number) == numbers }
   claim if succeeds {
     holds(row, result.map(question => Answer.chose(question.printed_key)))
   }
@@ -106,34 +151,41 @@ fn read_key(row: Row) -> List<Question> {
   }
 
   var questions = List<Question>()
-  for at, answer in read_answers(row) {
-    :chose(printed_key) = answer else fail row.problem("question {at + 1} has no key.")
-    questions.push(Question { topic: "", wording: "", options: ["", "", "", ""], printed_key })
+  for at, answer in read_answers(row, numbers) {
+    number = numbers[at]
+    :chose(printed_key) = answer else fail row.problem("question {number} has no key.")
+    questions.push(Question {
+      number,
+      topic: "",
+      wording: "",
+      options: ["", "", "", ""],
+      printed_key,
+    })
   }
 
   questions
 }
 
-fn read_student(row: Row) -> Student {
-  require row.cells.size >= first_answer
+fn read_student(row: Row, numbers: [Int]) -> Student {
+  require row.cells.size == first_answer + numbers.size
   claim if succeeds { holds(row, result.answers) and result.name == row.cells[0] }
   claim if succeeds { result.name.lower_ascii() != "key" }
 
   if row.cells[0].is_empty() { fail row.problem("the student has no name.") }
   if row.cells[0].lower_ascii() == "key" { fail row.problem("there's a key already.") }
   class_name: Text = if row.cells[1].is_empty() { "No class" } else { row.cells[1] }
-  Student { name: row.cells[0], class_name, answers: read_answers(row) }
+  Student { name: row.cells[0], class_name, answers: read_answers(row, numbers) }
 }
 
-fn read_answers(row: Row) -> List<Answer> {
-  require row.cells.size >= first_answer
+fn read_answers(row: Row, numbers: [Int]) -> List<Answer> {
+  require row.cells.size == first_answer + numbers.size
   claim if succeeds { holds(row, result) }
   claim fails == row.cells[first_answer..].any(cell => read_answer(cell) is none)
 
   var answers = List<Answer>()
   for at, cell in row.cells[first_answer..] {
-    answer =
-      read_answer(cell) else fail row.problem("question {at + 1} should be A, B, C, D or empty.")
+    answer = read_answer(cell)
+      else fail row.problem("question {numbers[at]} should be A, B, C, D or empty.")
     answers.push(answer)
   }
 
@@ -150,7 +202,7 @@ fn read_answer(cell: Str) -> Answer? {
 
 pub fn write_exam(exam: Exam) -> Text {
   var out = csv.Writer.for_people(',')
-  out.write_row(["Name", "Class"] + List.filled_by(exam.questions.size, at => "Q{at + 1}"))
+  out.write_row(["Name", "Class"] + exam.questions.map(question => "Q{question.number}"))
   out.write_row(
     ["Key", ""] + exam.questions.map(question => write_answer(:chose(question.printed_key)))
   )

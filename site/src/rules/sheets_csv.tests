@@ -53,6 +53,48 @@ test "a cell that's unclear is refused, and never taken for a blank or a letter"
   expect complaint("{top}Uma,East,{cell},B") == "Line 3: question 1 should be A, B, C, D or empty."
 }
 
+fn numbers_under(headings: Str) -> List<Int> {
+  read_exam("N,C,{headings}\nKey,,A,B,C\nUma,,A,,").questions.map(question => question.number)
+}
+
+test "questions have their headings' numbers, in the file's order" {
+  expect numbers_under("Q31,Q32,Q33") == [31, 32, 33]
+  expect numbers_under("Q01,q10,2") == [1, 10, 2]
+  expect numbers_under("999, Q1 ,0007") == [999, 1, 7]
+}
+
+test "one heading that has no number of its own makes them all count from 1" {
+  odd = each(
+    "7",
+    "q07",
+    "Optics",
+    "",
+    "Q",
+    "0",
+    "Q0",
+    "1000",
+    "+9",
+    "-9",
+    "Q 9",
+    "Q9a",
+    "QQ9",
+    "Qq9",
+    "9.0",
+    "\u{96f}",
+    "99999999999999999999999",
+  )
+  expect numbers_under("Q7,Q8,{odd}") == [1, 2, 3]
+  expect numbers_under("Q7,{odd},Q33") == [1, 2, 3]
+}
+
+test "a refusal names a question by its number" {
+  expect complaint("N,C,Q31,Q32\nKey,,A,\nUma,,A,B") == "Line 2: question 32 has no key."
+  expect complaint("N,C,Q31,Q32\nKey,,?,A\nUma,,A,B")
+    == "Line 2: question 31 should be A, B, C, D or empty."
+  expect complaint("N,C,Q31,Q32\nKey,,A,B\nUma,,A,?")
+    == "Line 3: question 32 should be A, B, C, D or empty."
+}
+
 test "a paper can have 300 questions, and no more" {
   expect read_exam(paper_of(300)).questions.size == 300
   expect complaint(paper_of(301)).starts_with("Line 1: expected a name, a class and 1 to 300")

@@ -40,6 +40,7 @@ fn figures(
   wrong = 100 - right - blank
   Analysis {
     question: 0,
+    number: 1,
     ruling: Ruling { accepted: [:a] },
     tally: Tally { right, wrong, blank },
     separation,

@@ -24,7 +24,12 @@ fn item(
   hardness: F64,
   flaw: Flaw = :flawless,
 ) -> Item {
-  Item { question: Question { topic: "", wording, options, printed_key }, hardness, flaw }
+  // The number and the topic are filled in as the paper is put together.
+  Item {
+    question: Question { number: 0, topic: "", wording, options, printed_key },
+    hardness,
+    flaw,
+  }
 }
 
 fn section(topic: Str, items: [Item]) -> List<Item> {
@@ -32,9 +37,11 @@ fn section(topic: Str, items: [Item]) -> List<Item> {
 }
 
 pub fn items() -> List<Item> {
-  section("Physics", physics())
+  var paper = section("Physics", physics())
     + section("Chemistry", chemistry())
     + section("Mathematics", mathematics())
+  for at in 0..paper.size { paper[at].question.number = at + 1 }
+  paper
 }
 
 fn physics() -> List<Item> {

@@ -30,6 +30,7 @@ pub view AnswerSheet(student: Size, before: Marked, after: Marked, on.close) {
           <Line
             answers={sheet.answers}
             question={question}
+            number={after.exam.questions[question].number}
             before={before.rubric}
             after={after.rubric}
           />
@@ -42,14 +43,14 @@ pub view AnswerSheet(student: Size, before: Marked, after: Marked, on.close) {
   </dialog.Dialog>
 }
 
-view Line(answers: [Answer], question: Int, before: Rubric, after: Rubric) {
+view Line(answers: [Answer], question: Int, number: Int, before: Rubric, after: Rubric) {
   (answer, ruling) = (answers[question], after.rulings[question])
 
   <li
     class.corrected={not ruling.is_same_as(before.rulings[question])}
     class.dropped={ruling.is_dropped}
   >
-    <span class="position">"{question + 1}"</span>
+    <span class="position">"{number}"</span>
     <span
       class="bubbles {tone(ruling.outcome(answer))}"
       role="img"

@@ -105,15 +105,14 @@ view Misses(answer: Answer, total: Int) {
 
 view MissRow(miss: Miss, total: Int) {
   each = 100.0 / F64(total)
+  question = session.exam.questions[miss.question]
 
   <button
     class="plain entry"
     class.stands-out={miss.stands_out}
     on.click={focus.open_question(miss.question)}
   >
-    <span class="title">
-      "Q{miss.question + 1} {session.exam.questions[miss.question].wording}"
-    </span>
+    <span class="title">"Q{question.number} {question.wording}"</span>
     <span class="bar">
       <span class="wrong" style.width="{each * F64(miss.tally.wrong)}%"></span>
       <span class="blank" style.width="{each * F64(miss.tally.blank)}%"></span>

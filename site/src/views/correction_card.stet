@@ -12,7 +12,7 @@ pub view CorrectionCard() {
 
   <section id="correction" class="card stack" aria-label="Correction" tabindex="-1">
     <header class="row">
-      <h2>"Correct question {focus.question + 1}"</h2>
+      <h2>"Correct question {focus.analysis.number}"</h2>
       if focus.draft is none and verdict_on(focus.analysis).remedy(@in_force) is some(remedy) {
         <button class="primary end" on.click={focus.propose(remedy)}>
           "Preview: {correction_name(remedy, @in_force.is_dropped)}"

@@ -16,6 +16,11 @@ action ask_to_undo_all() {
   if is_sure { session.undo_all(seen) }
 }
 
+// An earlier version could save a correction from a longer paper, which still has to be listed.
+fn number_of(question: Size) -> Int {
+  session.exam.questions.get(question)?.number else (question + 1)
+}
+
 pub view CorrectionLog(on.open: Size) {
   live corrections = session.decided.corrections
 
@@ -26,7 +31,7 @@ pub view CorrectionLog(on.open: Size) {
     } else {
       <ul class="list">
         for at, correction in @corrections key at {
-          title = "Question {correction.question + 1}"
+          title = "Question {number_of(correction.question)}"
           <li>
             <div>
               <button class="link" on.click={on.open(correction.question)}>{title}</button>

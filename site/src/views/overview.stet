@@ -41,11 +41,11 @@ view QuestionStrip() {
       <button
         class="plain bubble {tone(found)}"
         class.dropped={found == :dropped}
-        aria-label="Q{analysis.question + 1}: {verdict_name(found)}"
+        aria-label="Q{analysis.number}: {verdict_name(found)}"
         aria-pressed={analysis.question == focus.question}
         on.click={focus.open_question(analysis.question)}
       >
-        "{analysis.question + 1}"
+        "{analysis.number}"
       </button>
     }
   </div>

@@ -42,7 +42,7 @@ pub view QuestionCard() {
 }
 
 view Heading(question: Question) {
-  title = "Question {focus.question + 1}"
+  title = "Question {question.number}"
 
   <header class="card-top">
     <div>
