@@ -81,10 +81,10 @@ pub fn read_exam(text: Str) -> Exam {
   }
 
   numbers = question_numbers(rows[0].cells[first_answer..])
-  Exam {
-    questions: read_key(rows[1], numbers),
-    students: rows[2..].map(row => read_student(row, numbers)),
-  }
+  questions = read_key(rows[1], numbers)
+  classes = first_spellings(rows[2..].map(class_in))
+  students = List.filled_by(classes.size, at => read_student(rows[2 + at], classes[at], numbers))
+  Exam { questions, students }
 }
 
 fn Row.problem(self, what: Str) -> Unreadable { Unreadable { reason: "Line {@line}: {what}" } }
@@ -166,14 +166,47 @@ fn read_key(row: Row, numbers: [Int]) -> List<Question> {
   questions
 }
 
-fn read_student(row: Row, numbers: [Int]) -> Student {
+fn class_in(row: Row) -> Text {
+  require row.cells.size >= first_answer
+
+  if row.cells[1].is_empty() { "No class" } else { row.cells[1] }
+}
+
+spec fn first_spelling(names: [Text], folded: Str) -> Text? {
+  names.first_where(name => unicode.fold_simple(name) == folded)
+}
+
+// Respells each name as the first one that differs from it only in capitals.
+fn first_spellings(names: [Text]) -> List<Text> {
+  claim result.size == names.size
+  claim every at, name in names {
+    first_spelling(names, unicode.fold_simple(name)) == result[at]
+  }
+
+  // No class is split, and no two different ones are merged.
+  claim every i, one in names {
+    every j, other in names {
+      (result[i] == result[j]) == (unicode.fold_simple(one) == unicode.fold_simple(other))
+    }
+  }
+
+  var first = Map<Text, Text>()
+  for at, name in names {
+    invariant every folded: Text { first.get(folded) == first_spelling(names[..at], folded) }
+
+    _ = first.get_or_insert(unicode.fold_simple(name), name)
+  }
+
+  names.map(name => first[unicode.fold_simple(name)])
+}
+
+fn read_student(row: Row, class_name: Str, numbers: [Int]) -> Student {
   require row.cells.size == first_answer + numbers.size
   claim if succeeds { holds(row, result.answers) and result.name == row.cells[0] }
   claim if succeeds { result.name.lower_ascii() != "key" }
 
   if row.cells[0].is_empty() { fail row.problem("the student has no name.") }
   if row.cells[0].lower_ascii() == "key" { fail row.problem("there's a key already.") }
-  class_name: Text = if row.cells[1].is_empty() { "No class" } else { row.cells[1] }
   Student { name: row.cells[0], class_name, answers: read_answers(row, numbers) }
 }
 

@@ -53,6 +53,18 @@ test "a cell that's unclear is refused, and never taken for a blank or a letter"
   expect complaint("{top}Uma,East,{cell},B") == "Line 3: question 1 should be A, B, C, D or empty."
 }
 
+test "classes that differ only in capitals are one, spelled as the file first has it" {
+  spelled = ["eAST", "West", "East", "ÉCOLE", "", "WEST", "école", "Ecole", "East 2", " EAST "]
+  exam = read_exam(top + spelled.map(class => "Uma,{class},A,B").join("\n"))
+  expect exam.students.map(student => student.class_name)
+    == ["eAST", "West", "eAST", "ÉCOLE", "No class", "West", "ÉCOLE", "Ecole", "East 2", "eAST"]
+}
+
+test "two rows with one name are two students, and a name keeps its capitals" {
+  exam = read_exam("{top}Uma,East,A,B\nUma,East,A,B\nUMA,East,A,B")
+  expect exam.students.map(student => student.name) == ["Uma", "Uma", "UMA"]
+}
+
 fn numbers_under(headings: Str) -> List<Int> {
   read_exam("N,C,{headings}\nKey,,A,B,C\nUma,,A,,").questions.map(question => question.number)
 }

@@ -1,5 +1,5 @@
 import test_tabs { css, open_tab }
-import ./quiz { open_quiz }
+import ./quiz { drop_sheets, open_quiz, quiz }
 
 with test_tabs
 
@@ -17,6 +17,14 @@ test "a wrong option shows its students' classes and their other misses" {
   ]
   tab.click("Their names")
   expect tab.texts(css(".names")) == ["West: Fay, Jo", "East: Hal"]
+}
+
+test "a class isn't split by its capitals" {
+  tab = open_tab("/")
+  drop_sheets(tab, quiz.replace("Fay,West", "Fay,WEST").replace("Hal,East", "Hal,east"))
+  tab.click(css(".option.answer-b"))
+  expect tab.texts(css(".classes .title")) == ["West", "East"]
+  expect tab.texts(css(".classes .entry .note")) == ["2 of 6", "1 of 4"]
 }
 
 test "the bars are as long as their counts" {
