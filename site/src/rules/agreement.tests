@@ -6,11 +6,15 @@ import ./marking { Answer, Choice, Ruling, Scheme, Tally }
 import ./model { Marking, Model, Sheet }
 import ./rank_rows { rows_between }
 import ./scoring { Marked }
-import ./sheets_csv { read_exam }
+import ./sheets_csv { Unreadable, read_exam }
 
 type Place = Int where 0 <= it < 3
 type Class = east | west | north
-type Sheets = List<(Class, [Answer; 3])> where 1 <= it.size <= 12
+
+// A sheet with no answers is given as none, so that it's often drawn.
+data Given { class: Class, is_in_capitals: Bool, answers: [Answer; 3]? }
+
+type Sheets = List<Given> where 1 <= it.size <= 12
 type Step = correct(Place, Choice, Choice?, Bool) | undo(Place) | undo_all | mark_by(Scheme)
 type Steps = List<Step> where it.size <= 8
 
@@ -133,14 +137,27 @@ test "from a file to its figures, the rules agree with a plain model" (
   printed_keys = keys.map(key => letter(:chose(key))).join("")
   sheets = List.filled_by(given.size, at => Sheet {
     name: "S{at}",
-    class_name: given[at].0.name,
-    answers: given[at].1.map(letter).join(""),
+    class_name: if given[at].is_in_capitals {
+      given[at].class.name.upper_ascii()
+    } else {
+      given[at].class.name
+    },
+    answers: given[at].answers.map(marked => marked.map(letter).join("")) else "---",
   })
 
   lines = sheets.map(sheet => "{sheet.name},{sheet.class_name}{cells(sheet.answers)}")
-  exam = read_exam("Name,Class,1,2,3\nKey,{cells(printed_keys)}\n{lines.join("\n")}")
+  text = "Name,Class,1,2,3\nKey,{cells(printed_keys)}\n{lines.join("\n")}"
 
   var decided = Decisions {}, model = Model(printed_keys, sheets)
+  if model.sheets.is_empty() {
+    expect read_exam(text) fails Unreadable { .. }
+    return
+  }
+
+  exam = read_exam(text)
+  expect exam.absent.map(absentee => (absentee.name, absentee.class_name))
+    == model.absent.map(sheet => (sheet.name, sheet.class_name))
+
   for step in steps {
     (before, was) = (decided.mark(exam), copy model)
     take_step(step, edit decided, edit model)

@@ -12,8 +12,11 @@ pub data Question {
 
 pub data Student { name: Text, class_name: Text, answers: List<Answer> }
 
-// Questions and students are known by their positions in these lists.
-pub data Exam { questions: List<Question>, students: List<Student> }
+pub data Absentee { name: Text, class_name: Text }
+
+// Questions and students are known by their positions in these lists. The absent are kept apart,
+// with no answers, so that no figure can count them.
+pub data Exam { questions: List<Question>, students: List<Student>, absent: List<Absentee> = [] }
   where questions.size >= 1
     and students.size >= 1
     and students.all(student => student.answers.size == questions.size)

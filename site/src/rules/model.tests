@@ -8,6 +8,7 @@ pub data Marking { letters: Text, is_dropped: Bool = false }
 
 pub data Model {
   sheets: List<Sheet>,
+  absent: List<Sheet>,
 
   // Each question has a pile of markings, with the printed key at the bottom.
   piles: List<List<Marking>>,
@@ -15,9 +16,17 @@ pub data Model {
   penalty: Int = 1,
 }
 
-pub fn Model.new(printed_keys: Str, sheets: List<Sheet>) -> Model {
+fn Sheet.has_an_answer(self) -> Bool { @answers.replace("-", "") != "" }
+
+pub fn Model.new(printed_keys: Str, given: List<Sheet>) -> Model {
+  sheets = given.map(sheet => {
+    alike = given.filter(other => other.class_name.upper_ascii() == sheet.class_name.upper_ascii())
+    Sheet { ..sheet, class_name: alike[0].class_name }
+  })
+
   Model {
-    sheets,
+    sheets: sheets.filter(sheet => sheet.has_an_answer()),
+    absent: sheets.filter(sheet => not sheet.has_an_answer()),
     piles: List.filled_by(printed_keys.size, at => [Marking { letters: printed_keys[at..at + 1] }]),
   }
 }

@@ -1,7 +1,7 @@
 // Answer sheets as a spreadsheet has them: a row of headings, the key, and a row for each student.
 import csv
 import unicode
-import ./exam { Exam, Question, Student }
+import ./exam { Absentee, Exam, Question, Student }
 import ./marking { Answer, Choice }
 
 // More dots than this would be unreadable.
@@ -32,13 +32,25 @@ spec fn holds(row: Row, answers: [Answer]) -> Bool {
     and every at, answer in answers { spells(row.cells[first_answer + at], answer) }
 }
 
-// Says that the key and each student's answers are those in their own row, cell for cell.
+spec fn is_wholly_blank(row: Row) -> Bool {
+  every at, cell in row.cells { at < first_answer or spells(cell, :blank) }
+}
+
+spec fn is_named_in(row: Row, name: Str) -> Bool { row.cells.size > 0 and row.cells[0] == name }
+
+// Says that the key and each student's answers are those in their own row, cell for cell, and that
+// the absent are just those whose rows have no answer. Both lists keep the file's order.
 spec fn is_read_from(exam: Exam, rows: [Row]) -> Bool {
-  rows.size == 2 + exam.students.size
-    and holds(rows[1], exam.questions.map(question => Answer.chose(question.printed_key)))
-    and every at, student in exam.students {
-      holds(rows[2 + at], student.answers) and student.name == rows[2 + at].cells[0]
-    }
+  if rows.size < 2 { return false }
+  present = rows[2..].filter(row => not is_wholly_blank(row))
+  absent = rows[2..].filter(row => is_wholly_blank(row))
+  holds(rows[1], exam.questions.map(question => Answer.chose(question.printed_key)))
+    and exam.students.size == present.size
+    and exam.absent.size == absent.size
+    and (every at, student in exam.students {
+      holds(present[at], student.answers) and is_named_in(present[at], student.name)
+    })
+    and every at, absentee in exam.absent { is_named_in(absent[at], absentee.name) }
 }
 
 spec fn is_letter(cell: Str) -> Bool {
@@ -55,6 +67,7 @@ pub fn read_exam(text: Str) -> Exam {
 
   claim if succeeds {
     result.students.all(student => student.name.lower_ascii() != "key")
+      and result.absent.all(absentee => absentee.name.lower_ascii() != "key")
   }
 
   // Each question has the number of its own column.
@@ -82,9 +95,12 @@ pub fn read_exam(text: Str) -> Exam {
 
   numbers = question_numbers(rows[0].cells[first_answer..])
   questions = read_key(rows[1], numbers)
-  classes = first_spellings(rows[2..].map(class_in))
-  students = List.filled_by(classes.size, at => read_student(rows[2 + at], classes[at], numbers))
-  Exam { questions, students }
+  (students, absent) = read_sheets(rows[2..], numbers)
+  if students.is_empty() {
+    fail Unreadable { reason: "Everyone in this file is absent, since no sheet has an answer." }
+  }
+
+  Exam { questions, students, absent }
 }
 
 fn Row.problem(self, what: Str) -> Unreadable { Unreadable { reason: "Line {@line}: {what}" } }
@@ -166,6 +182,23 @@ fn read_key(row: Row, numbers: [Int]) -> List<Question> {
   questions
 }
 
+fn read_sheets(rows: [Row], numbers: [Int]) -> (List<Student>, List<Absentee>) {
+  require rows.all(row => row.cells.size == first_answer + numbers.size)
+
+  classes = first_spellings(rows.map(class_in))
+  var students = List<Student>(), absent = List<Absentee>()
+  for at, row in rows {
+    student = read_student(row, classes[at], numbers)
+    if student.answers.all(answer => answer == :blank) {
+      absent.push(Absentee { name: student.name, class_name: student.class_name })
+    } else {
+      students.push(student)
+    }
+  }
+
+  (students, absent)
+}
+
 fn class_in(row: Row) -> Text {
   require row.cells.size >= first_answer
 
@@ -241,6 +274,12 @@ pub fn write_exam(exam: Exam) -> Text {
   )
   for student in exam.students {
     out.write_row([student.name, student.class_name] + student.answers.map(write_answer))
+  }
+
+  for absentee in exam.absent {
+    out.write_row(
+      [absentee.name, absentee.class_name] + exam.questions.map(_ => write_answer(:blank))
+    )
   }
 
   out.take_text()

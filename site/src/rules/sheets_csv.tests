@@ -8,7 +8,7 @@ fn complaint(text: Str) -> Text {
 }
 
 fn paper_of(questions: Size) -> Text {
-  "N,C{",Q".repeat(questions)}\nKey,{",A".repeat(questions)}\nUma,{",".repeat(questions)}"
+  "N,C{",Q".repeat(questions)}\nKey,{",A".repeat(questions)}\nUma,{",B".repeat(questions)}"
 }
 
 test "sheets are read as a spreadsheet saves them" {
@@ -41,11 +41,24 @@ test "a second key is refused, and isn't ranked as a student" {
   expect complaint("{top}Uma,East,A,C\nKEY,,A,B\nJai,West,A,") == "Line 4: there's a key already."
 }
 
-test "a blank keeps its column, and a student who left everything blank is kept" {
+test "a blank keeps its column, and a student who left everything blank is absent" {
   blank = each("", "-", " ", "\"\"", "\u{a0}", " - ")
   exam = read_exam("{top}Uma,,{blank},b\nJai,,a,{blank}\nKim,,{blank},{blank}")
   expect exam.students.map(student => student.answers)
-    == [[:blank, :chose(:b)], [:chose(:a), :blank], [:blank, :blank]]
+    == [[:blank, :chose(:b)], [:chose(:a), :blank]]
+  expect exam.absent == [Absentee { name: "Kim", class_name: "No class" }]
+}
+
+test "a file in which everyone is absent is refused" {
+  expect complaint("{top}Om,West,,-\nKim,East,,")
+    == "Everyone in this file is absent, since no sheet has an answer."
+}
+
+test "an absent student's row is checked like any other, and can be the first to spell a class" {
+  expect complaint("{top}Uma,East,A,B\n,East,,") == "Line 4: the student has no name."
+  expect complaint("{top}Uma,East,A,B\nKey,,,") == "Line 4: there's a key already."
+  expect complaint("{top}Uma,East,A,B\nOm,East") == "Line 4: expected 4 cells, but found 2."
+  expect read_exam("{top}Om,EAST,,\nUma,East,A,B").students[0].class_name == "EAST"
 }
 
 test "a cell that's unclear is refused, and never taken for a blank or a letter" {
@@ -120,7 +133,15 @@ test "what's written reads back" (sheets: List<(Answer, Answer)>) {
     answers: [one, two],
   })
 
-  exam = Exam { questions: plain.questions, students: plain.students + others }
+  exam = Exam {
+    questions: plain.questions,
+    students: plain.students + others.filter(other => other.answers != [:blank, :blank]),
+    absent: List.filled(sheets.count(sheet => sheet == (:blank, :blank)), Absentee {
+      name: "Om",
+      class_name: "East",
+    }),
+  }
+
   expect read_exam(write_exam(exam)) == exam
 }
 

@@ -15,6 +15,7 @@ pub view Masthead() {
       <p class="exam-summary">
         "{session.sheets?.name else "A made-up mock exam"} · "
         "{session.exam.students.size.with_noun("student", "students")} · "
+        if not session.exam.absent.is_empty() { "{session.exam.absent.size} absent · " }
         "{session.exam.questions.size.with_noun("question", "questions")} · "
         if @misfires == 0 {
           <b class="success">"none flagged"</b>

@@ -18,6 +18,17 @@ pub const quiz = """
   Jo,West,B,C,A,A
   """
 
+// This one has an absent student, its own question numbers, and a class that's spelled three ways.
+pub const untidy = """
+  Name,Class,Q31,Q32,Q33
+  Key,,A,B,C
+  Asha,East,A,B,C
+  Om,West,,-,
+  Ravi,east,B,B,D
+  Meena,EAST,B,C,D
+  Zoya,West,A,,
+  """
+
 pub fn drop_sheets(tab: BrowserTab, text: Str) {
   tab.click("Open sheets")
   tab.add_file("quiz.csv", "text/csv", text.bytes)

@@ -69,7 +69,8 @@ pub view SheetsDialog(on.close) {
       <h2>"Use your own answer sheets"</h2>
       <p>
         "Save a CSV file with headings, then the key, then a row for each student. "
-        "An empty cell is a blank answer. The file stays in this browser."
+        "An empty cell is a blank answer, and a student with no answers at all is absent. "
+        "The file stays in this browser."
       </p>
       <pre>{example}</pre>
       made = session.decided.corrections.size

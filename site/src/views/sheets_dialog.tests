@@ -1,5 +1,5 @@
 import test_tabs { css, open_tab, role }
-import ./quiz { drop_sheets, open_quiz, quiz }
+import ./quiz { drop_sheets, open_quiz, quiz, untidy }
 
 with test_tabs
 
@@ -44,6 +44,42 @@ test "a bad file is refused, and the exam that was open stays" {
   expect tab.has_text(css(".exam-summary"), "10 students")
 }
 
+test "an absent student is counted at the top, and in no question's figures or classes" {
+  tab = open_tab("/")
+  drop_sheets(tab, untidy)
+  expect tab.has_text(css(".exam-summary"), "quiz.csv · 4 students · 1 absent · 3 questions · ")
+  expect tab.texts(css(".strip button")) == ["31", "32", "33"]
+  tab.click(css(".strip button:first-child"))
+  expect tab.texts(css(".option .count")) == ["2", "2", "0", "0", "0"]
+  tab.click(css(".option.answer-blank"))
+  expect tab.is_visible("Nobody left it blank")
+  tab.click(css(".option.answer-b"))
+  expect tab.texts(css(".classes .title")) == ["East", "West"]
+  expect tab.texts(css(".classes .entry .note")) == ["2 of 3", "0 of 1"]
+}
+
+test "a refused file leaves the open exam with its corrections" {
+  tab = open_quiz()
+  for button in ["Key C", "Apply", "Rank list"] { tab.click(button) }
+  before = tab.screen()
+  for (text, reason) in [
+    (untidy.replace("east,B,B", "east,B,?"), "Line 5: question 32 should be A, B, C, D or empty."),
+    (
+      "Name,Class,Q31,Q32,Q33\nKey,,A,B,C\nOm,West,,-,",
+      "Everyone in this file is absent, since no sheet has an answer.",
+    ),
+  ] {
+    drop_sheets(tab, text)
+    expect tab.texts(css("dialog .danger")) == [reason]
+    tab.click("Close")
+    expect tab.screen() == before
+  }
+
+  tab.reload()
+  tab.click("Rank list")
+  expect tab.screen() == before
+}
+
 test "every part of the page calls a question by its heading's number" {
   tab = open_tab("/")
   drop_sheets(tab, quiz.replace("Q1,Q2,Q3,Q4", "Q40,q7,999,Q01"))
@@ -82,6 +118,7 @@ test "one student and one question leave nothing to plot, and the page says so" 
 test "saved work that can't be read gives way to the made-up exam, and the page says so" {
   damaged = each(
     `{"sheets":{"name":"x.csv","text":"x"}}`,
+    `{"sheets":{"name":"x.csv","text":"N,C,1\nKey,,A\nOm,West,"}}`,
     `{"decided":{"corrections":[{"question":0,"ruling":{"accepted":[]}}]}}`,
     `{"decided":{"scheme":"five_minus_two"}}`,
     `{"decided":`,
