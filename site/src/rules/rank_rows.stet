@@ -1,5 +1,6 @@
 // The rows of a rank table, which the page and the download both show.
 import fields
+import ./exam { Absentee }
 import ./moves { Move, moves_between }
 import ./scoring { Marked }
 
@@ -18,6 +19,22 @@ pub data Row {
 }
 
 pub Row is fields.Fields
+
+// A name in a rank table. An absent student has no row of figures.
+pub data Entry { id: Text, name: Text, class_name: Text, row: Row? }
+
+pub Entry is fields.Fields
+
+// Lists the absent after everyone else, in their own order.
+pub fn entries(rows: [Row], absent: [Absentee]) -> List<Entry> {
+  ranked = rows.map(row => Entry { id: "{row.student}", name: row.name, class_name: row.class_name, row })
+  ranked + List.filled_by(absent.size, at => Entry {
+    id: "absent {at}",
+    name: absent[at].name,
+    class_name: absent[at].class_name,
+    row: none,
+  })
+}
 
 spec fn rank_of(totals: [Int], student: Int) -> Int {
   require 0 <= student < totals.size

@@ -4,7 +4,7 @@ import ../charts/rank_flow { RankFlow }
 import ../charts/viewport
 import ../rules/exam { Student }
 import ../rules/moves { Move, moves_between }
-import ../rules/rank_rows { Row, rows_between }
+import ../rules/rank_rows { Entry, entries, rows_between }
 import ../rules/scoring { Marked }
 import ./answer_sheet { AnswerSheet, Score }
 
@@ -13,7 +13,7 @@ const top = 10
 pub view RankChanges(before: Marked, after: Marked, only_movers: Bool) {
   var opened: Size? = none
   live moves = moves_between(before.totals, after.totals)
-  live rows = rows_between(before, after, only_movers)
+  live listed = entries(rows_between(before, after, only_movers), if only_movers { [] } else { after.exam.absent })
 
   if before.rubric != after.rubric {
     <Summary
@@ -22,7 +22,7 @@ pub view RankChanges(before: Marked, after: Marked, only_movers: Bool) {
       width={viewport.fit(if only_movers { 640.0 } else { 940.0 })}
     />
   }
-  <RankTable rows={@rows} is_brief={only_movers} on.open={@opened = value}/>
+  <RankTable listed={@listed} is_brief={only_movers} on.open={@opened = value}/>
   if @opened is some(student) {
     <AnswerSheet student={student} before={before} after={after} on.close={@opened = none}/>
   }
@@ -43,25 +43,25 @@ view Summary(moves: [Move], students: [Student], width: F64) {
   </div>
 }
 
-view RankTable(rows: List<Row>, is_brief: Bool, on.open: Size) {
+view RankTable(listed: List<Entry>, is_brief: Bool, on.open: Size) {
   var query = Query { page_size: if is_brief { 10 } else { 25 } }
   live columns = [
     column("name", "Student"),
     column("class_name", "Class", filter: true, hidden: viewport.is_narrow),
-    column("rank", "Rank", searchable: false),
-    column("old_rank", "Was", hidden: viewport.is_narrow, searchable: false),
-    column("places", "Move", searchable: false),
-    column("total", "Score", searchable: false),
-    column("right", "Right", hidden: is_brief, searchable: false),
-    column("wrong", "Wrong", hidden: is_brief, searchable: false),
-    column("blank", "Blank", hidden: is_brief, searchable: false),
+    column("row.rank", "Rank", searchable: false),
+    column("row.old_rank", "Was", hidden: viewport.is_narrow, searchable: false),
+    column("row.places", "Move", searchable: false),
+    column("row.total", "Score", searchable: false),
+    column("row.right", "Right", hidden: is_brief, searchable: false),
+    column("row.wrong", "Wrong", hidden: is_brief, searchable: false),
+    column("row.blank", "Blank", hidden: is_brief, searchable: false),
   ]
   live table = data_table.table(
-    rows,
-    row => "{row.student}",
+    listed,
+    entry => entry.id,
     @columns,
     @query,
-    default_sort: "rank",
+    default_sort: "row.rank",
     on.query: @query = value,
   )
 
@@ -72,13 +72,19 @@ view RankTable(rows: List<Row>, is_brief: Bool, on.open: Size) {
     cards={false}
     class="pin-first"
   >
-    view cell(row, field) {
-      match field {
-        "name" => <button class="link" on.click={on.open(row.student)}>{row.name}</button>
-        "rank" => <b>"{row.rank}"</b>
-        "places" => <Places places={row.places}/>
-        "total" => <Score before={row.old_total} after={row.total}/>
-        else => "{@table.cell_text(row, field)}"
+    view cell(entry, field) {
+      if entry.row is some(row) {
+        match field {
+          "name" => <button class="link" on.click={on.open(row.student)}>{row.name}</button>
+          "row.rank" => <b>"{row.rank}"</b>
+          "row.places" => <Places places={row.places}/>
+          "row.total" => <Score before={row.old_total} after={row.total}/>
+          else => "{@table.cell_text(entry, field)}"
+        }
+      } else if field == "row.rank" {
+        <span class="muted">"Absent"</span>
+      } else {
+        "{@table.cell_text(entry, field)}"
       }
     }
   </data_table.DataTable>

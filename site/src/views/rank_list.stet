@@ -18,6 +18,10 @@ fn ranks_csv(printed: Marked, now: Marked) -> Text {
     out.write_row([row.name, row.class_name] + numbers.map(number => "{number}"))
   }
 
+  for absentee in now.exam.absent {
+    out.write_row([absentee.name, absentee.class_name, "Absent", "", "", "", "", "", ""])
+  }
+
   // Excel needs this mark to read the names as UTF-8.
   "\u{feff}{out.take_text()}"
 }

@@ -1,6 +1,6 @@
 import csv
-import test_tabs { BrowserTab, css }
-import ./quiz { drop_sheets, open_quiz, quiz, table_rows }
+import test_tabs { BrowserTab, css, open_tab }
+import ./quiz { drop_sheets, open_quiz, quiz, table_rows, untidy }
 
 with test_tabs
 
@@ -25,6 +25,13 @@ fn open_corrected() -> BrowserTab {
   }
 
   tab
+}
+
+// Downloads the ranks, and returns the lines after the headings.
+fn download(tab: BrowserTab) -> List<Text> {
+  tab.click("Download")
+  file = tab.downloads().last() else panic("nothing was downloaded")
+  csv.rows(file.body.utf8_lossy(), ',')[1..].map(cells => cells.join(","))
 }
 
 test "a tie shares a rank, and a preview doesn't reach the list" {
@@ -83,11 +90,59 @@ test "another exam starts with no corrections, after a warning" {
 
 test "the download has the corrected ranks, and the old ones" {
   tab = open_corrected()
-  tab.click("Download")
-  lines = csv.rows(tab.downloads()[0].body.utf8_lossy(), ',').map(cells => cells.join(","))
-  expect lines.size == 11
-  expect lines[4..7]
+  lines = download(tab)
+  expect lines.size == 10
+  expect lines[3..6]
     == ["Dee,East,4,4,1,0,2,5,3", "Eli,West,5,-1,0,1,2,5,3", "Gus,West,5,-1,0,1,2,4,4"]
+}
+
+test "the download names the absent last, and a drop makes nobody else absent" {
+  tab = open_tab("/")
+  drop_sheets(tab, untidy)
+  tab.click("Rank list")
+  at_first: List<Text> = [
+    "Asha,East,1,12,3,0,0,1,12",
+    "Zoya,West,2,4,1,0,2,2,4",
+    "Ravi,East,3,2,1,2,0,3,2",
+    "Meena,East,4,-3,0,3,0,4,-3",
+    "Om,West,Absent,,,,,,",
+  ]
+  expect download(tab) == at_first
+
+  for target in ["Questions", css(".strip button:first-child"), "Drop it"] { tab.click(target) }
+  expect tab.texts(css("tbody tr > :first-child")) == ["Ravi", "Zoya"]
+  expect tab.texts(css("#rank-summary dd")) == ["1", "1", "2", "0"]
+  for button in ["Apply", "Rank list"] { tab.click(button) }
+  expect table_rows(tab) == [
+    "Asha | East | 1 | 1 | – | 12 → 8 | 2 | 0 | 0",
+    "Ravi | East | 2 | 3 | ▲ 1 | 2 → 3 | 1 | 1 | 0",
+    "Zoya | West | 3 | 2 | ▼ 1 | 4 → 0 | 0 | 0 | 2",
+    "Meena | East | 4 | 4 | – | −3 → −2 | 0 | 2 | 0",
+    "Om | West | Absent |  |  |  |  |  | ",
+  ]
+  expect tab.has_text(css(".exam-summary"), "4 students · 1 absent")
+  expect tab.texts(css(".log .link")) == ["Question 31"]
+  tab.click("Undo Question 31")
+  expect download(tab) == at_first
+}
+
+test "the absent stay last, and in the file's order, whichever way the scores are sorted" {
+  tab = open_tab("/")
+  drop_sheets(tab, "N,C,1\nKey,,A\nZed,X,\nLow,X,B\nAbe,X,\nTop,X,A\nZed,X,")
+  tab.click("Rank list")
+  expect download(tab).map(line => "{line.cut(',').0}") == ["Top", "Low", "Zed", "Abe", "Zed"]
+  for order in ["Top Low", "Low Top", "Top Low"] {
+    expect tab.texts(css("tbody tr > :first-child")).join(" ") == "{order} Zed Abe Zed"
+    tab.click("Score")
+  }
+}
+
+test "a downloaded name or class gets no apostrophe, unless it would run as a formula" {
+  tab = open_tab("/")
+  drop_sheets(tab, "N,C,1\nKey,,A\n007,11-2,A\n=1+1,11-2,B\n008,11-3,")
+  tab.click("Rank list")
+  expect download(tab)
+    == ["007,11-2,1,4,1,0,0,1,4", "'=1+1,11-2,2,-1,0,1,0,2,-1", "008,11-3,Absent,,,,,,"]
 }
 
 test "a double click doesn't also undo the correction that slides under the pointer" {
