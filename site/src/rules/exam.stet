@@ -29,3 +29,13 @@ pub fn Exam.answers_to(self, question: Size) -> List<Answer> {
 
   @students.map(student => student.answers[question])
 }
+
+// Says that two exams have one printed key, and the same answers from each student who sat.
+pub spec fn have_same_answers(one: Exam, other: Exam) -> Bool {
+  one.questions.size == other.questions.size
+    and one.students.size == other.students.size
+    and (every at, question in one.questions {
+      question.printed_key == other.questions[at].printed_key
+    })
+    and every at, student in one.students { student.answers == other.students[at].answers }
+}

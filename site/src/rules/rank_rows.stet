@@ -27,7 +27,8 @@ pub Entry is fields.Fields
 
 // Lists the absent after everyone else, in their own order.
 pub fn entries(rows: [Row], absent: [Absentee]) -> List<Entry> {
-  ranked = rows.map(row => Entry { id: "{row.student}", name: row.name, class_name: row.class_name, row })
+  ranked =
+    rows.map(row => Entry { id: "{row.student}", name: row.name, class_name: row.class_name, row })
   ranked + List.filled_by(absent.size, at => Entry {
     id: "absent {at}",
     name: absent[at].name,

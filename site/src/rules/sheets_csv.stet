@@ -1,7 +1,7 @@
 // Answer sheets as a spreadsheet has them: a row of headings, the key, and a row for each student.
 import csv
 import unicode
-import ./exam { Absentee, Exam, Question, Student }
+import ./exam { Absentee, Exam, Question, Student, have_same_answers }
 import ./marking { Answer, Choice }
 
 // More dots than this would be unreadable.
@@ -38,19 +38,23 @@ spec fn is_wholly_blank(row: Row) -> Bool {
 
 spec fn is_named_in(row: Row, name: Str) -> Bool { row.cells.size > 0 and row.cells[0] == name }
 
+spec fn are_students_of(rows: [Row], students: [Student]) -> Bool {
+  rows.size == students.size and every at, student in students {
+    holds(rows[at], student.answers) and is_named_in(rows[at], student.name)
+  }
+}
+
+spec fn are_absentees_of(rows: [Row], absent: [Absentee]) -> Bool {
+  rows.size == absent.size and every at, absentee in absent { is_named_in(rows[at], absentee.name) }
+}
+
 // Says that the key and each student's answers are those in their own row, cell for cell, and that
 // the absent are just those whose rows have no answer. Both lists keep the file's order.
 spec fn is_read_from(exam: Exam, rows: [Row]) -> Bool {
-  if rows.size < 2 { return false }
-  present = rows[2..].filter(row => not is_wholly_blank(row))
-  absent = rows[2..].filter(row => is_wholly_blank(row))
-  holds(rows[1], exam.questions.map(question => Answer.chose(question.printed_key)))
-    and exam.students.size == present.size
-    and exam.absent.size == absent.size
-    and (every at, student in exam.students {
-      holds(present[at], student.answers) and is_named_in(present[at], student.name)
-    })
-    and every at, absentee in exam.absent { is_named_in(absent[at], absentee.name) }
+  rows.size >= 2
+    and holds(rows[1], exam.questions.map(question => Answer.chose(question.printed_key)))
+    and are_students_of(rows[2..].filter(row => not is_wholly_blank(row)), exam.students)
+    and are_absentees_of(rows[2..].filter(row => is_wholly_blank(row)), exam.absent)
 }
 
 spec fn is_letter(cell: Str) -> Bool {
@@ -184,10 +188,17 @@ fn read_key(row: Row, numbers: [Int]) -> List<Question> {
 
 fn read_sheets(rows: [Row], numbers: [Int]) -> (List<Student>, List<Absentee>) {
   require rows.all(row => row.cells.size == first_answer + numbers.size)
+  claim if succeeds {
+    are_students_of(rows.filter(row => not is_wholly_blank(row)), result.0)
+      and are_absentees_of(rows.filter(row => is_wholly_blank(row)), result.1)
+  }
 
   classes = first_spellings(rows.map(class_in))
   var students = List<Student>(), absent = List<Absentee>()
   for at, row in rows {
+    invariant are_students_of(rows[..at].filter(done => not is_wholly_blank(done)), students)
+    invariant are_absentees_of(rows[..at].filter(done => is_wholly_blank(done)), absent)
+
     student = read_student(row, classes[at], numbers)
     if student.answers.all(answer => answer == :blank) {
       absent.push(Absentee { name: student.name, class_name: student.class_name })
@@ -291,3 +302,12 @@ table write_answer(answer: Answer) -> Text {
 }
 
 pub proof fn answers_read_back(answer: Answer) { claim read_answer(write_answer(answer)) == answer }
+
+// Absent students can be added anywhere below the key, and the same answers are read.
+pub proof fn absent_add_no_answers(one: Exam, one_rows: [Row], other: Exam, other_rows: [Row]) {
+  require is_read_from(one, one_rows) and is_read_from(other, other_rows)
+  require one_rows[1].cells == other_rows[1].cells
+  require one_rows[2..].filter(row => not is_wholly_blank(row)).map(row => row.cells)
+    == other_rows[2..].filter(row => not is_wholly_blank(row)).map(row => row.cells)
+  claim have_same_answers(one, other)
+}

@@ -13,7 +13,10 @@ const top = 10
 pub view RankChanges(before: Marked, after: Marked, only_movers: Bool) {
   var opened: Size? = none
   live moves = moves_between(before.totals, after.totals)
-  live listed = entries(rows_between(before, after, only_movers), if only_movers { [] } else { after.exam.absent })
+  live listed = entries(
+    rows_between(before, after, only_movers),
+    if only_movers { [] } else { after.exam.absent },
+  )
 
   if before.rubric != after.rubric {
     <Summary

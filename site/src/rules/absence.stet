@@ -1,0 +1,28 @@
+// Adding absent students to a file changes nothing for anyone else. `absent_add_no_answers`, beside
+// the reader, shows that the same answers are read, and this shows that nothing else counts.
+import ./analysis { analyze, curves }
+import ./decisions { Decisions }
+import ./exam { Exam, have_same_answers }
+import ./ranking { ranks }
+import ./verdict { verdict_on }
+
+pub proof fn absent_change_no_figure(one: Exam, other: Exam, decided: Decisions, question: Size) {
+  require have_same_answers(one, other) and question < one.questions.size
+
+  spec first = decided.mark(one)
+  spec second = decided.mark(other)
+  claim first.totals == second.totals and ranks(first.totals) == ranks(second.totals)
+  claim curves(first, question) == curves(second, question)
+
+  spec was = analyze(first, question)
+  spec now = analyze(second, question)
+  claim was.tally == now.tally
+    and identical((was.separation, was.answers), (now.separation, now.answers))
+  claim if analyze(first, question) returns before {
+    if analyze(second, question) returns after { verdict_on(before) == verdict_on(after) }
+  }
+
+  prove first.rubric == second.rubric and first.totals == second.totals
+  prove one.answers_to(question) == other.answers_to(question)
+  prove first.rest_scores(question) == second.rest_scores(question)
+}
