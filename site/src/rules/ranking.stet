@@ -67,11 +67,6 @@ pub fn bands(scores: [Int]) -> List<Band> {
     every other in scores {
       one < other or halves_above(scores, one) <= halves_above(scores, other)
     }
-  } by {
-    prove if one > other {
-      scores.count(score => score > one) + scores.count_of(one)
-        <= scores.count(score => score > other)
-    }
   }
 
   ascending = scores.sorted()
