@@ -43,7 +43,8 @@ pub fn explanation(verdict: Verdict, analysis: Analysis) -> Text {
       "Most students left it blank, and nobody is marked right. Was it taught?"
     :skipped =>
       "Most students left it blank, and its marks say little about ability. Was it taught?"
-    :nobody_right => "No student chose {key_letters(ruling)}, and no other option stands out. Check the key, and look for a misprint."
+    :nobody_right =>
+      "No student chose {key_letters(ruling)}. Check the key, and look for a misprint."
     :too_easy => "Nearly everyone is marked right, so it tells few students apart."
     :unmeasured => "Everyone has the same marks, here or on the rest of the paper, so there's nothing to compare."
     :sound => "Students who do well on the rest of the paper tend to do well here too."
