@@ -50,13 +50,7 @@ pub fn bands(scores: [Int]) -> List<Band> {
     every j, other in scores { one != other or result[i] == result[j] }
   }
 
-  // A student is in the strongest fifth if under a fifth are above them, in the next if under two
-  // fifths are, and so on.
-  claim every at, score in scores {
-    (4 - result[at]) * 2 * scores.size
-      <= 5 * halves_above(scores, score)
-      < (5 - result[at]) * 2 * scores.size
-  }
+  claim every at, score in scores { is_in_band(scores, score, result[at]) }
 
   // The fifths never run backward.
   claim every i, one in scores {
@@ -69,11 +63,25 @@ pub fn bands(scores: [Int]) -> List<Band> {
     }
   }
 
+  // A large exam has far fewer scores than students, so each score's band is only worked out once.
   ascending = scores.sorted()
-  scores.map(score => {
+  var band_of = Map<Int, Band>()
+  for at, score in ascending {
+    invariant every done in ascending[..at] { band_of.has(done) }
+    invariant every known, band in band_of { is_in_band(scores, known, band) }
+
+    if at > 0 and score == ascending[at - 1] { continue }
     halves = 2 * count_above(ascending, score) + count_equal(ascending, score) - 1
-    Band(band_count - 1 - halves * band_count / (2 * scores.size))
-  })
+    band_of[score] = Band(band_count - 1 - halves * band_count / (2 * scores.size))
+  }
+
+  scores.map(score => band_of[score])
+}
+
+// A student is in the strongest fifth if under a fifth are above them, in the next if under two
+// fifths are, and so on.
+spec fn is_in_band(scores: [Int], score: Int, band: Int) -> Bool {
+  (4 - band) * 2 * scores.size <= 5 * halves_above(scores, score) < (5 - band) * 2 * scores.size
 }
 
 // Above a student are all who scored higher, and half of the others in their tie. Counting them in
@@ -92,6 +100,9 @@ pub proof fn bands_are_fifths(scores: [Int], band: Band) {
   spec first = ((4 - band) * scores.size + 4) / 5 + 1
   spec next = ((5 - band) * scores.size + 4) / 5 + 1
   each_rank_is_held(places, first, next)
+
+  // With no ties, those above a student are just those with a better rank.
+  prove every at, score in scores { halves_above(scores, score) == 2 * (places[at] - 1) }
   prove every at, place in places { (bands(scores)[at] == band) == (first <= place < next) }
   prove bands(scores).count(found => found == band) == places.count(place => first <= place < next)
 }
