@@ -9,12 +9,12 @@ import ./scoring { Marked }
 import ./sheets_csv { Unreadable, read_exam }
 
 type Place = Int where 0 <= it < 3
-type Class = east | west | north
+type Class = east | west | north | east_in_capitals
+type Sheets = List<(Class, [Answer; 3])> where 1 <= it.size <= 12
 
-// A sheet with no answers is given as none, so that it's often drawn.
-data Given { class: Class, is_in_capitals: Bool, answers: [Answer; 3]? }
+// Blank sheets to add, each with roughly where it goes. They're seldom drawn by chance.
+type Absences = List<(Class, u8)> where it.size <= 3
 
-type Sheets = List<Given> where 1 <= it.size <= 12
 type Step = correct(Place, Choice, Choice?, Bool) | undo(Place) | undo_all | mark_by(Scheme)
 type Steps = List<Step> where it.size <= 8
 
@@ -22,6 +22,10 @@ const answers: List<Answer> = [:chose(:a), :chose(:b), :chose(:c), :chose(:d), :
 
 fn letter(answer: Answer) -> Text {
   if answer is :chose(choice) { choice.name.upper_ascii() } else { "-" }
+}
+
+fn spelling(class: Class) -> Str {
+  if class == :east_in_capitals { "EAST" } else { class.name }
 }
 
 fn cells(letters: Str) -> Text {
@@ -130,20 +134,22 @@ fn expect_classes(marked: Marked, model: Model, question: Place, answer: Answer)
 test "from a file to its figures, the rules agree with a plain model" (
   keys: [Choice; 3],
   given: Sheets,
+  absences: Absences,
   steps: Steps,
   question: Place,
   answer: Answer,
 ) {
   printed_keys = keys.map(key => letter(:chose(key))).join("")
-  sheets = List.filled_by(given.size, at => Sheet {
+  var sheets = List.filled_by(given.size, at => Sheet {
     name: "S{at}",
-    class_name: if given[at].is_in_capitals {
-      given[at].class.name.upper_ascii()
-    } else {
-      given[at].class.name
-    },
-    answers: given[at].answers.map(marked => marked.map(letter).join("")) else "---",
+    class_name: spelling(given[at].0),
+    answers: given[at].1.map(letter).join(""),
   })
+
+  for at, (class, place) in absences {
+    away = Sheet { name: "Away {at}", class_name: spelling(class), answers: "---" }
+    sheets.insert(Int(place) % (sheets.size + 1), away)
+  }
 
   lines = sheets.map(sheet => "{sheet.name},{sheet.class_name}{cells(sheet.answers)}")
   text = "Name,Class,1,2,3\nKey,{cells(printed_keys)}\n{lines.join("\n")}"

@@ -16,6 +16,11 @@ test "missing a question doesn't make it usual for them to miss it" {
   expect misses.map(miss => (miss.count(), miss.expected, miss.stands_out)) == [(10, 5.0, true)]
 }
 
+test "their favorite wrong option is the commonest, and not the first or the last" {
+  misses = other_misses(marked_of(["BB", "BC", "BC", "BD", "AD", "AD"]), 0, :chose(:b))
+  expect misses[0].favorite == (:c, 2)
+}
+
 test "a dropped question isn't missed" {
   drop = Correction { question: 1, ruling: Ruling { accepted: [:a], is_dropped: true } }
   marked = Decisions {}.corrected(drop).mark(exam_of(["BB-", "AAA"]))
