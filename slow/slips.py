@@ -1,7 +1,7 @@
 #!/usr/bin/env python3
 """Plants slips in a copy of the project, one at a time, and says what catches each.
 
-It takes about ten minutes. To try only some, give words from their names.
+It takes about twenty minutes. To try only some, give words from their names.
 """
 import pathlib
 import re
@@ -50,6 +50,16 @@ OTHERS = [
      ':blank => "quiet"', ':blank => "danger"'),
     ("an unclear cell is read as a blank", "rules/sheets_csv.stet",
      'if cell is "" | "-" {', 'if cell is "" | "-" | "x" {'),
+    ("a question that nobody got right isn't flagged", "rules/verdict.stet",
+     ":skipped | :nobody_right\n}", ":skipped\n}"),
+    ("another question's drop is taken for this one's", "rules/decisions.stet",
+     "earlier.question == question", "earlier.question <= question"),
+    ("one blank makes a student absent", "rules/sheets_csv.stet",
+     "student.answers.all(answer => answer == :blank)", "student.answers.has(:blank)"),
+    ("a class keeps each row's capitals", "rules/sheets_csv.stet",
+     "first_spellings(rows.map(class_in))", "rows.map(class_in)"),
+    ("a question is called by its position", "rules/analysis.stet",
+     "number: marked.exam.questions[question].number", "number: question + 1"),
     ("Undo all resets the marking", "rules/decisions.stet",
      "Decisions { scheme: @scheme }", "Decisions {}"),
     ("Undo all doesn't wait for a yes", "views/correction_log.stet",
