@@ -6,7 +6,7 @@ import ./rules/analysis { analyze }
 import ./rules/decisions { Correction, Decisions }
 import ./rules/exam { Exam }
 import ./rules/marking { Scheme }
-import ./rules/sheets_csv { read_exam }
+import ./rules/sheets_csv { read_exam, read_saved_exam }
 import ./sample/sitting { made_up_exam }
 
 const overtaken =
@@ -38,7 +38,7 @@ pub live analyses = List.filled_by(@exam.questions.size, question => analyze(@ma
 
 fn exam_in(file: SheetsFile?) -> Exam? {
   given = file else return made_up_exam()
-  read_exam(given.text) catch _ { return none }
+  read_saved_exam(given.text) catch _ { return none }
 }
 
 fn read_saved(text: Str) -> Saved? {

@@ -47,6 +47,16 @@ test "a correction that an earlier version saved past the paper's end can still 
   expect tab.is_visible("None yet. Rekey or drop a question, and it will be listed here.")
 }
 
+test "work that was saved with a student named Subject still opens" {
+  older = `{"sheets":{"name":"old.csv","text":"N,C,1\nKey,,A\nAda,,B\nSubject,,A"},"decided":{"corrections":[{"question":0,"ruling":{"accepted":["b"]}}]}}`
+  tab = open_saved(older)
+  tab.click("Rank list")
+  expect table_rows(tab) == [
+    "Ada | No class | 1 | 2 | ▲ 1 | −1 → 4 | 1 | 0 | 0",
+    "Subject | No class | 2 | 1 | ▼ 1 | 4 → −1 | 0 | 1 | 0",
+  ]
+}
+
 test "a tab that hasn't heard of another exam doesn't give it a correction" {
   (tab, other) = (open_tab("/"), open_tab("/", browser: "other"))
   drop_sheets(other, quiz)

@@ -4,6 +4,7 @@ import ./marking { Answer, Choice }
 // `number` is what the paper calls it, and is only for showing.
 pub data Question {
   number: Int,
+  subject: Size = 0,
   topic: Text,
   wording: Text,
   options: [Text; 4],
@@ -14,12 +15,32 @@ pub data Student { name: Text, class_name: Text, answers: List<Answer> }
 
 pub data Absentee { name: Text, class_name: Text }
 
-// Questions and students are known by their positions in these lists. The absent are kept apart,
-// with no answers, so that no figure can count them.
-pub data Exam { questions: List<Question>, students: List<Student>, absent: List<Absentee> = [] }
+// Questions, students and subjects are known by their positions in these lists. The absent are kept
+// apart, with no answers, so that no figure can count them. A paper that names no subjects is all
+// one subject.
+pub data Exam {
+  questions: List<Question>,
+  students: List<Student>,
+  absent: List<Absentee> = [],
+  subjects: List<Text> = [],
+}
   where questions.size >= 1
     and students.size >= 1
     and students.all(student => student.answers.size == questions.size)
+    and questions.all(question => question.subject < max(subjects.size, 1))
+
+// Returns the positions of a subject's questions.
+pub fn Exam.columns(self, subject: Size) -> List<Int> {
+  List.filled_by(@questions.size, at => at).filter(at => @questions[at].subject == subject)
+}
+
+// Returns the positions of the students who sat a subject.
+pub fn Exam.sitters(self, subject: Size) -> List<Int> {
+  everyone = List.filled_by(@students.size, at => at)
+  if @subjects.is_empty() { return everyone }
+  columns = @columns(subject)
+  everyone.filter(at => columns.any(question => @students[at].answers[question] != :blank))
+}
 
 // Returns what each student put for one question.
 pub fn Exam.answers_to(self, question: Size) -> List<Answer> {

@@ -1,4 +1,5 @@
 // Answer sheets as a spreadsheet has them: a row of headings, the key, and a row for each student.
+// A row of subjects may go just above or just below the key.
 import csv
 import unicode
 import ./exam { Absentee, Exam, Question, Student, have_same_answers }
@@ -6,6 +7,8 @@ import ./marking { Answer, Choice }
 
 // More dots than this would be unreadable.
 const max_questions = 300
+
+const max_subjects = 10
 
 // A row's answers come after its name and its class.
 const first_answer = 2
@@ -61,26 +64,39 @@ spec fn is_letter(cell: Str) -> Bool {
   any choice: Choice { spells(cell, :chose(choice)) }
 }
 
+// Says too that no question that has a key goes unmarked, that no key is ranked, and that each
+// question has the number of its own column.
+spec fn is_all_of(exam: Exam, rows: [Row]) -> Bool {
+  is_read_from(exam, rows)
+    and rows[1].cells.count(is_letter) == exam.questions.size
+    and exam.students.all(student => student.name.lower_ascii() != "key")
+    and exam.absent.all(absentee => absentee.name.lower_ascii() != "key")
+    and rows[0].cells.size >= first_answer
+    and exam.questions.map(question => question.number)
+      == question_numbers(rows[0].cells[first_answer..])
+}
+
+spec fn without_subject_row(rows: [Row]) -> [Row] {
+  if rows.is_empty() { return rows }
+  rows[..1] + rows[1..].filter(row => not row.is_named("subject"))
+}
+
 pub fn read_exam(text: Str) -> Exam {
-  claim if succeeds { is_read_from(result, filled_rows(text)) }
+  claim if succeeds { is_all_of(result, without_subject_row(filled_rows(text))) }
 
-  // However the file is laid out, no question that has a key goes unmarked, and no key is ranked.
-  claim if succeeds {
-    filled_rows(text)[1].cells.count(is_letter) == result.questions.size
-  }
+  var rows = filled_rows(text)
+  subject_row = take_subject_row(edit rows)
+  read_rows(rows, subject_row)
+}
 
-  claim if succeeds {
-    result.students.all(student => student.name.lower_ascii() != "key")
-      and result.absent.all(absentee => absentee.name.lower_ascii() != "key")
-  }
+// Earlier versions took a row named Subject for a student's, and what they saved still has to open.
+pub fn read_saved_exam(text: Str) -> Exam {
+  read_exam(text) catch _ { read_rows(filled_rows(text), none) }
+}
 
-  // Each question has the number of its own column.
-  claim if succeeds {
-    result.questions.map(question => question.number)
-      == question_numbers(filled_rows(text)[0].cells[first_answer..])
-  }
+fn read_rows(rows: [Row], subject_row: Row?) -> Exam {
+  claim if succeeds { is_all_of(result, rows) }
 
-  rows = filled_rows(text) catch e { fail Unreadable { reason: "This isn't a CSV file: {e}" } }
   if rows.size < 3 {
     fail Unreadable { reason: "The file needs headings, a key and at least one student." }
   }
@@ -93,9 +109,8 @@ pub fn read_exam(text: Str) -> Exam {
   }
 
   // A short row isn't padded, since a lost answer would then pass for a blank one.
-  if rows.first_where(row => row.cells.size != width) is some(uneven) {
-    fail uneven.problem("expected {width} cells, but found {uneven.cells.size}.")
-  }
+  if subject_row is some(row) { row.check_width(width) }
+  for row in rows { row.check_width(width) }
 
   numbers = question_numbers(rows[0].cells[first_answer..])
   questions = read_key(rows[1], numbers)
@@ -104,20 +119,93 @@ pub fn read_exam(text: Str) -> Exam {
     fail Unreadable { reason: "Everyone in this file is absent, since no sheet has an answer." }
   }
 
-  Exam { questions, students, absent }
+  exam = Exam { questions, students, absent }
+  if subject_row is some(row) { split_into_subjects(exam, row) } else { exam }
 }
 
 fn Row.problem(self, what: Str) -> Unreadable { Unreadable { reason: "Line {@line}: {what}" } }
 
+fn Row.check_width(self, width: Size) {
+  if @cells.size != width {
+    fail @problem("expected {width} cells, but found {@cells.size}.")
+  }
+}
+
+fn Row.is_named(self, name: Str) -> Bool {
+  @cells.first() is some(first) and first.lower_ascii() == name
+}
+
 fn filled_rows(text: Str) -> List<Row> {
   var reader = csv.reader(text, ',')
   var rows = List<Row>()
-  while reader.next() {
+  while reader.next() catch e { fail Unreadable { reason: "This isn't a CSV file: {e}" } } {
     cells: List<Text> = reader.row.map(cell => "{unicode.trim(cell)}")
     if cells.any(cell => not cell.is_empty()) { rows.push(Row { line: reader.line, cells }) }
   }
 
   rows
+}
+
+// Takes out the Subject row, if there is one, which leaves a file as it would be without it.
+fn take_subject_row(edit rows: List<Row>) -> Row? {
+  misplaced = "the Subject row goes after the headings, just above or just below the key."
+
+  // Headings may start with that word too, but they go on to head the class.
+  headings = rows.first() else return none
+  if headings.is_named("subject") and headings.cells.get(1) == "" {
+    fail headings.problem(misplaced)
+  }
+
+  at = 1 + (try rows[1..].find_where(row => row.is_named("subject")))
+  if at > 2 or (at == 2 and not rows[1].is_named("key")) { fail rows[at].problem(misplaced) }
+  if rows[at + 1..].first_where(row => row.is_named("subject")) is some(second) {
+    fail second.problem("there's a Subject row already.")
+  }
+
+  rows.remove(at)
+}
+
+fn split_into_subjects(take exam: Exam, row: Row) -> Exam {
+  require row.cells.size == first_answer + exam.questions.size
+
+  if row.cells[first_answer].is_empty() {
+    fail row.problem("question {exam.questions[0].number} has no subject.")
+  }
+
+  (subjects, positions) = read_subjects(row.cells[first_answer..])
+  if subjects.size > max_subjects {
+    fail row.problem("expected at most {max_subjects} subjects, but found {subjects.size}.")
+  }
+
+  questions =
+    List.filled_by(positions.size, at => Question { ..exam.questions[at], subject: positions[at] })
+  split = Exam { ..exam, questions, subjects }
+  for subject, name in split.subjects {
+    if split.sitters(subject).is_empty() {
+      fail Unreadable { reason: "Nobody answered a question in {name}." }
+    }
+  }
+
+  split
+}
+
+// Returns the subjects, and the position among them of each cell's.
+fn read_subjects(cells: [Text]) -> (List<Text>, List<Size>) {
+  require cells.size >= 1 and not cells[0].is_empty()
+
+  var subjects = List<Text>(), positions = List<Size>()
+  for at, cell in cells {
+    if cell.is_empty() {
+      positions.push(positions[at - 1])
+      continue
+    }
+
+    known = subjects.find_where(name => unicode.fold_simple(name) == unicode.fold_simple(cell))
+    positions.push(known else subjects.size)
+    if known is none { subjects.push(cell) }
+  }
+
+  (subjects, positions)
 }
 
 fn heading_number(heading: Str) -> HeadingNumber? {
@@ -280,6 +368,10 @@ fn read_answer(cell: Str) -> Answer? {
 pub fn write_exam(exam: Exam) -> Text {
   var out = csv.Writer.for_people(',')
   out.write_row(["Name", "Class"] + exam.questions.map(question => "Q{question.number}"))
+  if not exam.subjects.is_empty() {
+    out.write_row(["Subject", ""] + exam.questions.map(question => exam.subjects[question.subject]))
+  }
+
   out.write_row(
     ["Key", ""] + exam.questions.map(question => write_answer(:chose(question.printed_key)))
   )

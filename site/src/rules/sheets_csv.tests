@@ -148,4 +148,73 @@ test "what's written reads back" (sheets: List<(Answer, Answer)>) {
 test "no text makes the reader panic" (text: Text) {
   _ = complaint(text)
   _ = complaint(top + text)
+  _ = complaint("{top}Subject,{text}\nUma,,A,B")
+}
+
+const heading_row = "Name,Class,Q1,Q2,Q3,Q4"
+const key_row = "Key,,A,B,C,D"
+const uma = "Uma,East,A,B,C,D"
+
+test "a Subject row goes above or below the key, and changes nothing else that's read" {
+  row = "{each("Subject", "SUBJECT", " subject ")},,Éco,,Maths,éCO"
+  lines: List<Text> = if each(true, false) { [row, key_row] } else { [key_row, ",,", row] }
+  exam = read_exam("{heading_row}\n{lines.join("\n")}\n{uma}\nOm,West,,,,\nJai,,,,A,")
+  expect exam.subjects == ["Éco", "Maths"]
+  expect exam.questions.map(question => question.subject) == [0, 0, 1, 0]
+  expect (exam.sitters(0), exam.sitters(1)) == ([0], [0, 1])
+
+  plain = read_exam("{heading_row}\n{key_row}\n{uma}\nOm,West,,,,\nJai,,,,A,")
+  expect plain.subjects == []
+  expect (exam.students, exam.absent) == (plain.students, plain.absent)
+  expect exam.questions.map(question => Question { ..question, subject: 0 }) == plain.questions
+}
+
+test "an empty cell repeats the subject on its left, and not the newest one" {
+  exam = read_exam("{heading_row}\nSubject,,Zoology,Art,zoology,\n{key_row}\n{uma}")
+  expect exam.subjects == ["Zoology", "Art"]
+  expect exam.questions.map(question => question.subject) == [0, 1, 0, 0]
+  expect read_exam(write_exam(exam)) == exam
+}
+
+test "a Subject row that's elsewhere, or a second one, is refused by its line" {
+  // These could pass for a student's answers.
+  row = "Subject,,A,,B,"
+  misplaced = "the Subject row goes after the headings, just above or just below the key."
+  second = "there's a Subject row already."
+  for (lines, reason) in [
+    ("{row}\n{heading_row}\n{key_row}\n{uma}", "Line 1: {misplaced}"),
+    ("{row}\n{key_row}\n{uma}", "Line 1: {misplaced}"),
+    ("{heading_row}\n{uma}\n{row}\n{key_row}", "Line 3: {misplaced}"),
+    ("{heading_row}\n{key_row}\n{uma}\n\n{row}", "Line 5: {misplaced}"),
+    ("{heading_row}\n{row}\n{row}\n{key_row}\n{uma}", "Line 3: {second}"),
+    ("{heading_row}\n{row}\n{key_row}\n{row}\n{uma}", "Line 4: {second}"),
+    ("{heading_row}\n{key_row}\n{row}\n{uma}\n{row}", "Line 5: {second}"),
+  ] {
+    expect complaint(lines) == reason
+  }
+}
+
+test "headings that start with the word Subject are still headings" {
+  expect read_exam("Subject,Class,Q7\nKey,,A\nUma,East,A")
+    == read_exam("N,C,Q7\nKey,,A\nUma,East,A")
+}
+
+test "a file with a Subject row is checked like any other, and so is that row" {
+  for (lines, reason) in [
+    ("Subject,Art,,Art\nKey,,A,B\nUma,,A,B", "Line 2: question 31 has no subject."),
+    ("Key,,A,B\nSubject,,Art\nUma,,A,B", "Line 3: expected 4 cells, but found 3."),
+    ("Subject,,Art,\nJai,,A,B\nUma,,A,B", "Line 3: expected the key, in a row named Key."),
+    ("Subject,,Art,\nKey,,A,B\nKey,,A,B", "Line 4: there's a key already."),
+    ("Subject,,Art,\nKey,,A,B", "The file needs headings, a key and at least one student."),
+    ("Subject,,Art,Law\nKey,,A,B\nUma,,A,-\nOm,,,", "Nobody answered a question in Law."),
+  ] {
+    expect complaint("N,C,Q31,Q32\n{lines}") == reason
+  }
+}
+
+test "a paper can have ten subjects, and no more" {
+  row = "\nSubject,,a,b,c,d,e,f,g,h,i,j"
+  expect read_exam(paper_of(11).replace("\nKey", "{row},A\nKey")).subjects.size == 10
+  expect complaint(paper_of(11).replace("\nKey", "{row},k\nKey"))
+    == "Line 2: expected at most 10 subjects, but found 11."
 }
