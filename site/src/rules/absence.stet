@@ -23,6 +23,6 @@ pub proof fn absent_change_no_figure(one: Exam, other: Exam, decided: Decisions,
   }
 
   prove first.rubric == second.rubric and first.totals == second.totals
-  prove one.answers_to(question) == other.answers_to(question)
+  prove first.answers_to(question) == second.answers_to(question)
   prove first.rest_scores(question) == second.rest_scores(question)
 }

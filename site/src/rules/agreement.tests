@@ -8,7 +8,9 @@ import ./rank_rows { rows_between }
 import ./scoring { Marked }
 import ./sheets_csv { Unreadable, read_exam }
 
-type Place = Int where 0 <= it < 3
+// On a paper of three questions, these go round twice.
+type Place = Int where 0 <= it < 6
+
 type Class = east | west | north | east_in_capitals
 type Sheets = List<(Class, [Answer; 3])> where 1 <= it.size <= 12
 
@@ -34,13 +36,15 @@ fn cells(letters: Str) -> Text {
 
 fn take_step(step: Step, edit decided: Decisions, edit model: Model) {
   match step {
-    :correct(question, main, extra, is_dropped) => {
+    :correct(place, main, extra, is_dropped) => {
+      question = place % model.piles.size
       accepted: List<Choice> = if extra is some(choice) { [main, choice] } else { [main] }
       decided = decided.corrected(Correction { question, ruling: Ruling { accepted, is_dropped } })
       letters = accepted.map(choice => letter(:chose(choice))).join("")
       model.piles[question].push(Marking { letters, is_dropped })
     }
-    :undo(question) => {
+    :undo(place) => {
+      question = place % model.piles.size
       decided = decided.undone(question)
       model.undo(question)
     }
@@ -77,13 +81,13 @@ fn expect_ranks(before: Marked, after: Marked, was: Model, model: Model) {
 
 fn expect_evidence(marked: Marked, model: Model, question: Place) {
   (analysis, lines) = (analyze(marked, question), curves(marked, question))
-  expect counts_in(analysis.tally) == model.counts(model.students().map(at => (at, Int(question))))
+  present = model.present(question)
+  expect counts_in(analysis.tally) == model.counts(present.map(at => (at, Int(question))))
   expect is_close(analysis.separation, model.separation(question))
 
   fifths = List.filled_by(5, fifth => model.in_fifth(fifth, [Int(question)]))
   for at, answer in answers {
-    gave_it =
-      model.students().map(student => Int(model.answer(student, question) == letter(answer)))
+    gave_it = present.map(student => Int(model.answer(student, question) == letter(answer)))
     expect analysis.answers[at].answer == answer and lines[at].answer == answer
     expect analysis.answers[at].share.part == gave_it.sum()
     expect is_close(analysis.answers[at].pull, model.against_ability(gave_it, question))
@@ -94,12 +98,15 @@ fn expect_evidence(marked: Marked, model: Model, question: Place) {
 }
 
 fn expect_misses(marked: Marked, model: Model, question: Place, answer: Answer) {
-  group = model.who_gave(model.students(), question, letter(answer))
+  everyone = model.who_gave(model.present(question), question, letter(answer))
   misses = other_misses(marked, question, answer)
-  expect misses.map(miss => Int(miss.question)).sorted() == model.counted()
-    .filter(other => other != question and group.any(at => not model.is_right(at, other)))
+  expect misses.map(miss => Int(miss.question)).sorted() == model.counted().filter(
+    other => other != question
+      and everyone.any(at => model.present(other).has(at) and not model.is_right(at, other))
+  )
 
   for at, miss in misses {
+    group = everyone.filter(student => model.present(miss.question).has(student))
     expect counts_in(miss.tally)
       == model.counts(group.map(student => (student, Int(miss.question))))
     expect is_close(miss.expected, model.usual_misses(group, question, miss.question))
@@ -121,41 +128,56 @@ fn expect_misses(marked: Marked, model: Model, question: Place, answer: Answer) 
 fn expect_classes(marked: Marked, model: Model, question: Place, answer: Answer) {
   found = classes(marked.exam, question, answer)
   expect found.map(class => class.class_name).sorted()
-    == Set.of(model.sheets.map(sheet => sheet.class_name)).keys().sorted()
+    == Set.of(model.present(question).map(at => model.sheets[at].class_name)).keys().sorted()
 
   for class in found {
-    members = model.students().filter(at => model.sheets[at].class_name == class.class_name)
+    members = model.present(question).filter(at => model.sheets[at].class_name == class.class_name)
     names = model.who_gave(members, question, letter(answer)).map(at => model.sheets[at].name)
     expect (class.names, class.share.part, class.share.whole)
       == (names.sorted(), names.size, members.size)
   }
 }
 
-test "from a file to its figures, the rules agree with a plain model" (
-  keys: [Choice; 3],
-  given: Sheets,
-  absences: Absences,
+// Returns a file's sheets, with the blank ones put among the others.
+fn sheets_of(given: [(Class, Text)], absences: Absences) -> List<Sheet> {
+  var sheets = List.filled_by(given.size, at => Sheet {
+    name: "S{at}",
+    class_name: spelling(given[at].0),
+    answers: given[at].1,
+  })
+
+  for at, (class, place) in absences {
+    blanks = "-".repeat(given[0].1.size)
+    away = Sheet { name: "Away {at}", class_name: spelling(class), answers: blanks }
+    sheets.insert(Int(place) % (sheets.size + 1), away)
+  }
+
+  sheets
+}
+
+fn letters_of(given: [Answer]) -> Text { given.map(letter).join("") }
+
+fn file_of(printed_keys: Str, sheets: [Sheet], subjects: [Text]) -> Text {
+  subject_row = if subjects.is_empty() { "" } else { "Subject,,{subjects.join(",")}" }
+  lines = sheets.map(sheet => "{sheet.name},{sheet.class_name}{cells(sheet.answers)}")
+  "Name,Class{",Q".repeat(printed_keys.size)}\n{subject_row}\nKey,{cells(printed_keys)}\n{lines.join("\n")}"
+}
+
+// `subjects` are the cells of the Subject row, which is left out if there are none.
+fn expect_agreement(
+  keys: [Choice],
+  sheets: List<Sheet>,
+  subjects: [Text],
   steps: Steps,
   question: Place,
   answer: Answer,
 ) {
-  printed_keys = keys.map(key => letter(:chose(key))).join("")
-  var sheets = List.filled_by(given.size, at => Sheet {
-    name: "S{at}",
-    class_name: spelling(given[at].0),
-    answers: given[at].1.map(letter).join(""),
-  })
-
-  for at, (class, place) in absences {
-    away = Sheet { name: "Away {at}", class_name: spelling(class), answers: "---" }
-    sheets.insert(Int(place) % (sheets.size + 1), away)
-  }
-
-  lines = sheets.map(sheet => "{sheet.name},{sheet.class_name}{cells(sheet.answers)}")
-  text = "Name,Class,1,2,3\nKey,{cells(printed_keys)}\n{lines.join("\n")}"
+  printed_keys = letters_of(keys.map(key => Answer.chose(key)))
+  text = file_of(printed_keys, sheets, subjects)
 
   var decided = Decisions {}, model = Model(printed_keys, sheets)
-  if model.sheets.is_empty() {
+  if not subjects.is_empty() { model.set_subjects(subjects) }
+  if model.questions().any(at => model.present(at).is_empty()) {
     expect read_exam(text) fails Unreadable { .. }
     return
   }
@@ -174,4 +196,42 @@ test "from a file to its figures, the rules agree with a plain model" (
   expect_evidence(marked, model, question)
   expect_misses(marked, model, question, answer)
   expect_classes(marked, model, question, answer)
+}
+
+test "from a file to its figures, the rules agree with a plain model" (
+  keys: [Choice; 3],
+  given: Sheets,
+  absences: Absences,
+  steps: Steps,
+  question: Place,
+  answer: Answer,
+) {
+  sheets = sheets_of(given.map(((class, sheet)) => (class, letters_of(sheet))), absences)
+  expect_agreement(keys, sheets, [], steps, question % 3, answer)
+}
+
+// Runs of questions, each of which a student may skip, so that absence from a subject is common.
+type Runs = List<(Class, [Answer; 2]?, [Answer; 2]?, [Answer; 2]?)> where 1 <= it.size <= 12
+
+const subject_rows: List<Text> = [
+  "Art,,Law,,art,", "Art,Law,,,Zoo,", "Law,,Art,,,", "Art,Law,ART,law,Art,Law", "Art,,,,,",
+]
+
+test "and so they do with a Subject row" (
+  keys: [Choice; 6],
+  given: Runs,
+  absences: Absences,
+  row: u8,
+  steps: Steps,
+  question: Place,
+  answer: Answer,
+) {
+  written = given.map(
+    ((class, first, second, third)) => (
+      class,
+      [first, second, third].map(run => letters_of(run else [:blank, :blank])).join(""),
+    )
+  )
+  subjects = subject_rows[Int(row) % subject_rows.size].split(',').list().map(cell => "{cell}")
+  expect_agreement(keys, sheets_of(written, absences), subjects, steps, question, answer)
 }

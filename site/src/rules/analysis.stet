@@ -1,4 +1,5 @@
-// Measures a question. Ability here always means a student's marks on all the other questions.
+// Measures a question by those who sat its subject. Ability here always means a student's marks on
+// that subject's other questions.
 import ./correlation { correlation }
 import ./marking { Answer, Ruling, Scheme, Tally, every_answer, is_accepted, marks }
 import ./ranking { Band, band_count, bands }
@@ -48,7 +49,7 @@ pub fn analyze(marked: Marked, question: Size) -> Analysis {
   require question < marked.exam.questions.size
   claim result.question == question and result.ruling == marked.rubric.rulings[question]
 
-  spec answers = marked.exam.answers_to(question)
+  spec answers = marked.answers_to(question)
   claim result.tally.blank == answers.count_of(:blank)
   claim result.tally.right == answers.count(answer => is_accepted(answer, result.ruling))
   claim result.tally.right + result.tally.wrong + result.tally.blank == answers.size
@@ -70,7 +71,7 @@ pub fn analyze(marked: Marked, question: Size) -> Analysis {
   }
 
   ruling = marked.rubric.rulings[question]
-  given = marked.exam.answers_to(question)
+  given = marked.answers_to(question)
   ability = marked.rest_scores(question)
 
   // A dropped question is measured by the marks that it would have given.
@@ -109,7 +110,7 @@ pub fn curves(marked: Marked, question: Size) -> List<Curve> {
   claim result.map(curve => curve.answer) == every_answer
 
   // Each point counts one fifth of the students, by the scores that leave the question out.
-  spec answers = marked.exam.answers_to(question)
+  spec answers = marked.answers_to(question)
   spec fifths = bands(marked.rest_scores(question))
   claim every curve in result {
     curve.shares.size == band_count and every band, share in curve.shares {
@@ -118,7 +119,7 @@ pub fn curves(marked: Marked, question: Size) -> List<Curve> {
     }
   }
 
-  given = marked.exam.answers_to(question)
+  given = marked.answers_to(question)
   var by_band = List.filled(band_count, List<Answer>())
   for student, band in bands(marked.rest_scores(question)) {
     invariant by_band.size == band_count

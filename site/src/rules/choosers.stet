@@ -7,9 +7,10 @@ import ./scoring { Marked, differ_only_at, rest_scores_agree }
 
 pub data InClass { key class_name: Text, names: List<Text>, share: Share, stands_out: Bool }
 
-// Another question, and how the choosers did on it. `expected` is how many of them would have
-// missed it if each did as their band of ability does. Without that, the list would just be the
-// hardest questions. `favorite` is their commonest wrong option, with how many chose it.
+// Another question, and how the choosers who sat its subject did on it. `expected` is how many of
+// them would have missed it if each did as their band of ability does. Without that, the list would
+// just be the hardest questions. `favorite` is their commonest wrong option, with how many chose
+// it.
 pub data Miss {
   key question: Size,
   tally: Tally,
@@ -20,6 +21,8 @@ pub data Miss {
 
 pub fn Miss.count(self) -> Int { @tally.wrong + @tally.blank }
 
+pub fn Miss.out_of(self) -> Int { @tally.right + @count() }
+
 // Says whether a count is too far above what's expected for chance to be a likely cause. That takes
 // three students, and two and a half standard deviations.
 fn stands_out(found: Share, expected: F64) -> Bool {
@@ -27,25 +30,27 @@ fn stands_out(found: Share, expected: F64) -> Bool {
   excess >= 3.0 and excess > 2.5 * (expected * (1.0 - expected / F64(found.whole))).sqrt()
 }
 
-// Returns every class, starting with the one where the largest share gave this answer.
+// Returns every class that sat the question's subject, starting with the one where the largest
+// share gave this answer.
 pub fn classes(exam: Exam, question: Size, answer: Answer) -> List<InClass> {
   require question < exam.questions.size
-  claim every student in exam.students {
-    result.any(class => class.class_name == student.class_name)
-  }
+
+  spec sat = exam.sitters(exam.questions[question].subject).map(at => exam.students[at])
+  claim every student in sat { result.any(class => class.class_name == student.class_name) }
 
   claim every class in result {
-    class.share.whole == exam.students.count(student => student.class_name == class.class_name)
-      and class.share.part == exam.students.count(
+    class.share.whole == sat.count(student => student.class_name == class.class_name)
+      and class.share.part == sat.count(
         student => student.class_name == class.class_name and student.answers[question] == answer
       )
   }
 
+  present = exam.sitters(exam.questions[question].subject).map(at => exam.students[at])
   var sizes = Map<Text, Int>(), choosers = Map<Text, List<Text>>()
-  for at, student in exam.students {
+  for at, student in present {
     invariant every name: Text {
-      (sizes.get(name) else 0) == exam.students[..at].count(other => other.class_name == name)
-        and (choosers.get(name)?.size else 0) == exam.students[..at].count(
+      (sizes.get(name) else 0) == present[..at].count(other => other.class_name == name)
+        and (choosers.get(name)?.size else 0) == present[..at].count(
           other => other.class_name == name and other.answers[question] == answer
         )
     }
@@ -55,7 +60,7 @@ pub fn classes(exam: Exam, question: Size, answer: Answer) -> List<InClass> {
     if student.answers[question] == answer { names.push(student.name) }
   }
 
-  overall = F64(choosers.values().sum(names => names.size)) / F64(exam.students.size)
+  overall = F64(choosers.values().sum(names => names.size)) / F64(present.size)
   found = choosers.map((class_name, names) => {
     share = Share { part: names.size, whole: sizes[class_name] }
     InClass {
@@ -76,20 +81,30 @@ spec fn of_choosers<T: Exact>(items: [T], is_chooser: [Bool]) -> [T] {
   range_list(0, items.size).filter(at => is_chooser[at]).map(at => items[at])
 }
 
+// Says, for each student who sat the listed question's subject, whether they also sat the open
+// one's, and gave this answer to it. So an absence is never taken for a blank.
+spec fn gave(marked: Marked, opened: Size, answer: Answer, listed: Size) -> [Bool] {
+  require opened < marked.exam.questions.size and listed < marked.exam.questions.size
+
+  marked.who_sat(listed).map(
+    at => marked.who_sat(opened).has(at) and marked.exam.students[at].answers[opened] == answer
+  )
+}
+
 spec fn is_missed(marked: Marked, question: Size, is_chooser: [Bool]) -> Bool {
-  require question < marked.exam.questions.size and is_chooser.size == marked.exam.students.size
+  require question < marked.exam.questions.size and is_chooser.size == marked.who_sat(question).size
 
   ruling = marked.rubric.rulings[question]
-  theirs = of_choosers(marked.exam.answers_to(question), is_chooser)
+  theirs = of_choosers(marked.answers_to(question), is_chooser)
   not ruling.is_dropped and theirs.count(answer => is_accepted(answer, ruling)) < theirs.size
 }
 
 // Says that a miss counts the choosers' own answers, and compares them with their own bands.
 spec fn is_true_of(miss: Miss, marked: Marked, is_chooser: [Bool], ability: [Band]) -> Bool {
-  require is_chooser.size == ability.size == marked.exam.students.size
+  require miss.question < marked.exam.questions.size
+  require is_chooser.size == ability.size == marked.who_sat(miss.question).size
 
-  if miss.question >= marked.exam.questions.size { return false }
-  (answers, ruling) = (marked.exam.answers_to(miss.question), marked.rubric.rulings[miss.question])
+  (answers, ruling) = (marked.answers_to(miss.question), marked.rubric.rulings[miss.question])
   theirs = of_choosers(answers, is_chooser)
   miss.tally.blank == theirs.count_of(:blank)
     and miss.tally.right == theirs.count(answer => is_accepted(answer, ruling))
@@ -111,31 +126,39 @@ pub fn other_misses(marked: Marked, question: Size, answer: Answer) -> List<Miss
   }
 
   // What's usual for them goes by scores that leave out both this question and the listed one.
-  spec gave_it = marked.exam.answers_to(question).map(given => given == answer)
   claim every miss in result {
-    is_true_of(miss, marked, gave_it, bands(marked.scores_without(question, miss.question)))
+    is_true_of(
+      miss,
+      marked,
+      gave(marked, question, answer, miss.question),
+      bands(marked.scores_without(question, miss.question)),
+    )
   }
 
   // Another question that counts is listed just when one of them didn't get it right.
   claim every miss in result { miss.count() > 0 }
   claim every other in 0..marked.exam.questions.size {
-    if other != question and is_missed(marked, other, gave_it) {
+    if other != question and is_missed(marked, other, gave(marked, question, answer, other)) {
       result.any(miss => miss.question == other)
     }
   }
 
-  is_chooser = marked.exam.answers_to(question).map(given => given == answer)
+  var gave_it = List.filled(marked.exam.students.size, false)
+  for student in marked.who_sat(question) {
+    gave_it[student] = marked.exam.students[student].answers[question] == answer
+  }
 
   var misses = List<Miss>()
   for other, ruling in marked.rubric.rulings {
     invariant every done in 0..other {
-      if done != question and is_missed(marked, done, gave_it) {
+      if done != question and is_missed(marked, done, gave(marked, question, answer, done)) {
         misses.any(miss => miss.question == done)
       }
     }
 
     if other == question or ruling.is_dropped { continue }
     ability = bands(marked.scores_without(question, other))
+    is_chooser = marked.who_sat(other).map(student => gave_it[student])
     miss = miss_on(marked, other, is_chooser, ability)
     if miss.count() > 0 { misses.push(miss) }
   }
@@ -145,10 +168,10 @@ pub fn other_misses(marked: Marked, question: Size, answer: Answer) -> List<Miss
 
 fn miss_on(marked: Marked, question: Size, is_chooser: [Bool], ability: [Band]) -> Miss {
   proved require question < marked.exam.questions.size
-  proved require is_chooser.size == ability.size == marked.exam.students.size
+  proved require is_chooser.size == ability.size == marked.who_sat(question).size
   claim result.question == question and is_true_of(result, marked, is_chooser, ability)
 
-  (answers, ruling) = (marked.exam.answers_to(question), marked.rubric.rulings[question])
+  (answers, ruling) = (marked.answers_to(question), marked.rubric.rulings[question])
   theirs = choosers_only(answers, is_chooser)
   found = ruling.tally(theirs)
   expected =

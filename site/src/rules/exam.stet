@@ -42,15 +42,6 @@ pub fn Exam.sitters(self, subject: Size) -> List<Int> {
   everyone.filter(at => columns.any(question => @students[at].answers[question] != :blank))
 }
 
-// Returns what each student put for one question.
-pub fn Exam.answers_to(self, question: Size) -> List<Answer> {
-  require question < @questions.size
-  claim result.size == @students.size
-  claim every at, student in @students { result[at] == student.answers[question] }
-
-  @students.map(student => student.answers[question])
-}
-
 // Says that two exams have one printed key, and the same answers from each student who sat.
 pub spec fn have_same_answers(one: Exam, other: Exam) -> Bool {
   one.questions.size == other.questions.size

@@ -12,6 +12,9 @@ pub data Model {
 
   // Each question has a pile of markings, with the printed key at the bottom.
   piles: List<List<Marking>>,
+
+  // Each question's subject, in capitals. It's empty if the file has no Subject row.
+  subjects: List<Text> = [],
   reward: Int = 4,
   penalty: Int = 1,
 }
@@ -34,6 +37,24 @@ pub fn Model.new(printed_keys: Str, given: List<Sheet>) -> Model {
 pub fn Model.students(self) -> List<Int> { List.filled_by(@sheets.size, at => at) }
 
 pub fn Model.questions(self) -> List<Int> { List.filled_by(@piles.size, at => at) }
+
+// Takes the cells of a Subject row.
+pub fn Model.set_subjects(edit self, cells: [Text]) {
+  @subjects = @questions().map(question => {
+    filled = cells[..question + 1].filter(cell => cell != "")
+    filled[filled.size - 1].upper_ascii()
+  })
+}
+
+// Returns the questions of this one's subject, including itself.
+pub fn Model.alike(self, question: Int) -> List<Int> {
+  @questions().filter(other => @subjects.get(other) == @subjects.get(question))
+}
+
+// Returns the students who sat this question's subject.
+pub fn Model.present(self, question: Int) -> List<Int> {
+  @students().filter(student => @alike(question).any(other => @answer(student, other) != "-"))
+}
 
 pub fn Model.marking(self, question: Int) -> Marking {
   @piles[question].last() else panic("the printed key is never taken off")
@@ -73,10 +94,11 @@ pub fn Model.rank(self, student: Int) -> Int {
   1 + @students().count(other => @total(other) > @total(student))
 }
 
-// Adds up the other questions, where the rules subtract these from the total.
+// Adds up the other questions, where the rules subtract these from the total. Here and below, the
+// first question that's left out is the one being judged, and gives the subject.
 pub fn Model.ability(self, student: Int, left_out: [Int]) -> Int {
-  @counted()
-    .filter(question => not left_out.has(question))
+  @alike(left_out[0])
+    .filter(question => @counted().has(question) and not left_out.has(question))
     .sum(question => @worth(student, question))
 }
 
@@ -84,13 +106,14 @@ pub fn Model.ability(self, student: Int, left_out: [Int]) -> Int {
 // of the others in a tie is half ahead.
 pub fn Model.fifth(self, student: Int, left_out: [Int]) -> Int {
   own = @ability(student, left_out)
-  others = @students().filter(other => other != student).map(other => @ability(other, left_out))
+  others =
+    @present(left_out[0]).filter(other => other != student).map(other => @ability(other, left_out))
   ahead = F64(others.count(other => other > own)) + F64(others.count(other => other == own)) / 2.0
-  4 - [1, 2, 3, 4].count(fifths => 5.0 * ahead >= F64(fifths * @sheets.size))
+  4 - [1, 2, 3, 4].count(fifths => 5.0 * ahead >= F64(fifths * (others.size + 1)))
 }
 
 pub fn Model.in_fifth(self, fifth: Int, left_out: [Int]) -> List<Int> {
-  @students().filter(student => @fifth(student, left_out) == fifth)
+  @present(left_out[0]).filter(student => @fifth(student, left_out) == fifth)
 }
 
 pub fn Model.who_gave(self, students: [Int], question: Int, answer: Str) -> List<Int> {
@@ -112,7 +135,7 @@ pub fn Model.counts(self, answers: [(Int, Int)]) -> (Int, Int, Int) {
 // Returns how many of these students would miss `other`, if each did as their fifth does. Neither
 // `other` nor the question that's open has a say in the fifths.
 pub fn Model.usual_misses(self, students: [Int], opened: Int, other: Int) -> F64 {
-  left_out = [opened, other]
+  left_out = [other, opened]
   students.sum(student => {
     peers = @in_fifth(@fifth(student, left_out), left_out)
     F64(peers.count(peer => not @is_right(peer, other))) / F64(peers.size)
@@ -121,14 +144,15 @@ pub fn Model.usual_misses(self, students: [Int], opened: Int, other: Int) -> F64
 
 // The textbook's correlation, by distances from the mean, between `values` and ability.
 pub fn Model.against_ability(self, values: [Int], left_out: Int) -> F64? {
-  abilities = @students().map(student => @ability(student, [left_out]))
+  abilities = @present(left_out).map(student => @ability(student, [left_out]))
   if values.min() == values.max() or abilities.min() == abilities.max() { return none }
   (xs, ys) = (from_mean(values), from_mean(abilities))
-  @students().sum(at => xs[at] * ys[at]) / xs.sum(x => x * x).sqrt() / ys.sum(y => y * y).sqrt()
+  List.filled_by(xs.size, at => xs[at] * ys[at]).sum() / xs.sum(x => x * x).sqrt()
+    / ys.sum(y => y * y).sqrt()
 }
 
 pub fn Model.separation(self, question: Int) -> F64? {
-  @against_ability(@students().map(student => @worth(student, question)), question)
+  @against_ability(@present(question).map(student => @worth(student, question)), question)
 }
 
 fn from_mean(values: [Int]) -> List<F64> {

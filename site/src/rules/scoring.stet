@@ -20,19 +20,56 @@ pub fn Rubric.total(self, answers: [Answer]) -> Int {
   sum
 }
 
-// An exam with every sheet marked.
+pub fn Rubric.total_on(self, answers: [Answer], questions: [Int]) -> Int {
+  require answers.size == @rulings.size and questions.all(at => 0 <= at < answers.size)
+
+  questions.sum(question => @marks_for(answers, question))
+}
+
+// Those who sat one subject, and each one's marks in it.
+pub data Sitting { students: List<Int>, totals: List<Int> }
+
+fn sitting_of(exam: Exam, rubric: Rubric, subject: Size) -> Sitting {
+  require rubric.rulings.size == exam.questions.size
+
+  (students, columns) = (exam.sitters(subject), exam.columns(subject))
+  totals = students.map(student => rubric.total_on(exam.students[student].answers, columns))
+  Sitting { students, totals }
+}
+
+// An exam with every sheet marked, as a whole and subject by subject.
 pub type Marked {
   pub readonly exam: Exam,
   pub readonly rubric: Rubric,
   pub readonly totals: List<Int>,
+  pub readonly sittings: List<Sitting>,
 }
   claim @rubric.rulings.size == @exam.questions.size and @totals.size == @exam.students.size
   claim every at, student in @exam.students { @totals[at] == @rubric.total(student.answers) }
+  claim @sittings.size == max(@exam.subjects.size, 1)
+  claim every subject, sitting in @sittings { sitting == sitting_of(@exam, @rubric, subject) }
 
 pub fn Marked.new(exam: Exam, rubric: Rubric) -> Marked {
   require rubric.rulings.size == exam.questions.size
 
-  Marked { exam, rubric, totals: exam.students.map(student => rubric.total(student.answers)) }
+  totals = exam.students.map(student => rubric.total(student.answers))
+  sittings =
+    List.filled_by(max(exam.subjects.size, 1), subject => sitting_of(exam, rubric, subject))
+  Marked { exam, rubric, totals, sittings }
+}
+
+// Returns the students that a question is judged by, who are those that sat its subject.
+pub fn Marked.who_sat(self, question: Size) -> [Int] {
+  require question < @exam.questions.size
+
+  @sittings[@exam.questions[question].subject].students
+}
+
+// Returns what each of them put for it.
+pub fn Marked.answers_to(self, question: Size) -> List<Answer> {
+  require question < @exam.questions.size
+
+  @who_sat(question).map(student => @exam.students[student].answers[question])
 }
 
 // Says that these are a student's counts, over the questions that haven't been dropped.
@@ -79,30 +116,50 @@ pub fn Marked.tally_of(self, student: Size) -> Tally {
   tally(outcomes)
 }
 
-// Returns the scores that a question is judged against: each student's marks on all the others.
+// Returns the scores that a question is judged against: the marks on its subject's other questions,
+// for each student who sat that subject.
 pub fn Marked.rest_scores(self, left_out: Size) -> List<Int> {
   require left_out < @exam.questions.size
-  claim result.size == @exam.students.size
-  claim every at, student in @exam.students {
-    result[at] == @rubric.total(student.answers) - @rubric.marks_for(student.answers, left_out)
+
+  spec subject = @exam.questions[left_out].subject
+  claim result.size == @exam.sitters(subject).size
+  claim every at, student in @exam.sitters(subject) {
+    result[at]
+      == @rubric.total_on(@exam.students[student].answers, @exam.columns(subject))
+        - @rubric.marks_for(@exam.students[student].answers, left_out)
   }
 
+  sitting = @sittings[@exam.questions[left_out].subject]
   List.filled_by(
-    @totals.size,
-    at => @totals[at] - @rubric.marks_for(@exam.students[at].answers, left_out),
+    sitting.students.size,
+    at => sitting.totals[at]
+      - @rubric.marks_for(@exam.students[sitting.students[at]].answers, left_out),
   )
 }
 
-// Returns the scores for judging one question by the answers to another, which leave out both.
-pub fn Marked.scores_without(self, one: Size, other: Size) -> List<Int> {
-  require one < @exam.questions.size and other < @exam.questions.size and one != other
-  claim result.size == @exam.students.size
-  claim every at, student in @exam.students {
-    result[at] == @rest_scores(one)[at] - @rubric.marks_for(student.answers, other)
+// Returns the scores for judging a listed question by the answers to the open one. They're in the
+// listed one's subject, and leave out both.
+pub fn Marked.scores_without(self, opened: Size, listed: Size) -> List<Int> {
+  require opened < @exam.questions.size and listed < @exam.questions.size and opened != listed
+  claim result.size == @who_sat(listed).size
+  claim if @exam.questions[opened].subject == @exam.questions[listed].subject {
+    every at, student in @who_sat(listed) {
+      result[at]
+        == @rest_scores(opened)[at] - @rubric.marks_for(@exam.students[student].answers, listed)
+    }
+  } else {
+    result == @rest_scores(listed)
   }
 
-  var scores = @rest_scores(one)
-  for at, student in @exam.students { scores[at] -= @rubric.marks_for(student.answers, other) }
+  if @exam.questions[opened].subject != @exam.questions[listed].subject {
+    return @rest_scores(listed)
+  }
+
+  var scores = @rest_scores(opened)
+  for at, student in @who_sat(listed) {
+    scores[at] -= @rubric.marks_for(@exam.students[student].answers, listed)
+  }
+
   scores
 }
 
