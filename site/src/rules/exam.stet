@@ -29,6 +29,12 @@ pub data Exam {
     and students.all(student => student.answers.size == questions.size)
     and questions.all(question => question.subject < max(subjects.size, 1))
 
+pub fn Exam.subject_name(self, question: Size) -> Text? {
+  require question < @questions.size
+
+  @subjects.get(@questions[question].subject)
+}
+
 // Returns the positions of a subject's questions.
 pub fn Exam.columns(self, subject: Size) -> List<Int> {
   List.filled_by(@questions.size, at => at).filter(at => @questions[at].subject == subject)

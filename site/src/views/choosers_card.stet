@@ -34,7 +34,7 @@ pub view ChoosersCard(answer: Answer) {
     </header>
     if @total > 0 {
       <div class="halves">
-        <Misses answer={answer} total={@total}/>
+        <Misses answer={answer}/>
         <Classes by_class={@by_class}/>
       </div>
       <details>
@@ -71,7 +71,7 @@ view Classes(by_class: [InClass]) {
   </div>
 }
 
-view Misses(answer: Answer, total: Int) {
+view Misses(answer: Answer) {
   var shows_all = false
   live misses = other_misses(session.marked, focus.question, answer)
   live unusual = @misses.count(miss => miss.stands_out)
@@ -88,7 +88,7 @@ view Misses(answer: Answer, total: Int) {
       }
     </p>
     for at, miss in @misses if @shows_all or at < first_misses or miss.stands_out {
-      <MissRow miss={miss} total={total}/>
+      <MissRow miss={miss}/>
     }
     <p class="note legend">
       <span><i class="wrong"></i>"Wrong"</span>
@@ -103,8 +103,8 @@ view Misses(answer: Answer, total: Int) {
   </div>
 }
 
-view MissRow(miss: Miss, total: Int) {
-  each = 100.0 / F64(total)
+view MissRow(miss: Miss) {
+  each = 100.0 / F64(miss.out_of())
   question = session.exam.questions[miss.question]
 
   <button
@@ -119,7 +119,11 @@ view MissRow(miss: Miss, total: Int) {
       <span class="usual" style.left="{each * miss.expected}%"></span>
     </span>
     <span class="note">
-      "{miss.count()} missed it, against a usual {miss.expected.to_fixed(0)}: "
+      "{miss.count()} "
+      if session.exam.subject_name(miss.question) is some(subject) {
+        "of {miss.out_of()} who sat {subject} "
+      }
+      "missed it, against a usual {miss.expected.to_fixed(0)}: "
       "{miss.tally.blank} blank, {miss.tally.wrong} wrong"
       if miss.favorite is some((choice, count)) { " ({count} chose {choice.letter})" }
     </span>

@@ -8,6 +8,8 @@ import ./words { tone, verdict_name }
 const few_students = 100
 
 pub view Overview() {
+  live has_subjects = not session.exam.subjects.is_empty()
+
   <section class="card stack overview" aria-label="The paper">
     <hgroup>
       <h2>"Which questions measured anything?"</h2>
@@ -21,14 +23,17 @@ pub view Overview() {
     <QuestionStrip/>
     <p class="note">
       "Separation is the correlation between the marks for a question and the marks for all the "
-      "others, so no question can vouch for itself."
+      if @has_subjects { "others in its subject" } else { "others" }
+      ", so no question can vouch for itself."
       if session.sheets is none {
         " Sound questions have stories too: see who chose A on question 2."
       }
     </p>
-    if session.exam.students.size < few_students {
+    if session.analyses.any(analysis => analysis.share_right().whole < few_students) {
       <p class="alert warning">
-        "With under {few_students} students, chance alone can flag a question."
+        "With under {few_students} students"
+        if @has_subjects { " in a subject" }
+        ", chance alone can flag a question."
       </p>
     }
   </section>

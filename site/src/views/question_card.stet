@@ -10,14 +10,15 @@ import ./words { answer_name, decimal, explanation, hue, percent, tone, verdict_
 
 pub view QuestionCard() {
   live question = session.exam.questions[focus.question]
+  live subject = session.exam.subject_name(focus.question)
   live ruling = focus.analysis.ruling
   live found = verdict_on(focus.analysis)
   live lines = curves(session.marked, focus.question)
 
   <section id="question" class="card stack" aria-label="The question">
-    <Heading question={@question}/>
+    <Heading question={@question} subject={@subject}/>
     <p class="verdict {tone(@found)}">
-      <b>{verdict_name(@found)}</b> " {explanation(@found, focus.analysis)}"
+      <b>{verdict_name(@found)}</b> " {explanation(@found, focus.analysis, @subject)}"
     </p>
     <div class="evidence">
       <div class="options">
@@ -41,12 +42,13 @@ pub view QuestionCard() {
   </section>
 }
 
-view Heading(question: Question) {
+view Heading(question: Question, subject: Text?) {
   title = "Question {question.number}"
 
   <header class="card-top">
     <div>
       if question.wording.is_empty() {
+        if subject is some(name) { <p class="eyebrow">{name}</p> }
         <h2>{title}</h2>
       } else {
         <p class="eyebrow">"{title} · {question.topic}"</p>

@@ -29,15 +29,31 @@ pub const untidy = """
   Zoya,West,A,,
   """
 
+pub const subject_row = "Subject,,Physics,,Maths,,PHYSICS,Maths"
+
+// Om sat neither subject, Ravi and Isha only Physics, and Dev only Maths.
+pub const two_subjects = """
+  Name,Class,Q1,Q2,Q3,Q4,Q5,Q6
+  {subject_row}
+  Key,,A,B,C,D,A,B
+  Asha,East,A,B,C,A,A,A
+  Om,West,,,,,,
+  Ravi,East,A,B,,,A,
+  Meena,West,B,C,C,D,B,B
+  Zoya,West,B,B,C,D,,A
+  Dev,East,,,A,A,,
+  Isha,East,B,C,,,C,
+  """
+
 pub fn drop_sheets(tab: BrowserTab, text: Str) {
   tab.click("Open sheets")
   tab.add_file("quiz.csv", "text/csv", text.bytes)
   tab.drop_files(css(".drop-zone"), ["quiz.csv"])
 }
 
-pub fn open_quiz() -> BrowserTab {
+pub fn open_quiz(text: Str = quiz) -> BrowserTab {
   tab = open_tab("/")
-  drop_sheets(tab, quiz)
+  drop_sheets(tab, text)
   tab
 }
 

@@ -11,6 +11,7 @@ const max_megabytes = 2
 
 const example = """
   Name,Class,Q1,Q2,Q3
+  Subject,,Physics,,Maths
   Key,,B,C,A
   Uma Rao,Curie,B,,D
   Jai Sen,Euler,B,C,A
@@ -73,6 +74,11 @@ pub view SheetsDialog(on.close) {
         "The file stays in this browser."
       </p>
       <pre>{example}</pre>
+      <p>
+        "The Subject row is optional, and goes just above or just below the key. "
+        "It has each subject judged and ranked on its own, for up to ten subjects. "
+        "An empty cell repeats the one on its left, and a student with no answer in a subject is absent from it."
+      </p>
       made = session.decided.corrections.size
       if made > 0 {
         <p class="alert warning">

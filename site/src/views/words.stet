@@ -33,8 +33,8 @@ pub table verdict_name(verdict: Verdict) -> Str {
   :dropped          => "Dropped"
 }
 
-pub fn explanation(verdict: Verdict, analysis: Analysis) -> Text {
-  ruling = analysis.ruling
+pub fn explanation(verdict: Verdict, analysis: Analysis, subject: Text?) -> Text {
+  (ruling, rest) = (analysis.ruling, "the rest of {subject else "the paper"}")
   match verdict {
     :wrong_key(choice) => "The key says {key_letters(ruling)}, but it's {choice.letter} that strong students choose. Work the question again."
     :second_answer(choice) => "The key says {key_letters(ruling)}, but {choice.letter} attracts strong students too. Could it also be right?"
@@ -46,8 +46,8 @@ pub fn explanation(verdict: Verdict, analysis: Analysis) -> Text {
     :nobody_right =>
       "No student chose {key_letters(ruling)}. Check the key, and look for a misprint."
     :too_easy => "Nearly everyone is marked right, so it tells few students apart."
-    :unmeasured => "Everyone has the same marks, here or on the rest of the paper, so there's nothing to compare."
-    :sound => "Students who do well on the rest of the paper tend to do well here too."
+    :unmeasured => "Everyone has the same marks, here or on {rest}, so there's nothing to compare."
+    :sound => "Students who do well on {rest} tend to do well here too."
     :dropped =>
       "It no longer counts toward anyone's score. These figures show how it would do if it did."
   }
