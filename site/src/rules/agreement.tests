@@ -1,11 +1,11 @@
 // Compares the rules with the plain model, on generated exams and corrections.
-import ./analysis { analyze, curves }
+import ./analysis { Analysis, analyze, curves }
 import ./choosers { classes, other_misses }
 import ./decisions { Correction, Decisions }
 import ./marking { Answer, Choice, Ruling, Scheme, Tally }
 import ./model { Marking, Model, Sheet }
 import ./rank_rows { rows_between }
-import ./scoring { Marked }
+import ./scoring { Marked, Rubric }
 import ./sheets_csv { Unreadable, read_exam }
 
 // On a paper of three questions, these go round twice.
@@ -163,6 +163,32 @@ fn file_of(printed_keys: Str, sheets: [Sheet], subjects: [Text]) -> Text {
   "Name,Class{",Q".repeat(printed_keys.size)}\n{subject_row}\nKey,{cells(printed_keys)}\n{lines.join("\n")}"
 }
 
+// Cuts a file down to one subject's columns, and compares all that it gives with the whole file.
+fn expect_like_own_file(marked: Marked, model: Model, sheets: [Sheet], question: Place) {
+  columns = model.alike(question)
+  own = read_exam(
+    file_of(
+      columns.map(at => model.piles[at][0].letters).join(""),
+      sheets.map(sheet => Sheet {
+        ..sheet,
+        answers: columns.map(at => sheet.answers[at..at + 1]).join(""),
+      }),
+      [],
+    )
+  )
+  rulings = columns.map(at => marked.rubric.rulings[at])
+  alone = Marked(own, Rubric { rulings, scheme: marked.rubric.scheme })
+
+  part = marked.only(marked.exam.questions[question].subject)
+  expect (part.exam.students, part.exam.absent) == (own.students, own.absent)
+  expect rows_between(part, part, false) == rows_between(alone, alone, false)
+  for at, column in columns {
+    expect Analysis { ..analyze(marked, column), question: at, number: at + 1 }
+      == analyze(alone, at)
+    expect curves(marked, column) == curves(alone, at)
+  }
+}
+
 // `subjects` are the cells of the Subject row, which is left out if there are none.
 fn expect_agreement(
   keys: [Choice],
@@ -196,6 +222,7 @@ fn expect_agreement(
   expect_evidence(marked, model, question)
   expect_misses(marked, model, question, answer)
   expect_classes(marked, model, question, answer)
+  if not subjects.is_empty() { expect_like_own_file(marked, model, sheets, question) }
 }
 
 test "from a file to its figures, the rules agree with a plain model" (

@@ -11,9 +11,20 @@ pub data Question {
   printed_key: Choice,
 }
 
-pub data Student { name: Text, class_name: Text, answers: List<Answer> }
+// `place` is the sheet's position in the file, where the absent are among the others.
+pub data Student { place: Size, name: Text, class_name: Text, answers: List<Answer> }
 
-pub data Absentee { name: Text, class_name: Text }
+pub data Absentee { place: Size, name: Text, class_name: Text }
+
+pub fn Student.as_absent(self) -> Absentee {
+  Absentee { place: @place, name: @name, class_name: @class_name }
+}
+
+fn Student.answered_any(self, questions: [Int]) -> Bool {
+  require questions.all(question => 0 <= question < @answers.size)
+
+  questions.any(question => @answers[question] != :blank)
+}
 
 // Questions, students and subjects are known by their positions in these lists. The absent are kept
 // apart, with no answers, so that no figure can count them. A paper that names no subjects is all
@@ -45,7 +56,23 @@ pub fn Exam.sitters(self, subject: Size) -> List<Int> {
   everyone = List.filled_by(@students.size, at => at)
   if @subjects.is_empty() { return everyone }
   columns = @columns(subject)
-  everyone.filter(at => columns.any(question => @students[at].answers[question] != :blank))
+  everyone.filter(at => @students[at].answered_any(columns))
+}
+
+// Returns the exam that a file of just one subject's columns would give.
+pub fn Exam.only(self, subject: Size) -> Exam {
+  require subject < @subjects.size and not @sitters(subject).is_empty()
+
+  columns = @columns(subject)
+  away = @students.filter(student => not student.answered_any(columns)).map(Student.as_absent)
+  Exam {
+    questions: columns.map(at => Question { ..@questions[at], subject: 0 }),
+    students: @sitters(subject).map(at => Student {
+      ..@students[at],
+      answers: columns.map(question => @students[at].answers[question]),
+    }),
+    absent: (@absent + away).sorted_by(absentee => absentee.place),
+  }
 }
 
 // Says that two exams have one printed key, and the same answers from each student who sat.

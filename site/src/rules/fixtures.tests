@@ -22,6 +22,7 @@ pub fn exam_of(sheets: [Str]) -> Exam {
     var answers = List<Answer>()
     for letter in sheet.chars { answers.push(answer_of(letter)) }
     students.push(Student {
+      place: at,
       name: "S{at}",
       class_name: if at % 2 == 0 { "East" } else { "West" },
       answers,

@@ -58,6 +58,14 @@ pub fn Marked.new(exam: Exam, rubric: Rubric) -> Marked {
   Marked { exam, rubric, totals, sittings }
 }
 
+// Returns one subject as a paper of its own, marked in the same way.
+pub fn Marked.only(self, subject: Size) -> Marked {
+  require subject < @exam.subjects.size and not @exam.sitters(subject).is_empty()
+
+  rulings = @exam.columns(subject).map(question => @rubric.rulings[question])
+  Marked(@exam.only(subject), Rubric { rulings, scheme: @rubric.scheme })
+}
+
 // Returns the students that a question is judged by, who are those that sat its subject.
 pub fn Marked.who_sat(self, question: Size) -> [Int] {
   require question < @exam.questions.size

@@ -287,9 +287,9 @@ fn read_sheets(rows: [Row], numbers: [Int]) -> (List<Student>, List<Absentee>) {
     invariant are_students_of(rows[..at].filter(done => not is_wholly_blank(done)), students)
     invariant are_absentees_of(rows[..at].filter(done => is_wholly_blank(done)), absent)
 
-    student = read_student(row, classes[at], numbers)
+    student = read_student(row, at, classes[at], numbers)
     if student.answers.all(answer => answer == :blank) {
-      absent.push(Absentee { name: student.name, class_name: student.class_name })
+      absent.push(student.as_absent())
     } else {
       students.push(student)
     }
@@ -332,14 +332,14 @@ fn first_spellings(names: [Text]) -> List<Text> {
   names.map(name => first[unicode.fold_simple(name)])
 }
 
-fn read_student(row: Row, class_name: Str, numbers: [Int]) -> Student {
+fn read_student(row: Row, place: Size, class_name: Str, numbers: [Int]) -> Student {
   require row.cells.size == first_answer + numbers.size
   claim if succeeds { holds(row, result.answers) and result.name == row.cells[0] }
   claim if succeeds { result.name.lower_ascii() != "key" }
 
   if row.cells[0].is_empty() { fail row.problem("the student has no name.") }
   if row.cells[0].lower_ascii() == "key" { fail row.problem("there's a key already.") }
-  Student { name: row.cells[0], class_name, answers: read_answers(row, numbers) }
+  Student { place, name: row.cells[0], class_name, answers: read_answers(row, numbers) }
 }
 
 fn read_answers(row: Row, numbers: [Int]) -> List<Answer> {

@@ -16,8 +16,8 @@ test "sheets are read as a spreadsheet saves them" {
     read_exam("\u{feff}Name,Class,1,2\r\nKEY,,a,B\r\n\"Rao, Uma\",, c ,\r\n,,,\r\nJai,East,-,D")
   expect exam.questions.map(question => question.printed_key) == [:a, :b]
   expect exam.students == [
-    Student { name: "Rao, Uma", class_name: "No class", answers: [:chose(:c), :blank] },
-    Student { name: "Jai", class_name: "East", answers: [:blank, :chose(:d)] },
+    Student { place: 0, name: "Rao, Uma", class_name: "No class", answers: [:chose(:c), :blank] },
+    Student { place: 1, name: "Jai", class_name: "East", answers: [:blank, :chose(:d)] },
   ]
 }
 
@@ -46,7 +46,7 @@ test "a blank keeps its column, and a student who left everything blank is absen
   exam = read_exam("{top}Uma,,{blank},b\nJai,,a,{blank}\nKim,,{blank},{blank}")
   expect exam.students.map(student => student.answers)
     == [[:blank, :chose(:b)], [:chose(:a), :blank]]
-  expect exam.absent == [Absentee { name: "Kim", class_name: "No class" }]
+  expect exam.absent == [Absentee { place: 2, name: "Kim", class_name: "No class" }]
 }
 
 test "a file in which everyone is absent is refused" {
@@ -127,16 +127,19 @@ test "a paper can have 300 questions, and no more" {
 
 test "what's written reads back" (sheets: List<(Answer, Answer)>) {
   plain = exam_of(["A-"])
-  others = sheets.map(((one, two)) => Student {
+  filled = sheets.filter(sheet => sheet != (:blank, :blank))
+  others = List.filled_by(filled.size, at => Student {
+    place: 1 + at,
     name: "Rao, Uma",
     class_name: "East",
-    answers: [one, two],
+    answers: [filled[at].0, filled[at].1],
   })
 
   exam = Exam {
     questions: plain.questions,
-    students: plain.students + others.filter(other => other.answers != [:blank, :blank]),
-    absent: List.filled(sheets.count(sheet => sheet == (:blank, :blank)), Absentee {
+    students: plain.students + others,
+    absent: List.filled_by(sheets.size - filled.size, at => Absentee {
+      place: 1 + filled.size + at,
       name: "Om",
       class_name: "East",
     }),

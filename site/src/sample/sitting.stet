@@ -39,7 +39,8 @@ pub fn made_up_exam(seed: Int = 1) -> Exam {
     for _ in 0..class_size {
       mind = draw_mind(edit rng, class)
       answers = items.map(item => attempt(edit rng, mind, item))
-      students.push(Student { name: names[students.size], class_name: class.title, answers })
+      place = students.size
+      students.push(Student { place, name: names[place], class_name: class.title, answers })
     }
   }
 
