@@ -1,10 +1,12 @@
 // What the teacher is looking at. None of it is saved.
+import ./rules/analysis { Analysis }
 import ./rules/decisions { Correction }
 import ./rules/marking { Answer, Ruling }
 import ./rules/verdict { suspects }
 import ./session
 
-var opened: Size = worst_question()
+var opened: Size = worst_question(none)
+var is_narrowed = false
 var picked: Answer? = none
 
 // A correction that's being tried out on the open question, and doesn't count yet.
@@ -13,6 +15,17 @@ pub var draft: Ruling? = none
 // A shorter paper may arrive a moment before `start_over` hears of it.
 pub live question: Size = min(@opened, session.analyses.size - 1)
 pub live analysis = session.analyses[@question]
+
+// The chosen subject, or none for the whole paper. It's always the open question's, so opening
+// another subject's question switches to that subject.
+pub live subject: Size? = if @is_narrowed and not session.exam.subjects.is_empty() {
+  session.exam.questions[@question].subject
+} else {
+  none
+}
+
+pub live subject_name = @subject.map(chosen => session.exam.subjects[chosen])
+pub live analyses = analyses_in(@subject)
 
 // The preview and Apply both go by this one correction.
 live proposal = @draft.map(ruling => Correction { question: @question, ruling })
@@ -31,7 +44,8 @@ pub live answer: Answer? = if @picked is some(picked)
 task start_over {
   restart on session.sheets
 
-  @opened = worst_question()
+  @opened = worst_question(none)
+  @is_narrowed = false
   @picked = none
 }
 
@@ -41,18 +55,38 @@ task discard_stale_draft {
   @draft = none
 }
 
-fn worst_question() -> Size { suspects(session.analyses).first()?.question else 0 }
+pub fn analyses_in(choice: Size?) -> List<Analysis> {
+  chosen = choice else return session.analyses
+  session.exam.columns(chosen).map(column => session.analyses[column])
+}
+
+fn worst_question(choice: Size?) -> Size {
+  among = analyses_in(choice)
+  suspects(among).first()?.question else among[0].question
+}
+
+// The open question stays, with any preview, unless it's in another subject.
+pub fn choose_subject(choice: Size?) {
+  @is_narrowed = choice is not none
+  if @subject != choice { turn_to(worst_question(choice)) }
+}
 
 pub fn open_question(chosen: Size) {
   Window.scroll_into_view("question")
+  turn_to(chosen)
+}
+
+fn turn_to(chosen: Size) {
   if chosen == @question { return }
   @opened = chosen
   @picked = none
 }
 
-// Goes `by` questions on or back, and wraps round at the ends of the paper.
+// Goes `by` questions on or back, and wraps round at the ends of the paper or the chosen subject.
 pub fn step(by: Int) {
-  open_question((@question + by).floor_mod(session.analyses.size))
+  at = @analyses.find_where(shown => shown.question == @question)
+    else panic("the chosen subject is the open question's")
+  open_question(@analyses[(at + by).floor_mod(@analyses.size)].question)
 }
 
 pub fn toggle_answer(chosen: Answer) {

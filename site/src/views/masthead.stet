@@ -1,4 +1,5 @@
 import icons { Icon }
+import ../focus
 import ../rules/marking { Scheme }
 import ../rules/verdict { suspects }
 import ../session
@@ -7,16 +8,20 @@ import ./words { scheme_name }
 
 pub view Masthead() {
   var is_opening = false
-  live misfires = suspects(session.analyses).size
+  live misfires = suspects(focus.analyses).size
+  live present = focus.subject.map(chosen => session.marked.sittings[chosen].students.size)
+    else session.exam.students.size
+  live absent = session.exam.students.size + session.exam.absent.size - @present
 
   <header class="masthead">
     <hgroup>
       <h1>"Questions That " <em>"Misfire"</em></h1>
       <p class="exam-summary">
         "{session.sheets?.name else "A made-up mock exam"} · "
-        "{session.exam.students.size.with_noun("student", "students")} · "
-        if not session.exam.absent.is_empty() { "{session.exam.absent.size} absent · " }
-        "{session.exam.questions.size.with_noun("question", "questions")} · "
+        if focus.subject_name is some(name) { <b>{name}</b> " · " }
+        "{@present.with_noun("student", "students")} · "
+        if @absent > 0 { "{@absent} absent · " }
+        "{focus.analyses.size.with_noun("question", "questions")} · "
         if @misfires == 0 {
           <b class="success">"none flagged"</b>
         } else {
@@ -37,10 +42,30 @@ pub view Masthead() {
       <button on.click={@is_opening = true}><Icon name={icons.folder_open}/>"Open sheets"</button>
     </div>
   </header>
+  if not session.exam.subjects.is_empty() {
+    <div class="segmented subjects" role="group" aria-label="Subject">
+      <SubjectButton choice={none} name="Whole paper"/>
+      for subject, name in session.exam.subjects key subject {
+        <SubjectButton choice={subject} name={name}/>
+      }
+    </div>
+  }
   if session.is_unreadable {
     <p class="alert warning" role="alert">
       "The work that was saved in this browser can't be read, so this is the made-up exam."
     </p>
   }
   if @is_opening { <SheetsDialog on.close={@is_opening = false}/> }
+}
+
+view SubjectButton(choice: Size?, name: Str) {
+  live misfires = suspects(focus.analyses_in(choice)).size
+
+  <button
+    aria-label="{name}: {@misfires} to look into"
+    aria-pressed={focus.subject == choice}
+    on.click={focus.choose_subject(choice)}
+  >
+    "{name} " <span class="badge" class.danger={@misfires > 0}>"{@misfires}"</span>
+  </button>
 }

@@ -1,4 +1,4 @@
-// The whole paper at a glance.
+// The whole paper, or the chosen subject, at a glance.
 import ../charts/scatter { Scatter }
 import ../focus
 import ../rules/verdict { verdict_on }
@@ -16,7 +16,7 @@ pub view Overview() {
       <p>"Click a dot to see who chose which answer."</p>
     </hgroup>
     <Scatter
-      analyses={session.analyses}
+      analyses={focus.analyses}
       selected={focus.question}
       on.select={focus.open_question(value)}
     />
@@ -29,7 +29,7 @@ pub view Overview() {
         " Sound questions have stories too: see who chose A on question 2."
       }
     </p>
-    if session.analyses.any(analysis => analysis.share_right().whole < few_students) {
+    if focus.analyses.any(analysis => analysis.share_right().whole < few_students) {
       <p class="alert warning">
         "With under {few_students} students"
         if @has_subjects { " in a subject" }
@@ -41,7 +41,7 @@ pub view Overview() {
 
 view QuestionStrip() {
   <div class="strip" role="group" aria-label="Questions in order">
-    for analysis in session.analyses {
+    for analysis in focus.analyses {
       found = verdict_on(analysis)
       <button
         class="plain bubble {tone(found)}"

@@ -2,6 +2,7 @@
 import browser
 import uploads
 import widgets/dialog
+import ../focus
 import ../rules/sheets_csv { Unreadable, read_exam, write_exam }
 import ../sample/sitting { made_up_exam }
 import ../session { SheetsFile }
@@ -46,6 +47,9 @@ fn ask_to_open(file: SheetsFile?) -> Bool {
   }
 
   session.open_exam(seen, file)
+
+  // Even the exam that was open already starts on the whole paper.
+  focus.choose_subject(none)
   true
 }
 

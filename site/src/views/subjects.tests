@@ -1,8 +1,15 @@
 // A paper with two subjects, as the page shows it.
-import test_tabs { css }
+import test_tabs { BrowserTab, css, open_tab }
 import ./quiz { drop_sheets, open_quiz, subject_row, two_subjects }
 
 with test_tabs
+
+fn choose(tab: BrowserTab, subject: Str) { tab.click(css(".subjects [aria-label^='{subject}:']")) }
+
+// Returns the choice at the top, and the open question's number.
+fn place(tab: BrowserTab) -> List<Text> {
+  tab.texts(css(".subjects [aria-pressed=true], .strip [aria-pressed=true]"))
+}
 
 test "a question is judged by those who sat its subject" {
   tab = open_quiz(text: two_subjects)
@@ -29,6 +36,7 @@ test "without the Subject row, the same questions are judged by the whole paper"
   expect tab.is_visible("Q5: Two answers?")
   tab.click("Q4: Wrong key?")
   expect tab.texts(css("#question dd"))[3] == "−0.05"
+  expect tab.count(css(".subjects")) == 0
 }
 
 test "each of a group's other misses counts just those who sat its subject" {
@@ -87,4 +95,66 @@ test "the dialog explains the Subject row" {
   tab.click("Open sheets")
   expect tab.has_text(css("dialog"), "The Subject row is optional")
   expect tab.has_text(css("dialog pre"), "Subject,,Physics,,Maths")
+}
+
+test "a subject narrows the counts, the scatter, the bubbles and the arrows" {
+  tab = open_quiz(text: two_subjects)
+  expect tab.texts(css(".subjects button")) == ["Whole paper 1", "Physics 0", "Maths 1"]
+  expect place(tab) == ["Whole paper 1", "6"]
+  tab.click("Q4: Sound")
+  tab.click("Maths: 1 to look into")
+  expect tab.texts(css(".exam-summary"))
+    == ["quiz.csv · Maths · 4 students · 3 absent · 3 questions · 1 to look into"]
+  expect tab.texts(css(".strip button")) == ["3", "4", "6"]
+  expect tab.texts(css(".dot")) == ["3", "4", "6 Two answers?"]
+  for (arrow, number) in [("Next", "6"), ("Next", "3"), ("Previous", "6"), ("Previous", "4")] {
+    tab.click("{arrow} question")
+    expect place(tab) == ["Maths 1", number]
+  }
+
+  choose(tab, "Physics")
+  expect place(tab) == ["Physics 0", "1"]
+  expect tab.texts(css(".exam-summary"))
+    == ["quiz.csv · Physics · 5 students · 2 absent · 3 questions · none flagged"]
+  choose(tab, "Maths")
+  expect place(tab) == ["Maths 1", "6"]
+  choose(tab, "Whole paper")
+  tab.click("Next question")
+  expect place(tab) == ["Whole paper 1", "1"]
+}
+
+test "a list leads to another subject's question, and switches to it unless on the whole paper" {
+  (chosen, reached) = each(("Physics", "Maths"), ("Whole paper", "Whole paper"))
+  tab = open_quiz(text: two_subjects)
+  choose(tab, chosen)
+  for target in [css(".strip button:first-child"), css(".option.answer-b")] { tab.click(target) }
+  expect tab.texts(css(".misses .title")) == ["Q5", "Q2", "Q6"]
+  tab.click(css(".misses .entry:last-of-type"))
+  expect place(tab) == ["{reached} 1", "6"]
+
+  for button in ["Drop it", "Apply", "Rank list"] { tab.click(button) }
+  choose(tab, chosen)
+  tab.click("Question 6")
+  expect place(tab) == ["{reached} 0", "6"]
+}
+
+test "an exam opens on the whole paper, even if it was open already, or another tab opens it" {
+  (tab, other) = (open_quiz(text: two_subjects), open_tab("/"))
+  choose(tab, "Maths")
+  expect place(other) == ["Whole paper 1", "6"]
+  match each(0..3) {
+    0 => tab.reload()
+    1 => drop_sheets(tab, two_subjects)
+    else => drop_sheets(other, two_subjects.replace("Asha", "Usha"))
+  }
+
+  expect place(tab) == ["Whole paper 1", "6"]
+}
+
+test "a tab that's on a subject follows another to an exam that has none" {
+  tab = open_quiz(text: two_subjects)
+  choose(tab, "Maths")
+  _ = open_quiz()
+  expect tab.texts(css(".exam-summary"))
+    == ["quiz.csv · 10 students · 4 questions · 2 to look into"]
 }
