@@ -7,9 +7,10 @@ action ask_to_undo_all() {
   skip if running
 
   seen = copy session.current
+  reach = if session.exam.subjects.is_empty() { "" } else { ", in every subject" }
   is_sure = await dialog.confirm(
     "Undo every correction?",
-    detail: "All scores go back to what the printed key gives.",
+    detail: "All scores go back to what the printed key gives{reach}.",
     accept: "Undo them",
     is_destructive: true,
   )

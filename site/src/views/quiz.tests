@@ -1,4 +1,5 @@
 // An exam that's small enough to mark by hand, for the page tests. Question 1 should be keyed C.
+import csv
 import test_tabs { BrowserTab, css, open_tab }
 
 // At +4 and −1, the marks for questions 2 to 4 are 12, 8, 7, 4, 3, 2, 0, −1, −2 and −3, so for
@@ -78,4 +79,10 @@ pub fn number_at(tab: BrowserTab, selector: Str, attribute: Str) -> F64 {
 // Returns the rank table's rows, with a bar between the cells.
 pub fn table_rows(tab: BrowserTab) -> List<Text> {
   tab.texts(css("tbody tr > *")).chunks(tab.count(css("thead th"))).map(cells => cells.join(" | "))
+}
+
+pub fn download_ranks(tab: BrowserTab) -> List<Text> {
+  tab.click("Download")
+  file = tab.downloads().last() else panic("nothing was downloaded")
+  csv.rows(file.body.utf8_lossy(), ',').map(cells => cells.join(","))
 }

@@ -2,6 +2,7 @@
 import extra/data_table { Query, column }
 import ../charts/rank_flow { RankFlow }
 import ../charts/viewport
+import ../focus
 import ../rules/exam { Student }
 import ../rules/moves { Move, moves_between }
 import ../rules/rank_rows { Entry, entries, rows_between }
@@ -10,8 +11,28 @@ import ./answer_sheet { AnswerSheet, Score }
 
 const top = 10
 
+// Both markings are of the whole paper. The ranks are the chosen subject's, if there is one.
 pub view RankChanges(before: Marked, after: Marked, only_movers: Bool) {
   var opened: Size? = none
+
+  if focus.subject is some(subject) {
+    <p class="note scope">"Scores and ranks are for {after.exam.subjects[subject]} alone."</p>
+    <Ranks
+      before={before.only(subject)}
+      after={after.only(subject)}
+      only_movers={only_movers}
+      on.open={@opened = after.sittings[subject].students[value]}
+      key={subject}
+    />
+  } else {
+    <Ranks before={before} after={after} only_movers={only_movers} on.open={@opened = value}/>
+  }
+  if @opened is some(student) {
+    <AnswerSheet student={student} before={before} after={after} on.close={@opened = none}/>
+  }
+}
+
+view Ranks(before: Marked, after: Marked, only_movers: Bool, on.open: Size) {
   live moves = moves_between(before.totals, after.totals)
   live listed = entries(
     rows_between(before, after, only_movers),
@@ -25,10 +46,7 @@ pub view RankChanges(before: Marked, after: Marked, only_movers: Bool) {
       width={viewport.fit(if only_movers { 640.0 } else { 940.0 })}
     />
   }
-  <RankTable listed={@listed} is_brief={only_movers} on.open={@opened = value}/>
-  if @opened is some(student) {
-    <AnswerSheet student={student} before={before} after={after} on.close={@opened = none}/>
-  }
+  <RankTable listed={@listed} is_brief={only_movers} on.open={on.open(value)}/>
 }
 
 view Summary(moves: [Move], students: [Student], width: F64) {

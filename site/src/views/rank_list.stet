@@ -2,6 +2,7 @@
 import browser
 import csv
 import icons { Icon }
+import ../focus
 import ../rules/rank_rows { rows_between }
 import ../rules/scoring { Marked }
 import ../session
@@ -26,16 +27,28 @@ fn ranks_csv(printed: Marked, now: Marked) -> Text {
   "\u{feff}{out.take_text()}"
 }
 
+fn download(printed: Marked, now: Marked) {
+  if focus.subject is some(subject) {
+    text = ranks_csv(printed.only(subject), now.only(subject))
+    Files.download(File([text], "ranks-{now.exam.subjects[subject]}.csv"))
+  } else {
+    Files.download(File([ranks_csv(printed, now)], "ranks.csv"))
+  }
+}
+
 pub view RankList() {
   live printed = session.decided.as_printed().mark(session.exam)
 
   <section class="card stack" aria-label="Everyone's rank">
     <header class="card-top">
       <hgroup>
-        <h2>"Where everyone stands"</h2>
+        <h2>
+          "Where everyone stands"
+          if focus.subject_name is some(name) { " in {name}" }
+        </h2>
         <p>"Compared with the printed key, under the same marking. Equal scores share a rank."</p>
       </hgroup>
-      <button on.click={Files.download(File([ranks_csv(@printed, session.marked)], "ranks.csv"))}>
+      <button on.click={download(@printed, session.marked)}>
         <Icon name={icons.download}/>"Download"
       </button>
     </header>

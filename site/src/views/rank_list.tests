@@ -1,6 +1,5 @@
-import csv
 import test_tabs { BrowserTab, css, open_tab }
-import ./quiz { drop_sheets, open_quiz, quiz, table_rows, untidy }
+import ./quiz { download_ranks, drop_sheets, open_quiz, quiz, table_rows, untidy }
 
 with test_tabs
 
@@ -28,11 +27,7 @@ fn open_corrected() -> BrowserTab {
 }
 
 // Downloads the ranks, and returns the lines after the headings.
-fn download(tab: BrowserTab) -> List<Text> {
-  tab.click("Download")
-  file = tab.downloads().last() else panic("nothing was downloaded")
-  csv.rows(file.body.utf8_lossy(), ',')[1..].map(cells => cells.join(","))
-}
+fn downloaded(tab: BrowserTab) -> List<Text> { download_ranks(tab)[1..] }
 
 test "a tie shares a rank, and a preview doesn't reach the list" {
   tab = open_quiz()
@@ -90,7 +85,7 @@ test "another exam starts with no corrections, after a warning" {
 
 test "the download has the corrected ranks, and the old ones" {
   tab = open_corrected()
-  lines = download(tab)
+  lines = downloaded(tab)
   expect lines.size == 10
   expect lines[3..6]
     == ["Dee,East,4,4,1,0,2,5,3", "Eli,West,5,-1,0,1,2,5,3", "Gus,West,5,-1,0,1,2,4,4"]
@@ -107,7 +102,7 @@ test "the download names the absent last, and a drop makes nobody else absent" {
     "Meena,East,4,-3,0,3,0,4,-3",
     "Om,West,Absent,,,,,,",
   ]
-  expect download(tab) == at_first
+  expect downloaded(tab) == at_first
 
   for target in ["Questions", css(".strip button:first-child"), "Drop it"] { tab.click(target) }
   expect tab.texts(css("tbody tr > :first-child")) == ["Ravi", "Zoya"]
@@ -123,14 +118,14 @@ test "the download names the absent last, and a drop makes nobody else absent" {
   expect tab.has_text(css(".exam-summary"), "4 students · 1 absent")
   expect tab.texts(css(".log .link")) == ["Question 31"]
   tab.click("Undo Question 31")
-  expect download(tab) == at_first
+  expect downloaded(tab) == at_first
 }
 
 test "the absent stay last, and in the file's order, whichever way the scores are sorted" {
   tab = open_tab("/")
   drop_sheets(tab, "N,C,1\nKey,,A\nZed,X,\nLow,X,B\nAbe,X,\nTop,X,A\nZed,X,")
   tab.click("Rank list")
-  expect download(tab).map(line => "{line.cut(',').0}") == ["Top", "Low", "Zed", "Abe", "Zed"]
+  expect downloaded(tab).map(line => "{line.cut(',').0}") == ["Top", "Low", "Zed", "Abe", "Zed"]
   for order in ["Top Low", "Low Top", "Top Low"] {
     expect tab.texts(css("tbody tr > :first-child")).join(" ") == "{order} Zed Abe Zed"
     tab.click("Score")
@@ -141,7 +136,7 @@ test "a downloaded name or class gets no apostrophe, unless it would run as a fo
   tab = open_tab("/")
   drop_sheets(tab, "N,C,1\nKey,,A\n007,11-2,A\n=1+1,11-2,B\n008,11-3,")
   tab.click("Rank list")
-  expect download(tab)
+  expect downloaded(tab)
     == ["007,11-2,1,4,1,0,0,1,4", "'=1+1,11-2,2,-1,0,1,0,2,-1", "008,11-3,Absent,,,,,,"]
 }
 

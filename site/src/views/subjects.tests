@@ -1,8 +1,10 @@
 // A paper with two subjects, as the page shows it.
 import test_tabs { BrowserTab, css, open_tab }
-import ./quiz { drop_sheets, open_quiz, subject_row, two_subjects }
+import ./quiz { download_ranks, drop_sheets, open_quiz, subject_row, table_rows, two_subjects }
 
 with test_tabs
+
+const nine_headings = "Name,Class,Rank,Score,Right,Wrong,Blank,Old rank,Old score"
 
 fn choose(tab: BrowserTab, subject: Str) { tab.click(css(".subjects [aria-label^='{subject}:']")) }
 
@@ -37,6 +39,9 @@ test "without the Subject row, the same questions are judged by the whole paper"
   tab.click("Q4: Wrong key?")
   expect tab.texts(css("#question dd"))[3] == "−0.05"
   expect tab.count(css(".subjects")) == 0
+  tab.click("Rank list")
+  expect download_ranks(tab)[..2] == [nine_headings, "Asha,East,1,14,4,2,0,1,14"]
+  expect tab.downloads().last()?.name == "ranks.csv"
 }
 
 test "each of a group's other misses counts just those who sat its subject" {
@@ -157,4 +162,110 @@ test "a tab that's on a subject follows another to an exam that has none" {
   _ = open_quiz()
   expect tab.texts(css(".exam-summary"))
     == ["quiz.csv · 10 students · 4 questions · 2 to look into"]
+}
+
+test "a subject has its own rank list and download, with those absent from it last" {
+  tab = open_quiz(text: two_subjects)
+  choose(tab, "Maths")
+  tab.click("Rank list")
+  expect tab.is_visible("Where everyone stands in Maths")
+  expect table_rows(tab) == [
+    "Meena | West | 1 | 1 | – | 12 | 3 | 0 | 0",
+    "Zoya | West | 2 | 2 | – | 7 | 2 | 1 | 0",
+    "Asha | East | 3 | 3 | – | 2 | 1 | 2 | 0",
+    "Dev | East | 4 | 4 | – | −2 | 0 | 2 | 1",
+    "Om | West | Absent |  |  |  |  |  | ",
+    "Ravi | East | Absent |  |  |  |  |  | ",
+    "Isha | East | Absent |  |  |  |  |  | ",
+  ]
+  expect download_ranks(tab) == [
+    nine_headings,
+    "Meena,West,1,12,3,0,0,1,12",
+    "Zoya,West,2,7,2,1,0,2,7",
+    "Asha,East,3,2,1,2,0,3,2",
+    "Dev,East,4,-2,0,2,1,4,-2",
+    "Om,West,Absent,,,,,,",
+    "Ravi,East,Absent,,,,,,",
+    "Isha,East,Absent,,,,,,",
+  ]
+  expect tab.downloads().last()?.name == "ranks-Maths.csv"
+  tab.click("Meena")
+  expect tab.texts(css("dialog h2")) == ["Meena"]
+}
+
+test "those absent from one subject and those absent from all keep the file's order" {
+  tab = open_quiz(
+    text: "N,C,1,2\nSubject,,Art,Law\nKey,,A,A\nZed,,A,\nOm,,,\nTop,,A,A\nAbe,,B,\nKim,,,"
+  )
+  choose(tab, "Law")
+  tab.click("Rank list")
+  expect tab.texts(css("tbody tr > :first-child")) == ["Top", "Zed", "Om", "Abe", "Kim"]
+}
+
+test "a preview follows the choice, and a correction leaves the other subject alone" {
+  tab = open_quiz(text: two_subjects)
+  tab.click("Rank list")
+  at_first = download_ranks(tab)
+  choose(tab, "Physics")
+  physics = download_ranks(tab)
+
+  tab.click("Questions")
+  choose(tab, "Maths")
+  tab.click("Key A")
+  expect tab.texts(css("#correction .scope")) == ["Scores and ranks are for Maths alone."]
+  expect tab.texts(css("#rank-summary dd"))[..3] == ["2", "1", "1"]
+  choose(tab, "Whole paper")
+  expect tab.count(css("#correction .scope")) == 0
+  expect tab.texts(css("#rank-summary dd"))[..3] == ["1", "1", "4"]
+  tab.click("Apply")
+  choose(tab, "Maths")
+  expect table_rows(tab) == [
+    "Zoya | West | 1 | 2 | ▲ 1 | 7 → 12",
+    "Asha | East | 2 | 3 | ▲ 1 | 2 → 7",
+    "Meena | West | 2 | 1 | ▼ 1 | 12 → 7",
+  ]
+
+  tab.click("Rank list")
+  expect download_ranks(tab)[1..5] == [
+    "Zoya,West,1,12,3,0,0,2,7",
+    "Asha,East,2,7,2,1,0,3,2",
+    "Meena,West,2,7,2,1,0,1,12",
+    "Dev,East,4,-2,0,2,1,4,-2",
+  ]
+  choose(tab, "Physics")
+  expect download_ranks(tab) == physics
+  for button in ["Questions", "Q5: Sound"] { tab.click(button) }
+  expect tab.texts(css("#question dd"))[3] == "0.97"
+
+  tab.reload()
+  choose(tab, "Physics")
+  for button in ["Rank list", "Undo all"] { tab.click(button) }
+  expect tab.is_visible("All scores go back to what the printed key gives, in every subject.")
+  tab.click("Undo them")
+  choose(tab, "Whole paper")
+  expect download_ranks(tab) == at_first
+}
+
+// Returns each downloaded name, with its rank and score.
+fn standings(tab: BrowserTab) -> List<Text> {
+  download_ranks(tab)[1..].map(line => {
+    cells = line.split(',').list()
+    "{cells[0]} {cells[2]} {cells[3]}"
+  })
+}
+
+test "dropping a whole subject makes nobody absent from it" {
+  tab = open_quiz(text: two_subjects)
+  choose(tab, "Maths")
+  for _ in 0..3 {
+    for button in ["Drop it", "Apply", "Next question"] { tab.click(button) }
+  }
+
+  tab.click("Rank list")
+  expect standings(tab) == [
+    "Asha 1 0", "Meena 1 0", "Zoya 1 0", "Dev 1 0", "Om Absent ", "Ravi Absent ", "Isha Absent ",
+  ]
+  choose(tab, "Whole paper")
+  expect standings(tab)
+    == ["Asha 1 12", "Ravi 1 12", "Zoya 3 3", "Dev 4 0", "Meena 5 -3", "Isha 5 -3", "Om Absent "]
 }
