@@ -77,6 +77,15 @@ fn expect_ranks(before: Marked, after: Marked, was: Model, model: Model) {
     == model.students().map(at => (was.total(at), was.rank(at), model.total(at), model.rank(at)))
   expect rows.map(row => (row.right, row.wrong, row.blank))
     == model.students().map(at => model.counts(model.counted().map(question => (at, question))))
+
+  // Each subject is known here by its first question.
+  firsts = model.questions().filter(at => model.subjects.size > 0 and model.alike(at)[0] == at)
+  for at, row in rows {
+    expect row.subjects.map(found => found.map(figures => (figures.old_total, figures.old_rank)))
+      == firsts.map(first => was.standing(at, first))
+    expect row.subjects.map(found => found.map(figures => (figures.total, figures.rank)))
+      == firsts.map(first => model.standing(at, first))
+  }
 }
 
 fn expect_evidence(marked: Marked, model: Model, question: Place) {

@@ -102,6 +102,14 @@ pub fn Model.ability(self, student: Int, left_out: [Int]) -> Int {
     .sum(question => @worth(student, question))
 }
 
+// Returns a student's score and rank in this question's subject, if they sat it.
+pub fn Model.standing(self, student: Int, question: Int) -> (Int, Int)? {
+  if not @present(question).has(student) { return none }
+  counted = @alike(question).filter(other => @counted().has(other))
+  scores = @students().map(each => counted.sum(other => @worth(each, other)))
+  (scores[student], 1 + @present(question).count(other => scores[other] > scores[student]))
+}
+
 // Starts at the strongest fifth, and steps down for each fifth of the students that's ahead. Each
 // of the others in a tie is half ahead.
 pub fn Model.fifth(self, student: Int, left_out: [Int]) -> Int {

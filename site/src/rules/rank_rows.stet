@@ -4,6 +4,12 @@ import ./exam { Absentee }
 import ./moves { Move, moves_between }
 import ./scoring { Marked }
 
+// A student's old and new figures in one subject.
+pub data InSubject { old_rank: Int, rank: Int, old_total: Int, total: Int }
+
+pub InSubject is fields.Fields
+
+// `subjects` has none for each subject that the student didn't sit.
 pub data Row {
   student: Size,
   name: Text,
@@ -16,6 +22,7 @@ pub data Row {
   right: Int,
   wrong: Int,
   blank: Int,
+  subjects: List<InSubject?>,
 }
 
 pub Row is fields.Fields
@@ -58,6 +65,25 @@ spec fn is_true_of(row: Row, before: Marked, after: Marked) -> Bool {
     and row.total == row.right * scheme.reward - row.wrong * scheme.penalty
 }
 
+// Returns every student's figures in one subject, where they sat it.
+pub fn figures_in(before: Marked, after: Marked, subject: Size) -> List<InSubject?> {
+  require subject < after.sittings.size == before.sittings.size
+  require before.sittings[subject].students == after.sittings[subject].students
+
+  sitting = after.sittings[subject]
+  var figures = List<InSubject?>.filled(after.totals.size, none)
+  for at, move in moves_between(before.sittings[subject].totals, sitting.totals) {
+    figures[sitting.students[at]] = InSubject {
+      old_rank: move.before.rank,
+      rank: move.after.rank,
+      old_total: move.before.total,
+      total: move.after.total,
+    }
+  }
+
+  figures
+}
+
 // Compares two markings of one exam, with the students in the order of their sheets.
 pub fn rows_between(before: Marked, after: Marked, only_movers: Bool) -> List<Row> {
   require before.totals.size == after.totals.size
@@ -67,15 +93,19 @@ pub fn rows_between(before: Marked, after: Marked, only_movers: Bool) -> List<Ro
   claim result.map(row => Int(row.student)) == range_list(0, after.totals.size)
     .filter(at => not only_movers or rank_of(before.totals, at) != rank_of(after.totals, at))
 
+  by_subject =
+    List.filled_by(after.exam.subjects.size, subject => figures_in(before, after, subject))
   var rows = List<Row>()
   for move in moves_between(before.totals, after.totals) {
-    if not only_movers or move.places() != 0 { rows.push(row_for(move, after)) }
+    if not only_movers or move.places() != 0 {
+      rows.push(row_for(move, after, by_subject.map(figures => figures[move.student])))
+    }
   }
 
   rows
 }
 
-fn row_for(move: Move, after: Marked) -> Row {
+fn row_for(move: Move, after: Marked, take subjects: List<InSubject?>) -> Row {
   student = after.exam.students[move.student]
   counts = after.tally_of(move.student)
   Row {
@@ -90,5 +120,6 @@ fn row_for(move: Move, after: Marked) -> Row {
     right: counts.right,
     wrong: counts.wrong,
     blank: counts.blank,
+    subjects,
   }
 }

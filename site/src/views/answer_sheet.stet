@@ -1,6 +1,7 @@
 // One student's sheet, to answer "Why did my rank change?"
 import widgets/dialog
 import ../rules/marking { Answer, Choice, Outcome }
+import ../rules/rank_rows { figures_in }
 import ../rules/scoring { Marked, Rubric }
 import ./words { answer_name, key_letters, whole }
 
@@ -25,6 +26,9 @@ pub view AnswerSheet(student: Size, before: Marked, after: Marked, on.close) {
         </hgroup>
         <button on.click={on.close()}>"Close"</button>
       </header>
+      if not after.exam.subjects.is_empty() {
+        <Subjects student={student} before={before} after={after}/>
+      }
       <ol>
         for question in 0..sheet.answers.size {
           <Line
@@ -41,6 +45,22 @@ pub view AnswerSheet(student: Size, before: Marked, after: Marked, on.close) {
       </p>
     </div>
   </dialog.Dialog>
+}
+
+view Subjects(student: Size, before: Marked, after: Marked) {
+  <dl class="figures">
+    for subject, name in after.exam.subjects key subject {
+      <div>
+        <dt>{name}</dt>
+        if figures_in(before, after, subject)[student] is some(figures) {
+          <dd><Score before={figures.old_total} after={figures.total}/></dd>
+          <dd class="rank">"Rank " <Score before={figures.old_rank} after={figures.rank}/></dd>
+        } else {
+          <dd class="muted">"Absent"</dd>
+        }
+      </div>
+    }
+  </dl>
 }
 
 view Line(answers: [Answer], question: Int, number: Int, before: Rubric, after: Rubric) {

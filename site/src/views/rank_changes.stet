@@ -5,7 +5,7 @@ import ../charts/viewport
 import ../focus
 import ../rules/exam { Student }
 import ../rules/moves { Move, moves_between }
-import ../rules/rank_rows { Entry, entries, rows_between }
+import ../rules/rank_rows { Entry, InSubject, entries, rows_between }
 import ../rules/scoring { Marked }
 import ./answer_sheet { AnswerSheet, Score }
 
@@ -46,7 +46,7 @@ view Ranks(before: Marked, after: Marked, only_movers: Bool, on.open: Size) {
       width={viewport.fit(if only_movers { 640.0 } else { 940.0 })}
     />
   }
-  <RankTable listed={@listed} is_brief={only_movers} on.open={on.open(value)}/>
+  <RankTable listed={@listed} subjects={after.exam.subjects} is_brief={only_movers} on.open={on.open(value)}/>
 }
 
 view Summary(moves: [Move], students: [Student], width: F64) {
@@ -64,8 +64,9 @@ view Summary(moves: [Move], students: [Student], width: F64) {
   </div>
 }
 
-view RankTable(listed: List<Entry>, is_brief: Bool, on.open: Size) {
+view RankTable(listed: List<Entry>, subjects: [Text], is_brief: Bool, on.open: Size) {
   var query = Query { page_size: if is_brief { 10 } else { 25 } }
+  live subject_fields = List.filled_by(subjects.size, at => "subject {at}")
   live columns = [
     column("name", "Student"),
     column("class_name", "Class", filter: true, hidden: viewport.is_narrow),
@@ -76,7 +77,10 @@ view RankTable(listed: List<Entry>, is_brief: Bool, on.open: Size) {
     column("row.right", "Right", hidden: is_brief, searchable: false),
     column("row.wrong", "Wrong", hidden: is_brief, searchable: false),
     column("row.blank", "Blank", hidden: is_brief, searchable: false),
-  ]
+  ] + List.filled_by(
+    subjects.size,
+    at => column(@subject_fields[at], subjects[at], hidden: is_brief, numeric: true, has_data: false),
+  )
   live table = data_table.table(
     listed,
     entry => entry.id,
@@ -100,7 +104,11 @@ view RankTable(listed: List<Entry>, is_brief: Bool, on.open: Size) {
           "row.rank" => <b>"{row.rank}"</b>
           "row.places" => <Places places={row.places}/>
           "row.total" => <Score before={row.old_total} after={row.total}/>
-          else => "{@table.cell_text(entry, field)}"
+          else => if @subject_fields.find(field) is some(subject) {
+            <SubjectScore found={row.subjects[subject]}/>
+          } else {
+            "{@table.cell_text(entry, field)}"
+          }
         }
       } else if field == "row.rank" {
         <span class="muted">"Absent"</span>
@@ -109,6 +117,14 @@ view RankTable(listed: List<Entry>, is_brief: Bool, on.open: Size) {
       }
     }
   </data_table.DataTable>
+}
+
+view SubjectScore(found: InSubject?) {
+  if found is some(figures) {
+    <Score before={figures.old_total} after={figures.total}/>
+  } else {
+    <span class="muted">"Absent"</span>
+  }
 }
 
 view Places(places: Int) {

@@ -3,24 +3,36 @@ import browser
 import csv
 import icons { Icon }
 import ../focus
-import ../rules/rank_rows { rows_between }
+import ../rules/rank_rows { InSubject, rows_between }
 import ../rules/scoring { Marked }
 import ../session
 import ./rank_changes { RankChanges }
 
+const usual_headings: List<Text> = [
+  "Name", "Class", "Rank", "Score", "Right", "Wrong", "Blank", "Old rank", "Old score",
+]
+
+fn subject_cells(found: InSubject?) -> List<Text> {
+  if found is some(figures) { ["{figures.total}", "{figures.rank}"] } else { ["", "Absent"] }
+}
+
 fn ranks_csv(printed: Marked, now: Marked) -> Text {
   rows = rows_between(printed, now, false)
   var out = csv.Writer.for_people(',')
-  out.write_row([
-    "Name", "Class", "Rank", "Score", "Right", "Wrong", "Blank", "Old rank", "Old score",
-  ])
+  headings: List<Text> =
+    usual_headings + now.exam.subjects.flat_map(name => ["{name} score", "{name} rank"])
+  out.write_row(headings)
   for row in rows.sorted_by(row => row.rank) {
     numbers = [row.rank, row.total, row.right, row.wrong, row.blank, row.old_rank, row.old_total]
-    out.write_row([row.name, row.class_name] + numbers.map(number => "{number}"))
+    out.write_row(
+      [row.name, row.class_name]
+        + numbers.map(number => "{number}")
+        + row.subjects.flat_map(subject_cells)
+    )
   }
 
   for absentee in now.exam.absent {
-    out.write_row([absentee.name, absentee.class_name, "Absent", "", "", "", "", "", ""])
+    out.write_row([absentee.name, absentee.class_name, "Absent"] + headings[3..].map(_ => ""))
   }
 
   // Excel needs this mark to read the names as UTF-8.

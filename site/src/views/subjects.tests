@@ -269,3 +269,51 @@ test "dropping a whole subject makes nobody absent from it" {
   expect standings(tab)
     == ["Asha 1 12", "Ravi 1 12", "Zoya 3 3", "Dev 4 0", "Meena 5 -3", "Isha 5 -3", "Om Absent "]
 }
+
+test "the whole paper's rank list and download have every subject's figures" {
+  key_row = "Key,,A,B,C,D,A,B"
+  swapped = two_subjects.replace("{subject_row}\n{key_row}", "{key_row}\n{subject_row}")
+  expect swapped != two_subjects
+  tab = open_quiz(text: each(two_subjects, swapped))
+  tab.click("Rank list")
+  expect download_ranks(tab) == [
+    "{nine_headings},Physics score,Physics rank,Maths score,Maths rank",
+    "Asha,East,1,14,4,2,0,1,14,12,1,2,3",
+    "Ravi,East,2,12,3,0,3,2,12,12,1,,Absent",
+    "Zoya,West,3,10,3,2,1,3,10,3,3,7,2",
+    "Meena,West,4,9,3,3,0,4,9,-3,4,12,1",
+    "Dev,East,5,-2,0,2,4,5,-2,,Absent,-2,4",
+    "Isha,East,6,-3,0,3,3,6,-3,-3,4,,Absent",
+    "Om,West,Absent,,,,,,,,,,",
+  ]
+  expect tab.texts(css("thead th"))[9..] == ["Physics", "Maths"]
+  expect table_rows(tab) == [
+    "Asha | East | 1 | 1 | – | 14 | 4 | 2 | 0 | 12 | 2",
+    "Ravi | East | 2 | 2 | – | 12 | 3 | 0 | 3 | 12 | Absent",
+    "Zoya | West | 3 | 3 | – | 10 | 3 | 2 | 1 | 3 | 7",
+    "Meena | West | 4 | 4 | – | 9 | 3 | 3 | 0 | −3 | 12",
+    "Dev | East | 5 | 5 | – | −2 | 0 | 2 | 4 | Absent | −2",
+    "Isha | East | 6 | 6 | – | −3 | 0 | 3 | 3 | −3 | Absent",
+    "Om | West | Absent |  |  |  |  |  |  |  | ",
+  ]
+}
+
+test "a correction reaches a subject's figures in the rank list, the download and a sheet" {
+  tab = open_quiz(text: two_subjects)
+  for button in ["Key A", "Apply", "Rank list"] { tab.click(button) }
+  expect table_rows(tab)[1] == "Zoya | West | 2 | 3 | ▲ 1 | 10 → 15 | 4 | 1 | 1 | 3 | 7 → 12"
+  expect download_ranks(tab)[2] == "Zoya,West,2,15,4,1,1,3,10,3,3,12,1"
+  tab.click("Ravi")
+  expect tab.texts(css("dialog dl div > *")) == ["Physics", "12", "Rank 1", "Maths", "Absent"]
+  tab.press("escape")
+  choose(tab, each("Whole paper", "Maths"))
+  tab.click("Zoya")
+  expect tab.texts(css("dialog dl div > *"))
+    == ["Physics", "3", "Rank 3", "Maths", "7 → 12", "Rank 2 → 1"]
+}
+
+test "a subject that would run as a formula gets an apostrophe in the download's headings" {
+  tab = open_quiz(text: "N,C,1\nSubject,,=1+1\nKey,,A\nUma,,A")
+  tab.click("Rank list")
+  expect download_ranks(tab)[0] == "{nine_headings},'=1+1 score,'=1+1 rank"
+}
