@@ -5,6 +5,8 @@ with test_tabs
 test "the first screen plots every question, and names the five that misfire" {
   tab = open_tab("/")
   expect tab.has_text(css(".exam-summary"), "600 students · 36 questions · 5 to look into")
+  expect tab.texts(css(".subjects button"))
+    == ["Whole paper 5", "Physics 2", "Chemistry 2", "Mathematics 1"]
   expect tab.count(css(".dot")) == 36
   expect tab.texts(css(".dot.misfire"))
     == ["7 Wrong key?", "11 Confusing?", "18 Two answers?", "21 Mostly blank", "29 Wrong key?"]

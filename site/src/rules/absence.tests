@@ -10,7 +10,7 @@ test "sixty absent students, anywhere in a file of 600, change no figure, class 
   var rng = random.new(1)
   for at in 0..60 {
     class = if at % 2 == 0 { "Darwin" } else { "A class of absentees" }
-    lines.insert(2 + rng.below(lines.size - 1), "Away {at},{class}{",".repeat(36)}")
+    lines.insert(3 + rng.below(lines.size - 2), "Away {at},{class}{",".repeat(36)}")
   }
 
   decided = Decisions { scheme: Scheme.all[each(0..3)] }

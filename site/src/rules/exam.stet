@@ -5,7 +5,6 @@ import ./marking { Answer, Choice }
 pub data Question {
   number: Int,
   subject: Size = 0,
-  topic: Text,
   wording: Text,
   options: [Text; 4],
   printed_key: Choice,

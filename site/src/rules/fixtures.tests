@@ -11,7 +11,6 @@ fn answer_of(letter: Char) -> Answer {
 pub fn exam_of(sheets: [Str]) -> Exam {
   questions = List.filled_by(sheets[0].size, at => Question {
     number: at + 1,
-    topic: "",
     wording: "",
     options: ["", "", "", ""],
     printed_key: :a,

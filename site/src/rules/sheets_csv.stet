@@ -262,13 +262,7 @@ fn read_key(row: Row, numbers: [Int]) -> List<Question> {
   for at, answer in read_answers(row, numbers) {
     number = numbers[at]
     :chose(printed_key) = answer else fail row.problem("question {number} has no key.")
-    questions.push(Question {
-      number,
-      topic: "",
-      wording: "",
-      options: ["", "", "", ""],
-      printed_key,
-    })
+    questions.push(Question { number, wording: "", options: ["", "", "", ""], printed_key })
   }
 
   questions

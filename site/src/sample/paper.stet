@@ -24,22 +24,18 @@ fn item(
   hardness: F64,
   flaw: Flaw = :flawless,
 ) -> Item {
-  // The number and the topic are filled in as the paper is put together.
-  Item {
-    question: Question { number: 0, topic: "", wording, options, printed_key },
-    hardness,
-    flaw,
-  }
+  // The number and the subject are filled in as the paper is put together.
+  Item { question: Question { number: 0, wording, options, printed_key }, hardness, flaw }
 }
 
-fn section(topic: Str, items: [Item]) -> List<Item> {
-  items.map(each => Item { ..each, question: Question { ..each.question, topic } })
+fn section(subject: Size, items: [Item]) -> List<Item> {
+  items.map(each => Item { ..each, question: Question { ..each.question, subject } })
 }
+
+pub const subjects: List<Text> = ["Physics", "Chemistry", "Mathematics"]
 
 pub fn items() -> List<Item> {
-  var paper = section("Physics", physics())
-    + section("Chemistry", chemistry())
-    + section("Mathematics", mathematics())
+  var paper = section(0, physics()) + section(1, chemistry()) + section(2, mathematics())
   for at in 0..paper.size { paper[at].question.number = at + 1 }
   paper
 }
@@ -173,7 +169,7 @@ fn mathematics() -> List<Item> {
       flaw: :trap(:everything_is_linear, :d),
     ),
     item("What do the roots of x² − 5x + 6 add up to?", ["5", "−5", "6", "1"], :a, 0.0),
-    item("What is (1 + i)⁴?", ["4", "4i", "0", "−4"], :d, 1.8),
+    item("What is (1 + i)⁴?", ["4", "4i", "0", "−4"], :d, 1.3),
     item("What is the area under y = x² from 0 to 3?", ["27", "9", "6", "3"], :b, 1.0),
   ]
 }

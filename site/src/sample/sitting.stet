@@ -28,8 +28,9 @@ const family_names = """
 
 data Mind { ability: F64, caution: F64, habits: List<Habit> }
 
-// The same seed always gives the same sheets.
-pub fn made_up_exam(seed: Int = 1) -> Exam {
+// The same seed always gives the same sheets. Twelve questions measure ability roughly, so with
+// some seeds a hard question is flagged by chance.
+pub fn made_up_exam(seed: Int = 5) -> Exam {
   var rng = random.new(seed)
   items = paper.items()
   names = shuffled_names(edit rng)
@@ -44,7 +45,7 @@ pub fn made_up_exam(seed: Int = 1) -> Exam {
     }
   }
 
-  Exam { questions: items.map(item => item.question), students }
+  Exam { questions: items.map(item => item.question), students, subjects: paper.subjects }
 }
 
 fn shuffled_names(edit rng: Rng) -> List<Text> {
@@ -65,7 +66,7 @@ fn draw_mind(edit rng: Rng, class: Class) -> Mind {
 }
 
 fn attempt(edit rng: Rng, mind: Mind, item: Item) -> Answer {
-  knows = rng.chance(1.0 / (1.0 + (1.6 * (item.hardness - mind.ability)).exp()))
+  knows = rng.chance(1.0 / (1.0 + (1.9 * (item.hardness - mind.ability)).exp()))
   match item.flaw {
     :trap(habit, bait) => if mind.habits.has(habit) and rng.chance(0.85) { return :chose(bait) }
     :miskeyed(truth) => if knows { return :chose(truth) }

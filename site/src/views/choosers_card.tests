@@ -50,6 +50,17 @@ test "blanks are a group of their own, and an option may have nobody" {
   expect tab.count(css("#choosers")) == 0
 }
 
+test "a habit shows across subjects, even while one is chosen" {
+  tab = open_tab("/")
+  for target in ["Mathematics: 1 to look into", "Q26: Sound", css(".option.answer-a")] {
+    tab.click(target)
+  }
+
+  expect tab.is_visible("Unusually common in Bose and Faraday.")
+  expect tab.texts(css(".misses .stands-out .title")).map(title => "{title.cut(' ').0}").sorted()
+    == ["Q30", "Q33", "Q4"]
+}
+
 test "one wrong option leads to the class and the questions that share a planted habit" {
   tab = open_tab("/")
   tab.click("Q2: Sound")

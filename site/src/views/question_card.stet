@@ -51,7 +51,9 @@ view Heading(question: Question, subject: Text?) {
         if subject is some(name) { <p class="eyebrow">{name}</p> }
         <h2>{title}</h2>
       } else {
-        <p class="eyebrow">"{title} · {question.topic}"</p>
+        <p class="eyebrow">
+          {title} if subject is some(name) { " · {name}" }
+        </p>
         <h2>{question.wording}</h2>
       }
     </div>

@@ -46,7 +46,12 @@ view Ranks(before: Marked, after: Marked, only_movers: Bool, on.open: Size) {
       width={viewport.fit(if only_movers { 640.0 } else { 940.0 })}
     />
   }
-  <RankTable listed={@listed} subjects={after.exam.subjects} is_brief={only_movers} on.open={on.open(value)}/>
+  <RankTable
+    listed={@listed}
+    subjects={after.exam.subjects}
+    is_brief={only_movers}
+    on.open={on.open(value)}
+  />
 }
 
 view Summary(moves: [Move], students: [Student], width: F64) {
@@ -77,10 +82,17 @@ view RankTable(listed: List<Entry>, subjects: [Text], is_brief: Bool, on.open: S
     column("row.right", "Right", hidden: is_brief, searchable: false),
     column("row.wrong", "Wrong", hidden: is_brief, searchable: false),
     column("row.blank", "Blank", hidden: is_brief, searchable: false),
-  ] + List.filled_by(
-    subjects.size,
-    at => column(@subject_fields[at], subjects[at], hidden: is_brief, numeric: true, has_data: false),
-  )
+  ]
+    + List.filled_by(
+      subjects.size,
+      at => column(
+        @subject_fields[at],
+        subjects[at],
+        hidden: is_brief,
+        numeric: true,
+        has_data: false,
+      ),
+    )
   live table = data_table.table(
     listed,
     entry => entry.id,

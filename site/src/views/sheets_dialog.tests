@@ -13,6 +13,15 @@ test "opened sheets outlast a reload, until the made-up exam is asked for" {
   expect tab.is_visible("Question 29 · Mathematics")
 }
 
+test "the example file has the made-up exam's subjects, and its five flags" {
+  tab = open_tab("/")
+  for button in ["Open sheets", "Download an example", "Close"] { tab.click(button) }
+  drop_sheets(tab, tab.downloads()[0].body.utf8_lossy())
+  expect tab.has_text(css(".exam-summary"), "quiz.csv · 600 students")
+  expect tab.texts(css(".subjects button"))
+    == ["Whole paper 5", "Physics 2", "Chemistry 2", "Mathematics 1"]
+}
+
 test "corrections are only discarded for another exam after a yes" {
   tab = open_quiz()
   for button in ["Key C", "Apply", "Next question", "Drop it", "Apply", "Rank list"] {
