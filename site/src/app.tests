@@ -26,7 +26,14 @@ test "every tip can be reached by the keyboard, by itself or as part of a larger
   reached = "[data-tip]:is(button, [tabindex='0'])"
   for target in [css(".option.answer-b"), "Key D", "Apply", "Rank list"] {
     tab.click(target)
-    expect tab.count(css("[data-tip]")) == tab.count(css("{reached}, {reached} [data-tip]"))
+    expect tab.count(css("[data-tip]"))
+      == tab.count(css("{reached}, {reached} [data-tip], .open-dot [data-tip]"))
+
+    // The open dot is a copy of one that's reached.
+    if tab.count(css(".scatter")) > 0 {
+      expect tab.attribute(css(".open-dot [data-tip]"), "data-tip")
+        == tab.attribute(css(".dot [aria-pressed=true]"), "data-tip")
+    }
   }
 }
 

@@ -22,7 +22,9 @@ fn overlap(one: Area, other: Area) -> F64 {
     * shared_length(one.center.y, one.height, other.center.y, other.height)
 }
 
-fn covered(area: Area, others: [Area]) -> F64 { others.sum(other => overlap(area, other)) }
+pub fn around(center: Point) -> Area { Area { center, width: dot_size, height: dot_size } }
+
+pub fn covered(area: Area, others: [Area]) -> F64 { others.sum(other => overlap(area, other)) }
 
 fn beside(point: Point, width: F64, direction: (F64, F64)) -> Area {
   x = point.x + direction.0 * (width + dot_size + 2.0) / 2.0
@@ -33,7 +35,7 @@ fn beside(point: Point, width: F64, direction: (F64, F64)) -> Area {
 // Given each point and its label's width, moves the labels one by one to where they cover the
 // least. Later rounds let an early label give way to one that had nowhere else to go.
 pub fn place(wanted: [(Point, F64)], bounds: Area) -> List<Area> {
-  dots = wanted.map(((center, _)) => Area { center, width: dot_size, height: dot_size })
+  dots = wanted.map(((center, _)) => around(center))
   var placed = dots
   for _ in 0..3 {
     for at, (point, width) in wanted {

@@ -9,6 +9,7 @@ import ./viewport
 pub view Scatter(analyses: [Analysis], selected: Size, on.select: Size) {
   live width = viewport.fit(560.0)
   live layout = lay_out(analyses, @width)
+  live opened = @layout.open_dot(selected)
 
   <svg
     class="chart scatter"
@@ -25,6 +26,12 @@ pub view Scatter(analyses: [Analysis], selected: Size, on.select: Size) {
         on.select={on.select(dot.question)}
       />
     }
+    for caption in @layout.zone_captions(@opened) {
+      <text class="caption {caption.tone}" x={caption.center.x} y={caption.center.y}>
+        {caption.text}
+      </text>
+    }
+    if @opened is some(dot) { <OpenDot dot={dot} on.select={on.select(dot.question)} key={dot.question}/> }
   </svg>
 
   missing = analyses.size - @layout.dots.size
@@ -39,15 +46,8 @@ pub view Scatter(analyses: [Analysis], selected: Size, on.select: Size) {
 view Zones(x: Scale, y: Scale) {
   (sound, zero, width) = (y.at(sound_separation), y.at(0.0), x.end - x.start)
 
-  <g class="zone success">
-    <rect x={x.start} y={y.end} width={width} height={sound - y.end}/>
-    <text x={x.end - 8.0} y={sound - 8.0}>"Separates strong from weak"</text>
-  </g>
-  <g class="zone quiet"><text x={x.end - 8.0} y={zero - 8.0}>"Measures little"</text></g>
-  <g class="zone danger">
-    <rect x={x.start} y={zero} width={width} height={y.start - zero}/>
-    <text x={x.end - 8.0} y={y.start - 8.0}>"Rewards the weak"</text>
-  </g>
+  <rect class="zone success" x={x.start} y={y.end} width={width} height={sound - y.end}/>
+  <rect class="zone danger" x={x.start} y={zero} width={width} height={y.start - zero}/>
 }
 
 view Axes(x: Scale, y: Scale, tenths: [Int]) {
@@ -69,13 +69,11 @@ view QuestionDot(dot: Dot, is_selected: Bool, on.select) {
   <g
     class="dot {tone(dot.verdict)}"
     class.misfire={dot.verdict.is_misfire()}
-    class.selected={is_selected}
     class.dropped={dot.verdict == :dropped}
     style.translate="{dot.point.x}px {dot.point.y}px"
     role="presentation"
     on.click={on.select()}
   >
-    if is_selected { <circle class="halo" r="10"/> }
     <circle
       class="spot"
       r="5"
@@ -87,12 +85,33 @@ view QuestionDot(dot: Dot, is_selected: Bool, on.select) {
       on.keydown.enter={on.select()}
       on.keydown.space.prevent={on.select()}
     />
-    <text
-      aria-hidden="true"
-      x={dot.label.center.x - dot.point.x}
-      y={dot.label.center.y - dot.point.y}
-    >
-      {dot.caption}
-    </text>
+    <Label dot={dot}/>
   </g>
+}
+
+// The open question's dot is drawn again over the rest. Moving it there would upset the order in
+// which the keyboard reaches the dots.
+view OpenDot(dot: Dot, on.select) {
+  <g
+    class="open-dot {tone(dot.verdict)}"
+    class.dropped={dot.verdict == :dropped}
+    style.translate="{dot.point.x}px {dot.point.y}px"
+    role="presentation"
+    aria-hidden="true"
+    on.click={on.select()}
+  >
+    <Label dot={dot}/>
+    <circle class="halo" r="9"/>
+    <circle class="spot" r="5" data-tip={dot.tip}/>
+  </g>
+}
+
+view Label(dot: Dot) {
+  <text
+    aria-hidden="true"
+    x={dot.label.center.x - dot.point.x}
+    y={dot.label.center.y - dot.point.y}
+  >
+    {dot.caption}
+  </text>
 }

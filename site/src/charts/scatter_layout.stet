@@ -1,5 +1,5 @@
 import ../rules/analysis { Analysis }
-import ../rules/verdict { Verdict, verdict_on }
+import ../rules/verdict { Verdict, sound_separation, verdict_on }
 import ../views/words { decimal, percent, verdict_name }
 import ./frame { Point, Scale }
 import ./labels { Area }
@@ -19,6 +19,9 @@ pub data Dot {
   tip: Text,
 }
 
+// What a zone of the chart means.
+pub data Caption { key tone: Literal, text: Text, center: Point }
+
 // `tenths` are the separations that get a grid line.
 pub data Layout { x: Scale, y: Scale, tenths: List<Int>, dots: List<Dot> }
 
@@ -36,16 +39,10 @@ pub fn lay_out(analyses: [Analysis], width: F64) -> Layout {
     measured.size,
     at => (
       Point { x: x.at(measured[at].share_right().fraction()), y: y.at(separations[at]) },
-      4.0 + 6.5 * F64(captions[at].char_count()),
+      label_width(captions[at]),
     ),
   )
-  bounds = Area {
-    center: Point { x: x.middle(), y: y.middle() },
-    width: x.end - x.start,
-    height: y.start - y.end,
-  }
-
-  placed = labels.place(wanted, bounds)
+  placed = labels.place(wanted, bounds(x, y))
 
   Layout {
     x,
@@ -56,6 +53,57 @@ pub fn lay_out(analyses: [Analysis], width: F64) -> Layout {
       at => dot(measured[at], wanted[at].0, captions[at], placed[at]),
     ),
   }
+}
+
+fn label_width(label: Str) -> F64 { 4.0 + 6.5 * F64(label.char_count()) }
+
+fn bounds(x: Scale, y: Scale) -> Area {
+  Area {
+    center: Point { x: x.middle(), y: y.middle() },
+    width: x.end - x.start,
+    height: y.start - y.end,
+  }
+}
+
+// Returns the open question's dot, which has its number however full the chart is.
+pub fn Layout.open_dot(self, question: Size) -> Dot? {
+  found = try @dots.first_where(each => each.question == question)
+  if not found.caption.is_empty() { return found }
+
+  // The halo is wider than the dot, and the number has to clear it.
+  caption = "{found.number}"
+  placed = labels.place([(found.point, label_width(caption) + 12.0)], bounds(@x, @y))
+  Dot { ..found, caption, label: placed[0] }
+}
+
+fn Dot.areas(self) -> List<Area> {
+  if @caption.is_empty() { [labels.around(@point)] } else { [labels.around(@point), @label] }
+}
+
+// Puts each zone's caption where it's clear of the open dot, and covers the fewest others.
+pub fn Layout.zone_captions(self, opened: Dot?) -> List<Caption> {
+  (sound, zero) = (@y.at(sound_separation), @y.at(0.0))
+  (kept_clear, taken) = (opened?.areas() else [], @dots.flat_map(Dot.areas))
+  zones: List<(Literal, Text, F64, F64)> = [
+    ("success", "Separates strong from weak", @y.end, sound),
+    ("quiet", "Measures little", sound, zero),
+    ("danger", "Rewards the weak", zero, @y.start),
+  ]
+  zones.map(((tone, text, top, bottom)) => {
+    best = places_in_zone(@x, top, bottom, 6.2 * F64(text.char_count()))
+      .min_by(area => (labels.covered(area, kept_clear) > 0.0, labels.covered(area, taken).round()))
+      else panic("a zone always has six places")
+    Caption { tone, text, center: best.center }
+  })
+}
+
+// Returns places along the bottom of a zone and then along its top, each from right to left.
+fn places_in_zone(x: Scale, top: F64, bottom: F64, width: F64) -> List<Area> {
+  inset = 8.0 + width / 2.0
+  [bottom - 12.0, min(top + 12.0, bottom - 12.0)].flat_map(
+    level => [x.end - inset, x.middle(), x.start + inset]
+      .map(across => Area { center: Point { x: across, y: level }, width, height: 16.0 })
+  )
 }
 
 // Labels as much as there's room for. As the chart fills, unflagged questions lose their labels,

@@ -46,6 +46,58 @@ test "nor is it sound because most left it blank" {
     == ["Mostly blank Most students left it blank, and nobody is marked right. Was it taught?"]
 }
 
+// Abler students get more of its 180 questions right, so the dots crowd into the top zone.
+fn open_long_paper() -> BrowserTab {
+  var rng = random.new(1)
+  var sheets = List<Text>()
+  for _ in 0..200 {
+    ability = rng.normal()
+    answers = List.filled_by(180, at => {
+      if 0.5 * ability + rng.normal() > F64(at - 110) / 70.0 {
+        "A"
+      } else {
+        ["B", "C", "D"][rng.below(3)]
+      }
+    })
+
+    sheets.push(answers.join(""))
+  }
+
+  open_sheets(sheets.map(sheet => sheet[..]))
+}
+
+fn are_apart(tab: BrowserTab, one: Str, other: Str) -> Bool {
+  (a, b) = (tab.bounding_box(css(one)), tab.bounding_box(css(other)))
+  a.x + a.width <= b.x or b.x + b.width <= a.x or a.y + a.height <= b.y or b.y + b.height <= a.y
+}
+
+test "among 180 dots, the open one is on top and numbered, and the captions are over the rest" {
+  set_time_limit(120s)
+  tab = open_long_paper()
+  tab.resize(each(1280, 360), 800)
+  expect tab.texts(css(".dot ~ .caption"))
+    == ["Separates strong from weak", "Measures little", "Rewards the weak"]
+  expect tab.count(css(".caption ~ .dot")) == 0
+  for number in 1..=180 by 22 {
+    tab.click(css(".strip button:nth-child({number})"))
+    expect tab.texts(css(".scatter > .open-dot:last-child")) == ["{number}"]
+    expect tab.attribute(css(".open-dot"), "style")
+      == tab.attribute(css(".dot:has([aria-label='Question {number}'])"), "style")
+    for zone in ["success", "quiet", "danger"] {
+      expect are_apart(tab, ".caption.{zone}", ".open-dot .spot")
+    }
+  }
+}
+
+test "a caption gives way to a dot" {
+  // Most have everything right, so the dots lie along the right, where a caption would go.
+  tab = open_sheets(List.filled(40, "AAA") + ["BBA", "BAB", "ABB", "BAA", "ABA", "AAB"])
+  for number in 1..=3 {
+    tab.click(css(".strip button:nth-child({number})"))
+    expect are_apart(tab, ".caption.success", ".open-dot")
+  }
+}
+
 test "a file near the size limit opens, and its dots aren't buried under labels" {
   set_time_limit(120s)
   var rng = random.new(1)
