@@ -24,13 +24,15 @@ h3 { font: 600 1rem var(--font-sans) }
 .card { min-width: 0; padding: clamp(0.9rem, 2vw, 1.4rem); scroll-margin: 1rem }
 .card > header { margin: 0 }
 [role="tablist"] { margin-bottom: 1rem; font-weight: 600 }
+.results :is(th, td) { padding-inline: 0.4rem }
+h2, p, .note { overflow-wrap: anywhere }
 .note { color: var(--muted-foreground); font-size: 0.85rem }
 
 .workbench, .results { display: grid; grid-template-columns: minmax(0, 1fr); gap: 1rem; align-items: start }
 
 @media (min-width: 62rem) {
   .workbench { grid-template-columns: minmax(0, 5fr) minmax(0, 6fr) }
-  .results { grid-template-columns: 19rem minmax(0, 1fr) }
+  .results { grid-template-columns: 15rem minmax(0, 1fr) }
 }
 
 @media (min-width: 62rem) and (min-height: 46rem) {

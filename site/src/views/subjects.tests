@@ -317,3 +317,21 @@ test "a subject that would run as a formula gets an apostrophe in the download's
   tab.click("Rank list")
   expect download_ranks(tab)[0] == "{nine_headings},'=1+1 score,'=1+1 rank"
 }
+
+test "three subjects fit the rank list on a laptop, and a long name doesn't spill on a phone" {
+  tab = open_tab("/")
+  tab.resize(1280, 800)
+  for button in ["Key D", "Apply", "Rank list"] { tab.click(button) }
+  (last, card) = (tab.bounding_box(css("th:last-child")), tab.bounding_box(css(".results")))
+  expect last.x + last.width <= card.x + card.width - 10.0
+
+  long = "W".repeat(70)
+  for button in ["Undo all", "Undo them"] { tab.click(button) }
+  drop_sheets(tab, two_subjects.replace("Maths", long))
+  tab.resize(360, 740)
+  choose(tab, long)
+  for target in ["Questions", "Q4: Sound", css(".option.answer-a"), "Key A", "Rank list"] {
+    tab.click(target)
+    expect not tab.overflows_horizontally(css("html"))
+  }
+}
