@@ -31,7 +31,9 @@ pub view Scatter(analyses: [Analysis], selected: Size, on.select: Size) {
         {caption.text}
       </text>
     }
-    if @opened is some(dot) { <OpenDot dot={dot} on.select={on.select(dot.question)} key={dot.question}/> }
+    if @opened is some(dot) {
+      <OpenDot dot={dot} on.select={on.select(dot.question)} key={dot.question}/>
+    }
   </svg>
 
   missing = analyses.size - @layout.dots.size

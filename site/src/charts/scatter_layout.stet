@@ -90,9 +90,9 @@ pub fn Layout.zone_captions(self, opened: Dot?) -> List<Caption> {
     ("danger", "Rewards the weak", zero, @y.start),
   ]
   zones.map(((tone, text, top, bottom)) => {
-    best = places_in_zone(@x, top, bottom, 6.2 * F64(text.char_count()))
-      .min_by(area => (labels.covered(area, kept_clear) > 0.0, labels.covered(area, taken).round()))
-      else panic("a zone always has six places")
+    best = places_in_zone(@x, top, bottom, 6.2 * F64(text.char_count())).min_by(
+      area => (labels.covered(area, kept_clear) > 0.0, labels.covered(area, taken).round())
+    ) else panic("a zone always has six places")
     Caption { tone, text, center: best.center }
   })
 }
@@ -101,8 +101,11 @@ pub fn Layout.zone_captions(self, opened: Dot?) -> List<Caption> {
 fn places_in_zone(x: Scale, top: F64, bottom: F64, width: F64) -> List<Area> {
   inset = 8.0 + width / 2.0
   [bottom - 12.0, min(top + 12.0, bottom - 12.0)].flat_map(
-    level => [x.end - inset, x.middle(), x.start + inset]
-      .map(across => Area { center: Point { x: across, y: level }, width, height: 16.0 })
+    level => [x.end - inset, x.middle(), x.start + inset].map(across => Area {
+      center: Point { x: across, y: level },
+      width,
+      height: 16.0,
+    })
   )
 }
 

@@ -8,10 +8,13 @@ import ./verdict { verdict_on }
 
 pub proof fn absent_change_no_figure(one: Exam, other: Exam, decided: Decisions, question: Size) {
   require have_same_answers(one, other) and question < one.questions.size
+  require one.subjects == other.subjects
+  require every at, asked in one.questions { asked.subject == other.questions[at].subject }
 
   spec first = decided.mark(one)
   spec second = decided.mark(other)
   claim first.totals == second.totals and ranks(first.totals) == ranks(second.totals)
+  claim first.sittings == second.sittings
   claim curves(first, question) == curves(second, question)
 
   spec was = analyze(first, question)
@@ -23,6 +26,28 @@ pub proof fn absent_change_no_figure(one: Exam, other: Exam, decided: Decisions,
   }
 
   prove first.rubric == second.rubric and first.totals == second.totals
+  prove every subject in 0..first.sittings.size {
+    first.sittings[subject] == second.sittings[subject]
+  } by {
+    filter_same(
+      range_list(0, one.questions.size),
+      at => one.questions[at].subject == subject,
+      at => other.questions[at].subject == subject,
+    )
+    prove one.columns(subject) == other.columns(subject)
+    prove every at, student in one.students {
+      one.has_sat(student, subject) == other.has_sat(other.students[at], subject)
+    }
+
+    filter_same(
+      range_list(0, one.students.size),
+      at => one.has_sat(one.students[at], subject),
+      at => other.has_sat(other.students[at], subject),
+    )
+    prove one.sitters(subject) == other.sitters(subject)
+  }
+
+  prove first.who_sat(question) == second.who_sat(question)
   prove first.answers_to(question) == second.answers_to(question)
   prove first.rest_scores(question) == second.rest_scores(question)
 }

@@ -107,27 +107,36 @@ spec fn answers_in(band: Int, answers: [Answer], fifths: [Band]) -> [Answer] {
 
 pub fn curves(marked: Marked, question: Size) -> List<Curve> {
   require question < marked.exam.questions.size
-  claim result.map(curve => curve.answer) == every_answer
 
   // Each point counts one fifth of the students, by the scores that leave the question out.
-  spec answers = marked.answers_to(question)
-  spec fifths = bands(marked.rest_scores(question))
-  claim every curve in result {
+  claim are_curves_of(result, marked.answers_to(question), bands(marked.rest_scores(question)))
+
+  curves_by(marked.answers_to(question), bands(marked.rest_scores(question)))
+}
+
+spec fn are_curves_of(found: [Curve], answers: [Answer], fifths: [Band]) -> Bool {
+  require answers.size == fifths.size
+
+  found.map(curve => curve.answer) == every_answer and every curve in found {
     curve.shares.size == band_count and every band, share in curve.shares {
       share.whole == answers_in(band, answers, fifths).size
         and share.part == answers_in(band, answers, fifths).count_of(curve.answer)
     }
   }
+}
 
-  given = marked.answers_to(question)
+fn curves_by(answers: [Answer], fifths: [Band]) -> List<Curve> {
+  require answers.size == fifths.size
+  claim are_curves_of(result, answers, fifths)
+
   var by_band = List.filled(band_count, List<Answer>())
-  for student, band in bands(marked.rest_scores(question)) {
+  for student, band in fifths {
     invariant by_band.size == band_count
     invariant every fifth, members in by_band {
       members == range_list(0, student).filter(at => fifths[at] == fifth).map(at => answers[at])
     }
 
-    by_band[band].push(given[student])
+    by_band[band].push(answers[student])
   }
 
   every_answer.map(answer => Curve {
@@ -150,4 +159,5 @@ pub proof fn key_cannot_sway_evidence(one: Marked, other: Marked, question: Size
   claim curves(one, question) == curves(other, question)
 
   rest_scores_agree(one, other, question)
+  prove one.answers_to(question) == other.answers_to(question)
 }

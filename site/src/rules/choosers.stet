@@ -1,9 +1,9 @@
 // Looks into the students who gave one answer: their classes, and what else they missed.
 import ./analysis { Share }
-import ./exam { Exam }
+import ./exam { Exam, Student }
 import ./marking { Answer, Choice, Ruling, Tally, is_accepted }
 import ./ranking { Band, band_count, bands }
-import ./scoring { Marked, differ_only_at, rest_scores_agree }
+import ./scoring { Marked, differ_only_at, scores_without_agree }
 
 pub data InClass { key class_name: Text, names: List<Text>, share: Share, stands_out: Bool }
 
@@ -36,21 +36,39 @@ pub fn classes(exam: Exam, question: Size, answer: Answer) -> List<InClass> {
   require question < exam.questions.size
 
   spec sat = exam.sitters(exam.questions[question].subject).map(at => exam.students[at])
-  claim every student in sat { result.any(class => class.class_name == student.class_name) }
-
-  claim every class in result {
-    class.share.whole == sat.count(student => student.class_name == class.class_name)
-      and class.share.part == sat.count(
-        student => student.class_name == class.class_name and student.answers[question] == answer
-      )
-  }
+  claim are_classes_of(result, sat, question, answer)
 
   present = exam.sitters(exam.questions[question].subject).map(at => exam.students[at])
+  classes_among(present, question, answer)
+}
+
+// Says that every student's class is there, and that each class counts its own students.
+spec fn are_classes_of(
+  found: [InClass],
+  students: [Student],
+  question: Size,
+  answer: Answer,
+) -> Bool {
+  require students.all(student => question < student.answers.size)
+
+  (every student in students { found.any(class => class.class_name == student.class_name) })
+    and every class in found {
+      class.share.whole == students.count(student => student.class_name == class.class_name)
+        and class.share.part == students.count(
+          student => student.class_name == class.class_name and student.answers[question] == answer
+        )
+    }
+}
+
+fn classes_among(students: [Student], question: Size, answer: Answer) -> List<InClass> {
+  require students.size >= 1 and students.all(student => question < student.answers.size)
+  claim are_classes_of(result, students, question, answer)
+
   var sizes = Map<Text, Int>(), choosers = Map<Text, List<Text>>()
-  for at, student in present {
+  for at, student in students {
     invariant every name: Text {
-      (sizes.get(name) else 0) == present[..at].count(other => other.class_name == name)
-        and (choosers.get(name)?.size else 0) == present[..at].count(
+      (sizes.get(name) else 0) == students[..at].count(other => other.class_name == name)
+        and (choosers.get(name)?.size else 0) == students[..at].count(
           other => other.class_name == name and other.answers[question] == answer
         )
     }
@@ -60,7 +78,7 @@ pub fn classes(exam: Exam, question: Size, answer: Answer) -> List<InClass> {
     if student.answers[question] == answer { names.push(student.name) }
   }
 
-  overall = F64(choosers.values().sum(names => names.size)) / F64(present.size)
+  overall = F64(choosers.values().sum(names => names.size)) / F64(students.size)
   found = choosers.map((class_name, names) => {
     share = Share { part: names.size, whole: sizes[class_name] }
     InClass {
@@ -71,6 +89,9 @@ pub fn classes(exam: Exam, question: Size, answer: Answer) -> List<InClass> {
     }
   })
 
+  prove every student in students { choosers.has(student.class_name) }
+  prove every name, _ in choosers { found.any(class => class.class_name == name) }
+  prove every student in students { found.any(class => class.class_name == student.class_name) }
   found.sorted_by(class => -class.share.fraction())
 }
 
@@ -143,10 +164,7 @@ pub fn other_misses(marked: Marked, question: Size, answer: Answer) -> List<Miss
     }
   }
 
-  var gave_it = List.filled(marked.exam.students.size, false)
-  for student in marked.who_sat(question) {
-    gave_it[student] = marked.exam.students[student].answers[question] == answer
-  }
+  gave_it = who_gave(marked, question, answer)
 
   var misses = List<Miss>()
   for other, ruling in marked.rubric.rulings {
@@ -156,14 +174,45 @@ pub fn other_misses(marked: Marked, question: Size, answer: Answer) -> List<Miss
       }
     }
 
+    invariant every miss in misses {
+      is_true_of(
+        miss,
+        marked,
+        gave(marked, question, answer, miss.question),
+        bands(marked.scores_without(question, miss.question)),
+      )
+    }
+
     if other == question or ruling.is_dropped { continue }
     ability = bands(marked.scores_without(question, other))
     is_chooser = marked.who_sat(other).map(student => gave_it[student])
+    prove is_chooser == gave(marked, question, answer, other)
     miss = miss_on(marked, other, is_chooser, ability)
     if miss.count() > 0 { misses.push(miss) }
   }
 
   misses.sorted_by(miss => miss.expected - F64(miss.count()))
+}
+
+fn who_gave(marked: Marked, question: Size, answer: Answer) -> List<Bool> {
+  require question < marked.exam.questions.size
+  claim result.size == marked.exam.students.size
+  claim every at, student in marked.exam.students {
+    result[at] == (marked.who_sat(question).has(at) and student.answers[question] == answer)
+  }
+
+  sat = marked.who_sat(question)
+  var gave_it = List.filled(marked.exam.students.size, false)
+  for done, student in sat {
+    invariant gave_it.size == marked.exam.students.size
+    invariant every at, sheet in marked.exam.students {
+      gave_it[at] == (sat[..done].has(at) and sheet.answers[question] == answer)
+    }
+
+    gave_it[student] = marked.exam.students[student].answers[question] == answer
+  }
+
+  gave_it
 }
 
 fn miss_on(marked: Marked, question: Size, is_chooser: [Bool], ability: [Band]) -> Miss {
@@ -246,5 +295,19 @@ pub proof fn key_cannot_sway_misses(one: Marked, other: Marked, question: Size, 
     }
   }
 
-  rest_scores_agree(one, other, question)
+  prove every listed in 0..one.exam.questions.size {
+    one.who_sat(listed) == other.who_sat(listed)
+      and one.answers_to(listed) == other.answers_to(listed)
+      and gave(one, question, answer, listed) == gave(other, question, answer, listed)
+  }
+
+  prove every listed in 0..one.exam.questions.size {
+    if listed != question {
+      if one.scores_without(question, listed) returns first {
+        if other.scores_without(question, listed) returns second { first == second }
+      }
+    }
+  } by {
+    if listed != question { scores_without_agree(one, other, question, listed) }
+  }
 }

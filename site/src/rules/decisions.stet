@@ -86,6 +86,7 @@ pub proof fn undo_restores_every_score(exam: Exam, before: Decisions, correction
   spec after = before.corrected(correction).undone(correction.question)
   claim identical(after, before)
   claim after.mark(exam).totals == before.mark(exam).totals
+  claim after.mark(exam).sittings == before.mark(exam).sittings
 }
 
 // If other questions have been corrected since, the scores are as if only those had been.
@@ -101,6 +102,7 @@ pub proof fn late_undo_leaves_no_trace(
   require never_made.corrections == earlier + later and never_made.scheme == made.scheme
   require every other in later { other.question != correction.question }
   claim made.undone(correction.question).mark(exam).totals == never_made.mark(exam).totals
+  claim made.undone(correction.question).mark(exam).sittings == never_made.mark(exam).sittings
 }
 
 // However many corrections were made and undone, Undo all gives the scores that the printed key

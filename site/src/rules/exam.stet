@@ -47,23 +47,67 @@ pub fn Exam.subject_name(self, question: Size) -> Text? {
 
 // Returns the positions of a subject's questions.
 pub fn Exam.columns(self, subject: Size) -> List<Int> {
+  claim result == range_list(0, @questions.size).filter(at => @questions[at].subject == subject)
+
   List.filled_by(@questions.size, at => at).filter(at => @questions[at].subject == subject)
+}
+
+// One answer in a subject makes a student present in it. Corrections have no say in that.
+pub spec fn Exam.has_sat(self, student: Student, subject: Size) -> Bool {
+  require student.answers.size == @questions.size
+
+  @subjects.is_empty() or any at, question in @questions {
+    question.subject == subject and student.answers[at] != :blank
+  }
 }
 
 // Returns the positions of the students who sat a subject.
 pub fn Exam.sitters(self, subject: Size) -> List<Int> {
+  claim result == range_list(0, @students.size).filter(at => @has_sat(@students[at], subject))
+
   everyone = List.filled_by(@students.size, at => at)
   if @subjects.is_empty() { return everyone }
   columns = @columns(subject)
+  prove every student in @students { student.answered_any(columns) == @has_sat(student, subject) }
+  prove everyone == range_list(0, @students.size)
+  proof filter_same(
+    everyone,
+    at => @students[at].answered_any(columns),
+    at => @has_sat(@students[at], subject),
+  )
   everyone.filter(at => @students[at].answered_any(columns))
+}
+
+// Says that an exam names no subjects, and has just the columns of one of another's, and the
+// students who sat that.
+pub spec fn is_cut_from(own: Exam, whole: Exam, subject: Size) -> Bool {
+  (columns, sitters) = (whole.columns(subject), whole.sitters(subject))
+  own.subjects.is_empty()
+    and own.questions.size == columns.size
+    and own.students.size == sitters.size
+    and (every at, column in columns {
+      own.questions[at].printed_key == whole.questions[column].printed_key
+    })
+    and every at, sitter in sitters {
+      own.students[at].name == whole.students[sitter].name and every place, column in columns {
+        own.students[at].answers[place] == whole.students[sitter].answers[column]
+      }
+    }
 }
 
 // Returns the exam that a file of just one subject's columns would give.
 pub fn Exam.only(self, subject: Size) -> Exam {
   require subject < @subjects.size and not @sitters(subject).is_empty()
+  claim is_cut_from(result, self, subject)
+
+  // Nobody is lost, and the absent are in the file's order.
+  claim result.students.size + result.absent.size == @students.size + @absent.size
+  claim every at in 1..result.absent.size { result.absent[at - 1].place <= result.absent[at].place }
 
   columns = @columns(subject)
   away = @students.filter(student => not student.answered_any(columns)).map(Student.as_absent)
+  prove every student in @students { student.answered_any(columns) == @has_sat(student, subject) }
+  prove @sitters(subject).size == @students.count(student => student.answered_any(columns))
   Exam {
     questions: columns.map(at => Question { ..@questions[at], subject: 0 }),
     students: @sitters(subject).map(at => Student {

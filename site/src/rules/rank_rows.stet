@@ -2,7 +2,7 @@
 import fields
 import ./exam { Absentee }
 import ./moves { Move, moves_between }
-import ./scoring { Marked }
+import ./scoring { Marked, Sitting }
 
 // A student's old and new figures in one subject.
 pub data InSubject { old_rank: Int, rank: Int, old_total: Int, total: Int }
@@ -65,10 +65,26 @@ spec fn is_true_of(row: Row, before: Marked, after: Marked) -> Bool {
     and row.total == row.right * scheme.reward - row.wrong * scheme.penalty
 }
 
+// Says that these are a student's own figures in a subject, or none if they didn't sit it.
+spec fn is_true_in(found: InSubject?, student: Int, was: Sitting, now: Sitting) -> Bool {
+  figures = found else return not now.students.has(student)
+  was.totals.size == now.totals.size == now.students.size and any at, sitter in now.students {
+    sitter == student
+      and figures.old_total == was.totals[at]
+      and figures.total == now.totals[at]
+      and figures.old_rank == rank_of(was.totals, at)
+      and figures.rank == rank_of(now.totals, at)
+  }
+}
+
 // Returns every student's figures in one subject, where they sat it.
 pub fn figures_in(before: Marked, after: Marked, subject: Size) -> List<InSubject?> {
   require subject < after.sittings.size == before.sittings.size
   require before.sittings[subject].students == after.sittings[subject].students
+  claim result.size == after.totals.size
+  claim every student, found in result {
+    is_true_in(found, student, before.sittings[subject], after.sittings[subject])
+  }
 
   sitting = after.sittings[subject]
   var figures = List<InSubject?>.filled(after.totals.size, none)
@@ -87,7 +103,13 @@ pub fn figures_in(before: Marked, after: Marked, subject: Size) -> List<InSubjec
 // Compares two markings of one exam, with the students in the order of their sheets.
 pub fn rows_between(before: Marked, after: Marked, only_movers: Bool) -> List<Row> {
   require before.totals.size == after.totals.size
+  require before.sittings.size == after.sittings.size
   claim every row in result { is_true_of(row, before, after) }
+  claim every row in result {
+    row.subjects.size == after.exam.subjects.size and every subject, found in row.subjects {
+      is_true_in(found, row.student, before.sittings[subject], after.sittings[subject])
+    }
+  }
 
   // Nobody is listed twice, and nobody whose rank changes is left out.
   claim result.map(row => Int(row.student)) == range_list(0, after.totals.size)

@@ -1,5 +1,5 @@
 // Scores are never adjusted. They're worked out afresh from the sheets and the rubric in force.
-import ./exam { Exam }
+import ./exam { Exam, is_cut_from }
 import ./marking { Answer, Outcome, Ruling, Scheme, Tally, is_accepted, marks, tally }
 
 // All that's needed to mark a sheet, with one ruling for each question.
@@ -22,6 +22,7 @@ pub fn Rubric.total(self, answers: [Answer]) -> Int {
 
 pub fn Rubric.total_on(self, answers: [Answer], questions: [Int]) -> Int {
   require answers.size == @rulings.size and questions.all(at => 0 <= at < answers.size)
+  claim -questions.size <= result <= 4 * questions.size
 
   questions.sum(question => @marks_for(answers, question))
 }
@@ -58,9 +59,19 @@ pub fn Marked.new(exam: Exam, rubric: Rubric) -> Marked {
   Marked { exam, rubric, totals, sittings }
 }
 
+// Says that one marked exam is a subject of another, under the same rulings.
+pub spec fn is_part_of(own: Marked, whole: Marked, subject: Size) -> Bool {
+  is_cut_from(own.exam, whole.exam, subject)
+    and own.rubric.scheme == whole.rubric.scheme
+    and every at, column in whole.exam.columns(subject) {
+      own.rubric.rulings[at] == whole.rubric.rulings[column]
+    }
+}
+
 // Returns one subject as a paper of its own, marked in the same way.
 pub fn Marked.only(self, subject: Size) -> Marked {
   require subject < @exam.subjects.size and not @exam.sitters(subject).is_empty()
+  claim is_part_of(result, self, subject)
 
   rulings = @exam.columns(subject).map(question => @rubric.rulings[question])
   Marked(@exam.only(subject), Rubric { rulings, scheme: @rubric.scheme })
@@ -128,6 +139,7 @@ pub fn Marked.tally_of(self, student: Size) -> Tally {
 // for each student who sat that subject.
 pub fn Marked.rest_scores(self, left_out: Size) -> List<Int> {
   require left_out < @exam.questions.size
+  claim never panics
 
   spec subject = @exam.questions[left_out].subject
   claim result.size == @exam.sitters(subject).size
@@ -138,17 +150,19 @@ pub fn Marked.rest_scores(self, left_out: Size) -> List<Int> {
   }
 
   sitting = @sittings[@exam.questions[left_out].subject]
-  List.filled_by(
-    sitting.students.size,
-    at => sitting.totals[at]
-      - @rubric.marks_for(@exam.students[sitting.students[at]].answers, left_out),
-  )
+  var scores = sitting.totals
+  for at, student in sitting.students {
+    scores[at] -= @rubric.marks_for(@exam.students[student].answers, left_out)
+  }
+
+  scores
 }
 
 // Returns the scores for judging a listed question by the answers to the open one. They're in the
 // listed one's subject, and leave out both.
 pub fn Marked.scores_without(self, opened: Size, listed: Size) -> List<Int> {
   require opened < @exam.questions.size and listed < @exam.questions.size and opened != listed
+  claim never panics
   claim result.size == @who_sat(listed).size
   claim if @exam.questions[opened].subject == @exam.questions[listed].subject {
     every at, student in @who_sat(listed) {
@@ -173,18 +187,44 @@ pub fn Marked.scores_without(self, opened: Size, listed: Size) -> List<Int> {
 
 // A question can't vouch for itself. Whatever a student put for it, and however it's keyed, the
 // score that it's judged against stays the same.
-pub proof fn question_is_left_out(one: Marked, other: Marked, left_out: Size, student: Size) {
-  require left_out < one.exam.questions.size == other.exam.questions.size
-  require student < one.exam.students.size == other.exam.students.size
+pub proof fn question_is_left_out(
+  one: Marked,
+  other: Marked,
+  left_out: Size,
+  here: Size,
+  there: Size,
+) {
+  require left_out < one.exam.questions.size and one.exam.questions == other.exam.questions
   require one.rubric.scheme == other.rubric.scheme
+
+  // These are the student's places among those who sat the subject.
+  require here < one.who_sat(left_out).size and there < other.who_sat(left_out).size
+
+  spec first = one.exam.students[one.who_sat(left_out)[here]].answers
+  spec second = other.exam.students[other.who_sat(left_out)[there]].answers
+
   require every question in 0..one.exam.questions.size {
     question == left_out
       or (one.rubric.rulings[question] == other.rubric.rulings[question]
-        and one.exam.students[student].answers[question]
-          == other.exam.students[student].answers[question])
+        and first[question] == second[question])
   }
 
-  claim one.rest_scores(left_out)[student] == other.rest_scores(left_out)[student]
+  claim one.rest_scores(left_out)[here] == other.rest_scores(left_out)[there]
+
+  spec columns = one.exam.columns(one.exam.questions[left_out].subject)
+  prove columns == other.exam.columns(one.exam.questions[left_out].subject)
+  prove columns.all_distinct(column => column) and columns.has(left_out)
+  if columns.find(left_out) is some(at) {
+    sum_differs_at(
+      columns,
+      at,
+      question => one.rubric.marks_for(first, question),
+      question => other.rubric.marks_for(second, question),
+    )
+  }
+
+  prove one.rubric.total_on(first, columns) - one.rubric.marks_for(first, left_out)
+    == other.rubric.total_on(second, columns) - other.rubric.marks_for(second, left_out)
 }
 
 // Says that these are one exam, marked alike apart from one question.
@@ -200,9 +240,48 @@ pub proof fn rest_scores_agree(one: Marked, other: Marked, question: Size) {
   require question < one.exam.questions.size and differ_only_at(one, other, question)
   claim one.rest_scores(question) == other.rest_scores(question)
 
-  prove every student in 0..one.totals.size {
+  prove every student in 0..one.who_sat(question).size {
     one.rest_scores(question)[student] == other.rest_scores(question)[student]
   } by {
-    question_is_left_out(one, other, question, student)
+    question_is_left_out(one, other, question, student, student)
+  }
+}
+
+// Only its own subject's rulings go into the scores that a question is judged against.
+pub proof fn rest_scores_agree_within(one: Marked, other: Marked, question: Size) {
+  require question < one.exam.questions.size
+  require one.exam == other.exam and one.rubric.scheme == other.rubric.scheme
+
+  spec subject = one.exam.questions[question].subject
+
+  require every at in one.exam.columns(subject) {
+    one.rubric.rulings[at] == other.rubric.rulings[at]
+  }
+
+  claim one.sittings[subject] == other.sittings[subject]
+  claim one.rest_scores(question) == other.rest_scores(question)
+
+  prove every student in one.exam.students {
+    one.rubric.total_on(student.answers, one.exam.columns(subject))
+      == other.rubric.total_on(student.answers, one.exam.columns(subject))
+  }
+
+  prove one.rubric.rulings[question] == other.rubric.rulings[question]
+  prove every at in 0..one.who_sat(question).size {
+    one.rest_scores(question)[at] == other.rest_scores(question)[at]
+  }
+}
+
+pub proof fn scores_without_agree(one: Marked, other: Marked, opened: Size, listed: Size) {
+  require opened < one.exam.questions.size and listed < one.exam.questions.size and opened != listed
+  require differ_only_at(one, other, opened)
+  claim one.scores_without(opened, listed) == other.scores_without(opened, listed)
+
+  prove one.who_sat(listed) == other.who_sat(listed)
+
+  if one.exam.questions[opened].subject == one.exam.questions[listed].subject {
+    rest_scores_agree(one, other, opened)
+  } else {
+    rest_scores_agree_within(one, other, listed)
   }
 }

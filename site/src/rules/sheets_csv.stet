@@ -2,7 +2,7 @@
 // A row of subjects may go just above or just below the key.
 import csv
 import unicode
-import ./exam { Absentee, Exam, Question, Student, have_same_answers }
+import ./exam { Absentee, Exam, Question, Student, have_same_answers, is_cut_from }
 import ./marking { Answer, Choice }
 
 // More dots than this would be unreadable.
@@ -148,6 +148,8 @@ fn filled_rows(text: Str) -> List<Row> {
 
 // Takes out the Subject row, if there is one, which leaves a file as it would be without it.
 fn take_subject_row(edit rows: List<Row>) -> Row? {
+  claim if succeeds { rows == without_subject_row(old rows) }
+
   misplaced = "the Subject row goes after the headings, just above or just below the key."
 
   // Headings may start with that word too, but they go on to head the class.
@@ -162,11 +164,24 @@ fn take_subject_row(edit rows: List<Row>) -> Row? {
     fail second.problem("there's a Subject row already.")
   }
 
+  prove rows[1..] == rows[1..at] + [rows[at]] + rows[at + 1..]
+  proof filter_all(rows[1..at], row => not row.is_named("subject"))
+  proof filter_all(rows[at + 1..], row => not row.is_named("subject"))
+  prove without_subject_row(rows) == rows[..at] + rows[at + 1..]
   rows.remove(at)
 }
 
 fn split_into_subjects(take exam: Exam, row: Row) -> Exam {
   require row.cells.size == first_answer + exam.questions.size
+  claim if succeeds {
+    result.students == exam.students
+      and result.absent == exam.absent
+      and result.questions.size == exam.questions.size
+      and every at, question in exam.questions {
+        result.questions[at].printed_key == question.printed_key
+          and result.questions[at].number == question.number
+      }
+  }
 
   if row.cells[first_answer].is_empty() {
     fail row.problem("question {exam.questions[0].number} has no subject.")
@@ -192,6 +207,15 @@ fn split_into_subjects(take exam: Exam, row: Row) -> Exam {
 // Returns the subjects, and the position among them of each cell's.
 fn read_subjects(cells: [Text]) -> (List<Text>, List<Size>) {
   require cells.size >= 1 and not cells[0].is_empty()
+  claim result.1.size == cells.size and result.0.all_distinct(name => unicode.fold_simple(name))
+  claim every at, cell in cells {
+    result.1[at] < result.0.size
+      and if cell.is_empty() {
+        result.1[at] == result.1[at - 1]
+      } else {
+        unicode.fold_simple(result.0[result.1[at]]) == unicode.fold_simple(cell)
+      }
+  }
 
   var subjects = List<Text>(), positions = List<Size>()
   for at, cell in cells {
@@ -273,6 +297,11 @@ fn read_sheets(rows: [Row], numbers: [Int]) -> (List<Student>, List<Absentee>) {
   claim if succeeds {
     are_students_of(rows.filter(row => not is_wholly_blank(row)), result.0)
       and are_absentees_of(rows.filter(row => is_wholly_blank(row)), result.1)
+  }
+
+  claim if succeeds {
+    result.0.all(student => student.name.lower_ascii() != "key")
+      and result.1.all(absentee => absentee.name.lower_ascii() != "key")
   }
 
   classes = first_spellings(rows.map(class_in))
@@ -396,4 +425,117 @@ pub proof fn absent_add_no_answers(one: Exam, one_rows: [Row], other: Exam, othe
   require one_rows[2..].filter(row => not is_wholly_blank(row)).map(row => row.cells)
     == other_rows[2..].filter(row => not is_wholly_blank(row)).map(row => row.cells)
   claim have_same_answers(one, other)
+}
+
+// Says that a row is another's name and class, and then just its cells for these questions.
+spec fn is_cut_to(cut: Row, row: Row, columns: [Int]) -> Bool {
+  cut.cells.size == first_answer + columns.size
+    and row.cells.size >= first_answer
+    and cut.cells[0] == row.cells[0]
+    and every at, column in columns {
+      0 <= column < row.cells.size - first_answer
+        and cut.cells[first_answer + at] == row.cells[first_answer + column]
+    }
+}
+
+// A file of just one subject's columns is read as that subject's questions, and those who sat it.
+pub proof fn cut_file_has_one_subject(
+  whole: Exam,
+  rows: [Row],
+  own: Exam,
+  cut: [Row],
+  subject: Size,
+) {
+  require is_read_from(whole, rows) and subject < whole.subjects.size
+  require is_read_from(own, cut) and own.subjects.is_empty() and cut.size == rows.size
+  require every at, row in rows { is_cut_to(cut[at], row, whole.columns(subject)) }
+  claim is_cut_from(own, whole, subject)
+
+  cut_rows_hold_sitters(rows[2..], cut[2..], whole.students, own.students, whole.columns(subject))
+  prove every student in whole.students {
+    whole.has_sat(student, subject) == is_in(student, whole.columns(subject))
+  }
+
+  filter_by_position(whole.students, whole.columns(subject))
+  prove whole.sitters(subject) == range_list(0, whole.students.size)
+    .filter(at => is_in(whole.students[at], whole.columns(subject)))
+}
+
+proof fn filter_by_position(students: [Student], columns: [Int]) {
+  claim range_list(0, students.size)
+      .filter(at => is_in(students[at], columns))
+      .map(at => students[at])
+    == students.filter(student => is_in(student, columns))
+
+  if students.is_empty() { return }
+  last = students.size - 1
+  earlier = students[..last]
+  filter_by_position(earlier, columns)
+  filter_same(
+    range_list(0, last),
+    at => is_in(students[at], columns),
+    at => is_in(earlier[at], columns),
+  )
+  kept = range_list(0, last).filter(at => is_in(students[at], columns))
+  prove kept.map(at => students[at]) == kept.map(at => earlier[at])
+  prove range_list(0, last + 1).filter(at => is_in(students[at], columns))
+    == kept + (if is_in(students[last], columns) { [last] } else { [] })
+  prove students == earlier + [students[last]]
+}
+
+spec fn is_in(student: Student, columns: [Int]) -> Bool {
+  any column in columns {
+    0 <= column < student.answers.size and student.answers[column] != :blank
+  }
+}
+
+spec fn are_cut_to(cut: [Student], students: [Student], columns: [Int]) -> Bool {
+  cut.size == students.size and every at, student in students {
+    cut[at].name == student.name
+      and cut[at].answers.size == columns.size
+      and every place, column in columns {
+        0 <= column < student.answers.size and cut[at].answers[place] == student.answers[column]
+      }
+  }
+}
+
+proof fn cut_rows_hold_sitters(
+  rows: [Row],
+  cut: [Row],
+  whole: [Student],
+  own: [Student],
+  columns: [Int],
+) {
+  require cut.size == rows.size and every at, row in rows { is_cut_to(cut[at], row, columns) }
+  require are_students_of(rows.filter(row => not is_wholly_blank(row)), whole)
+  require are_students_of(cut.filter(row => not is_wholly_blank(row)), own)
+  claim are_cut_to(own, whole.filter(student => is_in(student, columns)), columns)
+
+  if rows.is_empty() { return }
+  last = rows.size - 1
+  (in_whole, in_own) = (Int(not is_wholly_blank(rows[last])), Int(not is_wholly_blank(cut[last])))
+  prove rows.filter(row => not is_wholly_blank(row))
+    == rows[..last].filter(row => not is_wholly_blank(row)) + rows[last..last + in_whole]
+  prove cut.filter(row => not is_wholly_blank(row))
+    == cut[..last].filter(row => not is_wholly_blank(row)) + cut[last..last + in_own]
+  prove in_own <= in_whole
+  cut_rows_hold_sitters(
+    rows[..last],
+    cut[..last],
+    whole[..whole.size - in_whole],
+    own[..own.size - in_own],
+    columns,
+  )
+  if in_whole == 1 {
+    student = whole[whole.size - 1]
+    prove holds(rows[last], student.answers) and is_named_in(rows[last], student.name)
+    prove is_in(student, columns) == (in_own == 1)
+    prove whole.filter(each => is_in(each, columns))
+      == whole[..whole.size - 1].filter(each => is_in(each, columns)) + [student][..in_own]
+    if in_own == 1 {
+      prove holds(cut[last], own[own.size - 1].answers)
+        and is_named_in(cut[last], own[own.size - 1].name)
+      prove are_cut_to(own[own.size - 1..], [student], columns)
+    }
+  }
 }
