@@ -35,9 +35,6 @@ pub proof fn absent_change_no_figure(one: Exam, other: Exam, decided: Decisions,
       at => other.questions[at].subject == subject,
     )
     prove one.columns(subject) == other.columns(subject)
-    prove every at, student in one.students {
-      one.has_sat(student, subject) == other.has_sat(other.students[at], subject)
-    }
 
     filter_same(
       range_list(0, one.students.size),
@@ -47,7 +44,6 @@ pub proof fn absent_change_no_figure(one: Exam, other: Exam, decided: Decisions,
     prove one.sitters(subject) == other.sitters(subject)
   }
 
-  prove first.who_sat(question) == second.who_sat(question)
   prove first.answers_to(question) == second.answers_to(question)
   prove first.rest_scores(question) == second.rest_scores(question)
 }

@@ -159,5 +159,4 @@ pub proof fn key_cannot_sway_evidence(one: Marked, other: Marked, question: Size
   claim curves(one, question) == curves(other, question)
 
   rest_scores_agree(one, other, question)
-  prove one.answers_to(question) == other.answers_to(question)
 }

@@ -168,21 +168,6 @@ pub fn other_misses(marked: Marked, question: Size, answer: Answer) -> List<Miss
 
   var misses = List<Miss>()
   for other, ruling in marked.rubric.rulings {
-    invariant every done in 0..other {
-      if done != question and is_missed(marked, done, gave(marked, question, answer, done)) {
-        misses.any(miss => miss.question == done)
-      }
-    }
-
-    invariant every miss in misses {
-      is_true_of(
-        miss,
-        marked,
-        gave(marked, question, answer, miss.question),
-        bands(marked.scores_without(question, miss.question)),
-      )
-    }
-
     if other == question or ruling.is_dropped { continue }
     ability = bands(marked.scores_without(question, other))
     is_chooser = marked.who_sat(other).map(student => gave_it[student])
@@ -203,12 +188,7 @@ fn who_gave(marked: Marked, question: Size, answer: Answer) -> List<Bool> {
 
   sat = marked.who_sat(question)
   var gave_it = List.filled(marked.exam.students.size, false)
-  for done, student in sat {
-    invariant gave_it.size == marked.exam.students.size
-    invariant every at, sheet in marked.exam.students {
-      gave_it[at] == (sat[..done].has(at) and sheet.answers[question] == answer)
-    }
-
+  for student in sat {
     gave_it[student] = marked.exam.students[student].answers[question] == answer
   }
 

@@ -70,11 +70,6 @@ pub fn Exam.sitters(self, subject: Size) -> List<Int> {
   columns = @columns(subject)
   prove every student in @students { student.answered_any(columns) == @has_sat(student, subject) }
   prove everyone == range_list(0, @students.size)
-  proof filter_same(
-    everyone,
-    at => @students[at].answered_any(columns),
-    at => @has_sat(@students[at], subject),
-  )
   everyone.filter(at => @students[at].answered_any(columns))
 }
 
@@ -106,7 +101,6 @@ pub fn Exam.only(self, subject: Size) -> Exam {
 
   columns = @columns(subject)
   away = @students.filter(student => not student.answered_any(columns)).map(Student.as_absent)
-  prove every student in @students { student.answered_any(columns) == @has_sat(student, subject) }
   prove @sitters(subject).size == @students.count(student => student.answered_any(columns))
   Exam {
     questions: columns.map(at => Question { ..@questions[at], subject: 0 }),

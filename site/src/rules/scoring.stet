@@ -214,17 +214,35 @@ pub proof fn question_is_left_out(
   spec columns = one.exam.columns(one.exam.questions[left_out].subject)
   prove columns == other.exam.columns(one.exam.questions[left_out].subject)
   prove columns.all_distinct(column => column) and columns.has(left_out)
+  other_marks_agree(one.rubric, first, other.rubric, second, columns, left_out)
+}
+
+proof fn other_marks_agree(
+  one: Rubric,
+  first: [Answer],
+  other: Rubric,
+  second: [Answer],
+  columns: [Int],
+  left_out: Int,
+) {
+  require first.size == second.size == one.rulings.size == other.rulings.size
+  require columns.all_distinct(column => column) and columns.has(left_out)
+  require every column in columns {
+    0 <= column < first.size
+      and (column == left_out or one.marks_for(first, column) == other.marks_for(second, column))
+  }
+
+  claim one.total_on(first, columns) - one.marks_for(first, left_out)
+    == other.total_on(second, columns) - other.marks_for(second, left_out)
+
   if columns.find(left_out) is some(at) {
     sum_differs_at(
       columns,
       at,
-      question => one.rubric.marks_for(first, question),
-      question => other.rubric.marks_for(second, question),
+      column => one.marks_for(first, column),
+      column => other.marks_for(second, column),
     )
   }
-
-  prove one.rubric.total_on(first, columns) - one.rubric.marks_for(first, left_out)
-    == other.rubric.total_on(second, columns) - other.rubric.marks_for(second, left_out)
 }
 
 // Says that these are one exam, marked alike apart from one question.
@@ -276,8 +294,6 @@ pub proof fn scores_without_agree(one: Marked, other: Marked, opened: Size, list
   require opened < one.exam.questions.size and listed < one.exam.questions.size and opened != listed
   require differ_only_at(one, other, opened)
   claim one.scores_without(opened, listed) == other.scores_without(opened, listed)
-
-  prove one.who_sat(listed) == other.who_sat(listed)
 
   if one.exam.questions[opened].subject == one.exam.questions[listed].subject {
     rest_scores_agree(one, other, opened)

@@ -165,9 +165,6 @@ fn take_subject_row(edit rows: List<Row>) -> Row? {
   }
 
   prove rows[1..] == rows[1..at] + [rows[at]] + rows[at + 1..]
-  proof filter_all(rows[1..at], row => not row.is_named("subject"))
-  proof filter_all(rows[at + 1..], row => not row.is_named("subject"))
-  prove without_subject_row(rows) == rows[..at] + rows[at + 1..]
   rows.remove(at)
 }
 
@@ -476,11 +473,6 @@ proof fn filter_by_position(students: [Student], columns: [Int]) {
     at => is_in(students[at], columns),
     at => is_in(earlier[at], columns),
   )
-  kept = range_list(0, last).filter(at => is_in(students[at], columns))
-  prove kept.map(at => students[at]) == kept.map(at => earlier[at])
-  prove range_list(0, last + 1).filter(at => is_in(students[at], columns))
-    == kept + (if is_in(students[last], columns) { [last] } else { [] })
-  prove students == earlier + [students[last]]
 }
 
 spec fn is_in(student: Student, columns: [Int]) -> Bool {
@@ -514,11 +506,6 @@ proof fn cut_rows_hold_sitters(
   if rows.is_empty() { return }
   last = rows.size - 1
   (in_whole, in_own) = (Int(not is_wholly_blank(rows[last])), Int(not is_wholly_blank(cut[last])))
-  prove rows.filter(row => not is_wholly_blank(row))
-    == rows[..last].filter(row => not is_wholly_blank(row)) + rows[last..last + in_whole]
-  prove cut.filter(row => not is_wholly_blank(row))
-    == cut[..last].filter(row => not is_wholly_blank(row)) + cut[last..last + in_own]
-  prove in_own <= in_whole
   cut_rows_hold_sitters(
     rows[..last],
     cut[..last],
@@ -535,7 +522,6 @@ proof fn cut_rows_hold_sitters(
     if in_own == 1 {
       prove holds(cut[last], own[own.size - 1].answers)
         and is_named_in(cut[last], own[own.size - 1].name)
-      prove are_cut_to(own[own.size - 1..], [student], columns)
     }
   }
 }
