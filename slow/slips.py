@@ -1,7 +1,7 @@
 #!/usr/bin/env python3
 """Plants slips in a copy of the project, one at a time, and says what catches each.
 
-It takes about twenty minutes. To try only some, give words from their names.
+It takes about half an hour. To try only some, give words from their names.
 """
 import pathlib
 import re
@@ -28,7 +28,8 @@ OTHERS = [
     ("pull goes by totals", "rules/analysis.stet",
      "popularity(answer, given, ability)", "popularity(answer, given, marked.totals)"),
     ("the curves go by totals", "rules/analysis.stet",
-     "in bands(marked.rest_scores(question))", "in bands(marked.totals)"),
+     "curves_by(marked.answers_to(question), bands(marked.rest_scores(question)))",
+     "curves_by(marked.answers_to(question), bands(marked.totals))"),
     ("the usual misses go by totals", "rules/choosers.stet",
      "ability = bands(marked.scores_without(question, other))", "ability = bands(marked.totals)"),
     ("a blank isn't a usual miss", "rules/choosers.stet",
@@ -72,6 +73,20 @@ OTHERS = [
      "before={session.marked}", "before={session.decided.as_printed().mark(session.exam)}"),
     ("Apply corrects another question", "focus.stet",
      "session.correct(correction)", "session.correct(Correction { ..correction, question: 0 })"),
+    ("absence from a subject is taken for a blank", "rules/choosers.stet",
+     "sat = marked.who_sat(question)", "sat = List.filled_by(marked.totals.size, at => at)"),
+    ("a subject's absent leave the file's order", "rules/exam.stet",
+     "(@absent + away).sorted_by(absentee => absentee.place)", "away + @absent"),
+    ("an empty cell takes the newest subject", "rules/sheets_csv.stet",
+     "positions.push(positions[at - 1])", "positions.push(subjects.size - 1)"),
+    ("a subject's rank list opens another's sheet", "views/rank_changes.stet",
+     "after.sittings[subject].students[value]", "value"),
+    ("a subject's download has no old scores", "views/rank_list.stet",
+     "printed.only(subject), now", "now.only(subject), now"),
+    ("a subject's old rank is downloaded as its rank", "views/rank_list.stet",
+     '"{figures.rank}"', '"{figures.old_rank}"'),
+    ("choosing the open question's subject leaves it", "focus.stet",
+     "if @subject != choice {", "if choice is not none {"),
 ]
 
 

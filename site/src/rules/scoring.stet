@@ -88,6 +88,10 @@ pub fn Marked.who_sat(self, question: Size) -> [Int] {
 pub fn Marked.answers_to(self, question: Size) -> List<Answer> {
   require question < @exam.questions.size
 
+  spec sitters = @exam.sitters(@exam.questions[question].subject)
+  claim result.size == sitters.size
+  claim every at, student in sitters { result[at] == @exam.students[student].answers[question] }
+
   @who_sat(question).map(student => @exam.students[student].answers[question])
 }
 
