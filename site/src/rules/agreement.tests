@@ -1,4 +1,5 @@
 // Compares the rules with the plain model, on generated exams and corrections.
+import random
 import ./analysis { Analysis, analyze, curves }
 import ./choosers { classes, other_misses }
 import ./decisions { Correction, Decisions }
@@ -7,6 +8,7 @@ import ./model { Marking, Model, Sheet }
 import ./rank_rows { rows_between }
 import ./scoring { Marked, Rubric }
 import ./sheets_csv { Unreadable, read_exam }
+import ./toppers { top_line }
 
 // On a paper of three questions, these go round twice.
 type Place = Int where 0 <= it < 6
@@ -147,6 +149,13 @@ fn expect_classes(marked: Marked, model: Model, question: Place, answer: Answer)
   }
 }
 
+fn expect_toppers(marked: Marked, model: Model, question: Place) {
+  line = top_line(marked, question)
+  expect line.toppers == model.toppers(question).size
+  expect line.votes.map(votes => (letter(votes.answer), Int(votes.count)))
+    == model.top_votes(question)
+}
+
 // Returns a file's sheets, with the blank ones put among the others.
 fn sheets_of(given: [(Class, Text)], absences: Absences) -> List<Sheet> {
   var sheets = List.filled_by(given.size, at => Sheet {
@@ -231,6 +240,7 @@ fn expect_agreement(
   expect_evidence(marked, model, question)
   expect_misses(marked, model, question, answer)
   expect_classes(marked, model, question, answer)
+  expect_toppers(marked, model, question)
   if not subjects.is_empty() { expect_like_own_file(marked, model, sheets, question) }
 }
 
@@ -253,6 +263,10 @@ const subject_rows: List<Text> = [
   "Art,,Law,,art,", "Art,Law,,,Zoo,", "Law,,Art,,,", "Art,Law,ART,law,Art,Law", "Art,,,,,",
 ]
 
+fn subject_cells(row: Int) -> List<Text> {
+  subject_rows[row].split(',').list().map(cell => "{cell}")
+}
+
 test "and so they do with a Subject row" (
   keys: [Choice; 6],
   given: Runs,
@@ -268,6 +282,31 @@ test "and so they do with a Subject row" (
       [first, second, third].map(run => letters_of(run else [:blank, :blank])).join(""),
     )
   )
-  subjects = subject_rows[Int(row) % subject_rows.size].split(',').list().map(cell => "{cell}")
+  subjects = subject_cells(Int(row) % subject_rows.size)
   expect_agreement(keys, sheets_of(written, absences), subjects, steps, question, answer)
+}
+
+// The exams above seldom have over ten students in a subject, so they'd seldom leave anyone out.
+test "the toppers of a larger exam are the model's" (seed: u32, steps: Steps) {
+  var rng = random.new(seed)
+  var given: List<(Class, Text)> = [(:east, "ABCDAB")]
+  for _ in 0..8 + rng.below(24) {
+    var sheet = ""
+    for _ in 0..3 {
+      is_skipped = rng.below(4) == 0
+      for _ in 0..2 {
+        sheet.add(if is_skipped { "-" } else { letter(answers[rng.below(5)]) })
+      }
+    }
+
+    given.push((Class.all[rng.below(Class.all.size)], sheet))
+  }
+
+  sheets = sheets_of(given, [])
+  subjects = subject_cells(rng.below(subject_rows.size))
+  exam = read_exam(file_of("ABCDAB", sheets, subjects))
+  var decided = Decisions {}, model = Model("ABCDAB", sheets)
+  model.set_subjects(subjects)
+  for step in steps { take_step(step, edit decided, edit model) }
+  for question in 0..6 { expect_toppers(decided.mark(exam), model, question) }
 }

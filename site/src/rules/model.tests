@@ -110,6 +110,32 @@ pub fn Model.standing(self, student: Int, question: Int) -> (Int, Int)? {
   (scores[student], 1 + @present(question).count(other => scores[other] > scores[student]))
 }
 
+// Takes the ten best of those who sat this question's subject, and anyone level with the tenth.
+pub fn Model.toppers(self, question: Int) -> List<Int> {
+  present = @present(question)
+  if present.size < 10 { return present }
+  counted = @alike(question).filter(other => @counted().has(other))
+  scores = @students().map(student => counted.sum(other => @worth(student, other)))
+  tenth = present.map(student => scores[student]).sorted().reversed()[9]
+  present.filter(student => scores[student] >= tenth)
+}
+
+// Returns each answer that a topper gave, and how many did. It counts down from the most that an
+// option could have, and tries A to D at each count.
+pub fn Model.top_votes(self, question: Int) -> List<(Text, Int)> {
+  best = @toppers(question)
+  var found = List<(Text, Int)>()
+  for count in reverse 1..=best.size {
+    for option in ["A", "B", "C", "D"] {
+      if @who_gave(best, question, option).size == count { found.push((option, count)) }
+    }
+  }
+
+  blanks = @who_gave(best, question, "-").size
+  if blanks > 0 { found.push(("-", blanks)) }
+  found
+}
+
 // Starts at the strongest fifth, and steps down for each fifth of the students that's ahead. Each
 // of the others in a tie is half ahead.
 pub fn Model.fifth(self, student: Int, left_out: [Int]) -> Int {

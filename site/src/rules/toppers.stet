@@ -1,0 +1,37 @@
+// What the best students in a question's subject put for it.
+import ./marking { Answer, every_answer }
+import ./ranking { ranks }
+import ./scoring { Marked }
+
+const last_place = 10
+
+// How many toppers gave one answer.
+pub data Votes { answer: Answer, count: Size }
+
+pub data TopLine { toppers: Size, votes: List<Votes> }
+
+// Returns the toppers' positions in the exam. A tie shares a rank, so it's never split.
+fn toppers(marked: Marked, question: Size) -> List<Int> {
+  require question < marked.exam.questions.size
+
+  sitting = marked.sittings[marked.exam.questions[question].subject]
+  places = ranks(sitting.totals)
+  List
+    .filled_by(places.size, at => at)
+    .filter(at => places[at] <= last_place)
+    .map(at => sitting.students[at])
+}
+
+pub fn top_line(marked: Marked, question: Size) -> TopLine {
+  require question < marked.exam.questions.size
+
+  given = toppers(marked, question).map(student => marked.exam.students[student].answers[question])
+  TopLine { toppers: given.size, votes: votes_among(given) }
+}
+
+fn votes_among(given: [Answer]) -> List<Votes> {
+  every_answer
+    .map(answer => Votes { answer, count: given.count(other => other == answer) })
+    .filter(votes => votes.count > 0)
+    .sorted_by(votes => (votes.answer == :blank, -votes.count))
+}
