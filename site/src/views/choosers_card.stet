@@ -4,14 +4,14 @@ import ../focus
 import ../rules/choosers { InClass, Miss, classes, other_misses }
 import ../rules/marking { Answer }
 import ../session
-import ./words { hue }
+import ./words { answer_deed, hue }
 
 const first_misses = 4
 
 pub view ChoosersCard(answer: Answer) {
   live by_class = classes(session.exam, focus.question, answer)
   live total = @by_class.sum(class => class.share.part)
-  live deed = if answer is :chose(choice) { "chose {choice.letter}" } else { "left it blank" }
+  live deed = answer_deed(answer)
 
   task come_into_view { Window.scroll_into_view("choosers") }
 

@@ -7,6 +7,10 @@
 
 @container (min-width: 36rem) {
   .evidence { grid-template-columns: minmax(0, 4fr) minmax(0, 5fr) }
+
+  /* The toppers' line runs under both the options and the chart. */
+  .evidence > * { grid-row: 1 }
+  .evidence > .toppers { grid-area: 2 / 1 / auto / -1 }
 }
 
 .options { display: grid; gap: 0.35rem }

@@ -6,6 +6,7 @@ import ../rules/analysis { Analysis, Popularity, curves }
 import ../rules/exam { Question }
 import ../rules/verdict { verdict_on }
 import ../session
+import ./toppers_line { Toppers }
 import ./words { answer_name, decimal, explanation, hue, percent, tone, verdict_name }
 
 pub view QuestionCard() {
@@ -31,6 +32,7 @@ pub view QuestionCard() {
         }
         <p class="note">"Click a wrong answer to see who gave it."</p>
       </div>
+      <Toppers/>
       <PopularityChart
         curves={@lines}
         ruling={@ruling}

@@ -76,6 +76,10 @@ pub table answer_name(answer: Answer) -> Str {
   :blank         => "Blank"
 }
 
+pub fn answer_deed(answer: Answer) -> Text {
+  if answer is :chose(choice) { "chose {choice.letter}" } else { "left it blank" }
+}
+
 // Returns the class that colors an answer.
 pub table hue(answer: Answer) -> Literal {
   :chose(:a) => "answer-a"
