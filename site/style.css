@@ -25,6 +25,7 @@ h3 { font: 600 1rem var(--font-sans) }
 .card > header { margin: 0 }
 [role="tablist"] { margin-bottom: 1rem; font-weight: 600 }
 .results :is(th, td) { padding-inline: 0.4rem }
+.top-list tbody :is(th, td) { height: auto; padding-block: 0.3rem; white-space: normal; overflow-wrap: anywhere }
 h2, p, .note { overflow-wrap: anywhere }
 .note { color: var(--muted-foreground); font-size: 0.85rem }
 

@@ -8,7 +8,7 @@ import ./model { Marking, Model, Sheet }
 import ./rank_rows { rows_between }
 import ./scoring { Marked, Rubric }
 import ./sheets_csv { Unreadable, read_exam }
-import ./toppers { top_line }
+import ./toppers { top_line, top_list }
 
 // On a paper of three questions, these go round twice.
 type Place = Int where 0 <= it < 6
@@ -154,6 +154,12 @@ fn expect_toppers(marked: Marked, model: Model, question: Place) {
   expect line.toppers == model.toppers(question).size
   expect line.votes.map(votes => (letter(votes.answer), Int(votes.count)))
     == model.top_votes(question)
+
+  // The names count up from S0, so in order of name they're in the order of their sheets.
+  expect top_list(marked, question)
+      .map(topper => (topper.name, topper.class_name, letter(topper.answer)))
+    == model.toppers(question)
+      .map(at => (model.sheets[at].name, model.sheets[at].class_name, model.answer(at, question)))
 }
 
 // Returns a file's sheets, with the blank ones put among the others.

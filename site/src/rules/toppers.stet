@@ -1,4 +1,6 @@
 // What the best students in a question's subject put for it.
+import fields
+import extra/text_order
 import ./marking { Answer, every_answer }
 import ./ranking { ranks }
 import ./scoring { Marked }
@@ -9,6 +11,10 @@ const last_place = 10
 pub data Votes { answer: Answer, count: Size }
 
 pub data TopLine { toppers: Size, votes: List<Votes> }
+
+pub data Topper { student: Size, name: Text, class_name: Text, answer: Answer }
+
+pub Topper is fields.Fields
 
 // Returns the toppers' positions in the exam. A tie shares a rank, so it's never split.
 fn toppers(marked: Marked, question: Size) -> List<Int> {
@@ -34,4 +40,22 @@ fn votes_among(given: [Answer]) -> List<Votes> {
     .map(answer => Votes { answer, count: given.count(other => other == answer) })
     .filter(votes => votes.count > 0)
     .sorted_by(votes => (votes.answer == :blank, -votes.count))
+}
+
+// Lists the toppers by name. Those who share one stay in the file's order.
+pub fn top_list(marked: Marked, question: Size) -> List<Topper> {
+  require question < marked.exam.questions.size
+
+  var listed = toppers(marked, question).map(student => {
+    sheet = marked.exam.students[student]
+    Topper {
+      student,
+      name: sheet.name,
+      class_name: sheet.class_name,
+      answer: sheet.answers[question],
+    }
+  })
+
+  text_order.sort_by(edit listed, topper => topper.name)
+  listed
 }

@@ -3,14 +3,13 @@
 .verdict { padding: 0.6rem 0.85rem; border-radius: var(--radius); background: var(--wash); color: var(--foreground) }
 .verdict b { margin-right: 0.3em; color: var(--ink) }
 
-.evidence { display: grid; gap: 1rem; align-items: center }
+.evidence { display: grid; grid-template-columns: minmax(0, 1fr); gap: 1rem; align-items: center }
 
 @container (min-width: 36rem) {
   .evidence { grid-template-columns: minmax(0, 4fr) minmax(0, 5fr) }
 
   /* The toppers' line runs under both the options and the chart. */
-  .evidence > * { grid-row: 1 }
-  .evidence > .toppers { grid-area: 2 / 1 / auto / -1 }
+  .across { grid-area: 2 / 1 / auto / -1 }
 }
 
 .options { display: grid; gap: 0.35rem }

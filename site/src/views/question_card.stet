@@ -32,7 +32,7 @@ pub view QuestionCard() {
         }
         <p class="note">"Click a wrong answer to see who gave it."</p>
       </div>
-      <Toppers/>
+      <div class="across"><Toppers/></div>
       <PopularityChart
         curves={@lines}
         ruling={@ruling}

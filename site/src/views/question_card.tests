@@ -38,7 +38,7 @@ test "each point of a curve is drawn at its fifth's share" {
 test "a curve's counts can be read with the keyboard" {
   tab = open_quiz()
   tab.focus(css(".option.answer-blank"))
-  for _ in 0..3 { tab.press("tab") }
+  for _ in 0..4 { tab.press("tab") }
   wait(1s)
   expect tab.texts(role(:tooltip)) == [
     "C · Weakest 0 of 2 (0%), Weak 0 of 2 (0%), Middle 0 of 2 (0%), Strong 2 of 2 (100%), Strongest 2 of 2 (100%)",

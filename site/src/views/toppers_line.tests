@@ -1,5 +1,5 @@
 import test_tabs { BrowserTab, css }
-import ./quiz { open_quiz }
+import ./quiz { drop_sheets, open_quiz, open_sheets, table_rows }
 
 with test_tabs
 
@@ -27,15 +27,26 @@ const exam = """
   """
 
 const first_line = "Top 10: 7 chose C, 2 chose A, 1 left it blank."
+
+const first_list: List<Text> = [
+  "Asha | East | C", "Dev | East | Blank", "Isha | East | C", "Jai | East | C", "Meena | West | C",
+  "Neel | East | C", "Ravi | East | A", "Tara | West | A", "Uma | West | C", "Zoya | West | C",
+]
+
 const fifth_line = "Top 3: 1 chose B, 1 chose D, 1 left it blank."
 
 fn turn_to(tab: BrowserTab, number: Int) { tab.click(css(".strip [aria-label^='Q{number}:']")) }
 
-fn line(tab: BrowserTab) -> Text { tab.texts(css(".toppers")).join("\n") }
+fn line(tab: BrowserTab) -> Text { tab.texts(css(".toppers summary")).join("\n") }
 
 fn line_on(tab: BrowserTab, number: Int) -> Text {
   turn_to(tab, number)
   line(tab)
+}
+
+fn open_list(tab: BrowserTab) -> List<Text> {
+  tab.click(css(".toppers summary"))
+  table_rows(tab)
 }
 
 test "the line is the same on the whole paper, in its subject, and with no Subject row" {
@@ -50,38 +61,72 @@ test "the line is the same on the whole paper, in its subject, and with no Subje
   expect [line_on(other, 1), line_on(other, 2)] == expected
 }
 
+test "opening the line lists the toppers by name, with their classes and answers" {
+  tab = open_quiz(text: exam)
+  turn_to(tab, 1)
+  expect open_list(tab) == first_list
+  expect tab.texts(css(".toppers thead th")) == ["Student", "Class", "Answer"]
+  tab.click(css(".toppers summary"))
+  expect not tab.is_visible("Asha")
+  tab.press_in(css(".toppers summary"), "enter")
+  expect tab.is_visible("Asha")
+}
+
+test "the list starts closed, for each question and each exam" {
+  tab = open_quiz(text: exam)
+  expect not tab.is_visible("Asha")
+  for number in [1, 2, 5] {
+    expect not open_list(tab).is_empty() and tab.is_visible("Asha")
+    turn_to(tab, number)
+    expect not tab.is_visible("Asha")
+  }
+
+  // Both of these open on question 1.
+  for name in ["Amy", "Bo"] {
+    drop_sheets(tab, "Name,Class,Q1\nKey,,A\n{name},East,A")
+    expect not tab.is_visible(name)
+    expect open_list(tab) == ["{name} | East | A"] and tab.is_visible(name)
+  }
+}
+
 test "a change of marking brings in a student who's level with the tenth" {
   tab = open_quiz(text: exam)
   turn_to(tab, 1)
+  expect open_list(tab) == first_list
   tab.type("Marking", "+1 right, no penalty")
   expect line(tab) == "Top 11: 7 chose C, 2 chose A, 1 chose D, 1 left it blank."
+  expect table_rows(tab) == first_list[..4] + ["Kiran | West | D"] + first_list[4..]
 }
 
 test "the toppers follow a correction, a reload and an undo" {
   tab = open_quiz(text: exam)
   rekeyed = "Top 10: 6 chose C, 2 chose A, 1 chose D, 1 left it blank."
+  with_kiran = first_list.map(row => row.replace("Jai | East | C", "Kiran | West | D"))
   turn_to(tab, 4)
   for button in ["Key A", "Apply"] { tab.click(button) }
-  expect line_on(tab, 1) == rekeyed
+  expect line_on(tab, 1) == rekeyed and open_list(tab) == with_kiran
   tab.reload()
-  expect line_on(tab, 1) == rekeyed
+  expect line_on(tab, 1) == rekeyed and open_list(tab) == with_kiran
   turn_to(tab, 4)
   tab.click("Undo")
-  expect line_on(tab, 1) == first_line
+  expect line_on(tab, 1) == first_line and open_list(tab) == first_list
 }
 
 test "a preview doesn't change the toppers, though applying it does" {
   tab = open_quiz(text: exam)
   turn_to(tab, 4)
+  tab.click(css(".toppers summary"))
   tab.click("Key A")
-  expect line(tab) == "Top 10: 10 chose D."
+  expect line(tab) == "Top 10: 10 chose D." and tab.has_text(css(".toppers table"), "Jai")
   tab.click("Apply")
   expect line(tab) == "Top 10: 9 chose D, 1 chose A."
+    and tab.has_text(css(".toppers table"), "Kiran")
 }
 
 test "if fewer than ten sat a subject, they're all its toppers" {
   tab = open_quiz(text: exam)
   expect line_on(tab, 5) == fifth_line
+  expect open_list(tab) == ["Asha | East | D", "Lata | East | Blank", "Yash | West | B"]
   expect line_on(tab, 6) == "Top 3: 1 chose A, 1 chose B, 1 chose C."
 }
 
@@ -92,4 +137,37 @@ test "a dropped question keeps its line" {
   expect tab.is_visible("Q5: Dropped")
   expect line(tab) == fifth_line
   expect line_on(tab, 1) == first_line
+}
+
+test "a large tie is counted in full, and listed in pages" {
+  tab = open_sheets(List<Str>.filled(51, "A"))
+  expect line(tab) == "Top 51: 51 chose A."
+  expect open_list(tab) == List.filled_by(50, at => "S{at} | East | A")
+  tab.click("Next page")
+  expect table_rows(tab) == ["S50 | East | A"]
+}
+
+test "every topper can still be reached when a paged list gets shorter" {
+  // With no penalty, all sixty are level.
+  tab = open_sheets(List<Str>.filled_by(60, at => if at < 30 { "A-" } else { "AB" }))
+  tab.type("Marking", "+1 right, no penalty")
+  turn_to(tab, 1)
+  expect open_list(tab).size == 50
+  tab.type("Rows per page", "25")
+  for _ in 0..2 { tab.click("Next page") }
+  tab.type("Marking", "+4 right, −1 wrong")
+  expect table_rows(tab) == List.filled_by(5, at => "S{25 + at} | East | A")
+  tab.click("Previous page")
+  expect table_rows(tab) == List.filled_by(25, at => "S{at} | East | A")
+}
+
+test "the line and its list fit on a phone, even with a long name and class" {
+  tab = open_quiz(text: exam.replace("Uma,West", "{"Uma".repeat(20)},{"West".repeat(10)}"))
+  tab.resize(320, 700)
+  tab.type("Marking", "+1 right, no penalty")
+  turn_to(tab, 1)
+  expect open_list(tab).size == 11
+  for part in ["html", ".toppers summary", ".top-list"] {
+    expect not tab.overflows_horizontally(css(part))
+  }
 }
