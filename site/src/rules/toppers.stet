@@ -2,7 +2,6 @@
 import fields
 import extra/text_order
 import ./marking { Answer, every_answer }
-import ./ranking { ranks }
 import ./scoring { Marked }
 
 const last_place = 10
@@ -16,16 +15,23 @@ pub data Topper { student: Size, name: Text, class_name: Text, answer: Answer }
 
 pub Topper is fields.Fields
 
-// Returns the toppers' positions in the exam. A tie shares a rank, so it's never split.
+// Returns the toppers' positions in the exam.
 fn toppers(marked: Marked, question: Size) -> List<Int> {
   require question < marked.exam.questions.size
 
   sitting = marked.sittings[marked.exam.questions[question].subject]
-  places = ranks(sitting.totals)
-  List
-    .filled_by(places.size, at => at)
-    .filter(at => places[at] <= last_place)
-    .map(at => sitting.students[at])
+  top_scorers(sitting.totals).map(at => sitting.students[at])
+}
+
+// Returns the positions of the ten best scores, and of any that's level with the tenth.
+fn top_scorers(scores: [Int]) -> List<Int> {
+  // Stepping down a whole tie at a time takes at most ten steps, and is quicker than a sort.
+  var lowest = scores.max() else return []
+  while scores.count(score => score >= lowest) < last_place {
+    lowest = scores.filter(score => score < lowest).max() else break
+  }
+
+  List.filled_by(scores.size, at => at).filter(at => scores[at] >= lowest)
 }
 
 pub fn top_line(marked: Marked, question: Size) -> TopLine {
