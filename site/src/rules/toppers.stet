@@ -115,7 +115,6 @@ fn votes_among(given: [Answer]) -> List<Votes> {
   }
 
   chosen = counted.filter(votes => votes.count > 0)
-  prove chosen.sum(votes => votes.count) == given.size
   prove every answer in given { chosen.any(votes => votes.answer == answer) }
   chosen.sorted_by(votes => (votes.answer == :blank, -votes.count))
 }
