@@ -58,10 +58,11 @@ pub fn open_quiz(text: Str = quiz) -> BrowserTab {
   tab
 }
 
-// Opens an exam whose questions are all keyed A. A sheet is its answers, with "-" for a blank.
-pub fn open_sheets(sheets: [Str]) -> BrowserTab {
+// A sheet is its answers, with "-" for a blank. Without `keys`, every question is keyed A.
+pub fn open_sheets(sheets: [Str], keys: Text? = none) -> BrowserTab {
   questions = sheets[0].size
-  var text = "Name,Class{",Q".repeat(questions)}\nKey,{",A".repeat(questions)}"
+  var text = "Name,Class{",Q".repeat(questions)}\nKey,"
+  for letter in (keys else "A".repeat(questions)).chars { text.add(",{letter}") }
   for at, sheet in sheets {
     text.add("\nS{at},East")
     for letter in sheet.chars { text.add(",{letter}") }
@@ -70,6 +71,11 @@ pub fn open_sheets(sheets: [Str]) -> BrowserTab {
   tab = open_tab("/")
   drop_sheets(tab, text)
   tab
+}
+
+// Opens an exam in which each sheet was handed in by so many students.
+pub fn open_groups(keys: Str, groups: [(Int, Str)]) -> BrowserTab {
+  open_sheets(groups.flat_map(((count, sheet)) => List<Str>.filled(count, sheet)), keys: keys)
 }
 
 pub fn number_at(tab: BrowserTab, selector: Str, attribute: Str) -> F64 {

@@ -1,5 +1,5 @@
-import test_tabs { BrowserTab, css }
-import ./quiz { drop_sheets, open_quiz, open_sheets, table_rows }
+import test_tabs { BrowserTab, css, open_tab }
+import ./quiz { drop_sheets, open_groups, open_quiz, open_sheets, table_rows }
 
 with test_tabs
 
@@ -121,6 +121,35 @@ test "a preview doesn't change the toppers, though applying it does" {
   tab.click("Apply")
   expect line(tab) == "Top 10: 9 chose D, 1 chose A."
     and tab.has_text(css(".toppers table"), "Kiran")
+}
+
+test "the made-up exam's question 18 has the same toppers however it's corrected" {
+  tab = open_tab("/")
+  split = "Top 24: 12 chose A, 12 chose D."
+  expect line_on(tab, 18) == split
+  listed = open_list(tab)
+  expect listed.size == 24
+  for button in [each("Key D", "Also accept D", "Drop it"), "Apply"] { tab.click(button) }
+  expect line(tab) == split
+  expect tab.texts(css(".toppers tbody tr > *")).join(" | ") == listed.join(" | ")
+}
+
+test "the made-up exam's toppers are against both of its wrong keys" {
+  tab = open_tab("/")
+  expect line_on(tab, 7) == "Top 20: 19 chose C, 1 chose A."
+  expect line_on(tab, 29) == "Top 30: 22 chose D, 4 chose B, 3 chose C, 1 left it blank."
+}
+
+test "a wrong key doesn't pick its own toppers, though another question's key does" {
+  tab = open_groups("BA", [(50, "AA"), (10, "BA"), (10, "BC"), (15, "CC"), (15, "DC")])
+  expect line_on(tab, 1) == "Top 60: 50 chose A, 10 chose B."
+  turn_to(tab, 2)
+  for button in ["Key C", "Apply"] { tab.click(button) }
+  expect line_on(tab, 1) == "Top 40: 15 chose C, 15 chose D, 10 chose B."
+}
+
+test "on a paper of one question, everyone is a topper" {
+  expect line(open_groups("A", [(10, "A"), (2, "B")])) == "Top 12: 10 chose A, 2 chose B."
 }
 
 test "if fewer than ten sat a subject, they're all its toppers" {
