@@ -110,12 +110,12 @@ pub fn Model.standing(self, student: Int, question: Int) -> (Int, Int)? {
   (scores[student], 1 + @present(question).count(other => scores[other] > scores[student]))
 }
 
-// Takes the ten best of those who sat this question's subject, and anyone level with the tenth.
+// Takes the ten best on the other questions of this one's subject, among those who sat it, and
+// anyone level with the tenth.
 pub fn Model.toppers(self, question: Int) -> List<Int> {
   present = @present(question)
   if present.size < 10 { return present }
-  counted = @alike(question).filter(other => @counted().has(other))
-  scores = @students().map(student => counted.sum(other => @worth(student, other)))
+  scores = @students().map(student => @ability(student, [question]))
   tenth = present.map(student => scores[student]).sorted().reversed()[9]
   present.filter(student => scores[student] >= tenth)
 }

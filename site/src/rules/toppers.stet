@@ -2,7 +2,7 @@
 import fields
 import extra/text_order
 import ./marking { Answer, every_answer }
-import ./scoring { Marked }
+import ./scoring { Marked, differ_only_at, rest_scores_agree }
 
 const last_place = 10
 
@@ -145,4 +145,14 @@ pub fn top_list(marked: Marked, question: Size) -> List<Topper> {
 
   text_order.sort_by(edit listed, topper => topper.name)
   listed
+}
+
+// However a question is keyed, and whether or not it's dropped, it has the same toppers. So a wrong
+// key can't pick the students who agree with it.
+pub proof fn key_cannot_pick_toppers(one: Marked, other: Marked, question: Size) {
+  require question < one.exam.questions.size and differ_only_at(one, other, question)
+  claim top_line(one, question) == top_line(other, question)
+  claim top_list(one, question) == top_list(other, question)
+
+  rest_scores_agree(one, other, question)
 }
