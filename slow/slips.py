@@ -90,8 +90,9 @@ OTHERS = [
     ("the toppers are nine", "rules/toppers.stet", "const last_place = 10", "const last_place = 9"),
     ("the toppers' blanks aren't last", "rules/toppers.stet",
      "(votes.answer == :blank, -votes.count)", "-votes.count"),
-    ("a preview changes the toppers' line", "views/toppers_line.stet",
-     "top_line(session.marked,", "top_line(focus.preview else session.marked,"),
+    ("the toppers go by totals", "rules/toppers.stet",
+     "top_scorers(ability).map(",
+     "top_scorers(marked.sittings[marked.exam.questions[question].subject].totals).map("),
     ("the toppers' list ignores corrections", "views/toppers_line.stet",
      "top_list(session.marked,", "top_list(session.decided.as_printed().mark(session.exam),"),
 ]

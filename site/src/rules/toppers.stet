@@ -1,4 +1,4 @@
-// What the best students in a question's subject put for it.
+// What the best students on the rest of a question's subject put for it.
 import fields
 import extra/text_order
 import ./marking { Answer, every_answer }
@@ -15,31 +15,31 @@ pub data Topper { student: Size, name: Text, class_name: Text, answer: Answer }
 
 pub Topper is fields.Fields
 
-// What claims mean by the toppers: those who sat the subject, and have under ten ahead of them in
-// it.
-spec fn best_in(marked: Marked, subject: Size) -> [Int] {
-  require subject < marked.sittings.size
+// What claims mean by a question's toppers: those who sat its subject, and have under ten ahead of
+// them on that subject's other questions.
+spec fn best_for(marked: Marked, question: Size) -> [Int] {
+  require question < marked.exam.questions.size
 
-  sitting = marked.sittings[subject]
-  range_list(0, sitting.students.size)
-    .filter(at => sitting.totals.count(other => other > sitting.totals[at]) < 10)
-    .map(at => sitting.students[at])
+  (sat, rest) = (marked.who_sat(question), marked.rest_scores(question))
+  range_list(0, sat.size)
+    .filter(at => rest.count(other => other > rest[at]) < 10)
+    .map(at => sat[at])
 }
 
 // Returns the toppers' positions in the exam.
 fn toppers(marked: Marked, question: Size) -> List<Int> {
   require question < marked.exam.questions.size
-  claim result == best_in(marked, marked.exam.questions[question].subject)
+  claim result == best_for(marked, question)
 
   // Nobody is there twice, or without having sat the subject, and there are never too few.
   claim result.all_distinct(student => student)
   claim every student in result { marked.who_sat(question).has(student) }
   claim result.size >= min(10, marked.who_sat(question).size)
 
-  sitting = marked.sittings[marked.exam.questions[question].subject]
-  prove sitting.students.all_distinct(student => student)
-  prove top_scorers(sitting.totals).all_distinct(at => at)
-  top_scorers(sitting.totals).map(at => sitting.students[at])
+  (sat, ability) = (marked.who_sat(question), marked.rest_scores(question))
+  prove sat.all_distinct(student => student)
+  prove top_scorers(ability).all_distinct(at => at)
+  top_scorers(ability).map(at => sat[at])
 }
 
 // Returns the positions of the ten best scores, and of any that's level with the tenth.
@@ -76,7 +76,7 @@ fn top_scorers(scores: [Int]) -> List<Int> {
 pub fn top_line(marked: Marked, question: Size) -> TopLine {
   require question < marked.exam.questions.size
 
-  spec best = best_in(marked, marked.exam.questions[question].subject)
+  spec best = best_for(marked, question)
   claim result.toppers == best.size
   claim result.votes.sum(votes => votes.count) == result.toppers
   claim are_votes_among(
@@ -124,7 +124,7 @@ pub fn top_list(marked: Marked, question: Size) -> List<Topper> {
   require question < marked.exam.questions.size
 
   // It has the very students that the line counts, each with what's on their own sheet.
-  spec best = best_in(marked, marked.exam.questions[question].subject)
+  spec best = best_for(marked, question)
   claim is_permutation(result.map(topper => Int(topper.student)), best)
   claim every topper in result {
     marked.exam.students.get(topper.student) is some(sheet)

@@ -5,7 +5,7 @@ import ./sheets_csv { read_exam }
 test "the tenth is a topper, and the eleventh is one only if they're level" {
   nine = List<Str>.filled(9, "AAA")
   expect toppers(marked_of(["A--", "AA-"] + nine), 0) == [1, 2, 3, 4, 5, 6, 7, 8, 9, 10]
-  expect toppers(marked_of(["A--", "AA-", "-AA"] + nine), 0) == [1, 2, 3, 4, 5, 6, 7, 8, 9, 10, 11]
+  expect toppers(marked_of(["A--", "AA-", "B-A"] + nine), 0) == [1, 2, 3, 4, 5, 6, 7, 8, 9, 10, 11]
 }
 
 test "a score below zero can be a topper's, and so can everyone's in one large tie" {

@@ -10,12 +10,15 @@ const page_size = 50
 pub view Toppers() {
   var is_open = false
   live line = top_line(session.marked, focus.question)
+  live scope = session.exam.subject_name(focus.question) else "the paper"
 
   task start_closed {
     restart on session.sheets, focus.question
 
     @is_open = false
   }
+
+  <p class="note">"Toppers go by the rest of {@scope}, leaving this question out."</p>
 
   // The page opens this, and not the browser, so that a closed list is never sorted or drawn.
   <details class="toppers" open={@is_open}>

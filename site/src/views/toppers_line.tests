@@ -5,7 +5,8 @@ with test_tabs
 
 const subject_row = "Subject,,Physics,,,,Maths,"
 
-// In Physics, Jai is tenth with 7 and Kiran is next with 6. Only Asha, Lata and Yash sat Maths.
+// On questions 2 to 4, Jai is tenth with 8 and Kiran is next with 7. Only Asha, Lata and Yash sat
+// Maths.
 const exam = """
   Name,Class,Q1,Q2,Q3,Q4,Q5,Q6
   {subject_row}
@@ -112,15 +113,24 @@ test "the toppers follow a correction, a reload and an undo" {
   expect line_on(tab, 1) == first_line and open_list(tab) == first_list
 }
 
-test "a preview doesn't change the toppers, though applying it does" {
+test "neither previewing a correction nor applying it changes that question's toppers" {
   tab = open_quiz(text: exam)
   turn_to(tab, 4)
-  tab.click(css(".toppers summary"))
-  tab.click("Key A")
-  expect line(tab) == "Top 10: 10 chose D." and tab.has_text(css(".toppers table"), "Jai")
-  tab.click("Apply")
-  expect line(tab) == "Top 10: 9 chose D, 1 chose A."
-    and tab.has_text(css(".toppers table"), "Kiran")
+  for target in [css(".toppers summary"), "Key A", "Apply"] {
+    tab.click(target)
+    expect line(tab) == "Top 10: 9 chose D, 1 chose A."
+      and tab.has_text(css(".toppers table"), "Kiran")
+  }
+}
+
+test "a note says what the toppers go by, even while their list is closed" {
+  tab = open_quiz(text: exam)
+  for (number, subject) in [(1, "Physics"), (5, "Maths")] {
+    turn_to(tab, number)
+    expect tab.is_visible("Toppers go by the rest of {subject}, leaving this question out.")
+  }
+
+  expect open_quiz().is_visible("Toppers go by the rest of the paper, leaving this question out.")
 }
 
 test "the made-up exam's question 18 has the same toppers however it's corrected" {
