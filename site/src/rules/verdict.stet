@@ -59,11 +59,18 @@ fn key_attracts_strong(analysis: Analysis) -> Bool {
   )
 }
 
+spec fn is_below(figure: F64?, limit: F64) -> Bool { figure is some(value) and value < limit }
+
 pub fn verdict_on(analysis: Analysis) -> Verdict {
   claim (result == :dropped) == analysis.ruling.is_dropped
 
   // A question that counts, and that nobody got right, is flagged whatever its other figures are.
   claim if not analysis.ruling.is_dropped and analysis.tally.right == 0 { result.is_misfire() }
+
+  // So is one that clearly rewards the weak.
+  claim if not analysis.ruling.is_dropped and is_below(analysis.separation, -0.2) {
+    result.is_misfire()
+  }
 
   // The page never urges a teacher to accept an option that's accepted already, or that nobody
   // chose.
@@ -134,5 +141,20 @@ pub proof fn nobody_right_is_flagged(marked: Marked, question: Size) {
 
   claim if verdict_on(analyze(marked, question)) returns found {
     found.is_misfire() and found.remedy(ruling) is not none
+  }
+}
+
+// And so it does for a question whose separation is below −0.2.
+pub proof fn rewarding_the_weak_is_flagged(marked: Marked, question: Size) {
+  require question < marked.exam.questions.size
+
+  spec ruling = marked.rubric.rulings[question]
+
+  require not ruling.is_dropped
+
+  claim if analyze(marked, question) returns analysis {
+    if is_below(analysis.separation, -0.2) and verdict_on(analysis) returns found {
+      found.is_misfire() and found.remedy(ruling) is not none
+    }
   }
 }
