@@ -53,6 +53,8 @@ OTHERS = [
      'if cell is "" | "-" {', 'if cell is "" | "-" | "x" {'),
     ("a question that nobody got right isn't flagged", "rules/verdict.stet",
      ":skipped | :nobody_right\n}", ":skipped\n}"),
+    ("a question that rewards the weak is very easy", "rules/verdict.stet",
+     " and not is_backward {", " {"),
     ("another question's drop is taken for this one's", "rules/decisions.stet",
      "earlier.question == question", "earlier.question <= question"),
     ("one blank makes a student absent", "rules/sheets_csv.stet",

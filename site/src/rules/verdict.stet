@@ -6,6 +6,9 @@ import ./scoring { Marked }
 // A question that separates students this well is doing its job.
 pub const sound_separation = 0.2
 
+// Below this, it clearly rewards the weak.
+const backward_separation = -0.2
+
 // A wrong option rivals the key if this many chose it, and they lean this far toward the strong.
 const rival_share = 0.1
 const rival_pull = 0.1
@@ -25,13 +28,19 @@ pub type Verdict =
   | dropped
 
 // Returns the wrong option that most attracts strong students, if there is one.
-fn rival(analysis: Analysis) -> Choice? {
+fn rival(analysis: Analysis, however_few: Bool = false) -> Choice? {
   var best: Choice? = none
   var best_pull = rival_pull
   for option in analysis.answers {
     :chose(choice) = option.answer else continue
     pull = option.pull else continue
-    if analysis.ruling.accepted.has(choice) or option.share.fraction() < rival_share { continue }
+    is_enough = if however_few {
+      option.share.part > 0
+    } else {
+      option.share.fraction() >= rival_share
+    }
+
+    if analysis.ruling.accepted.has(choice) or not is_enough { continue }
     if pull > best_pull { (best, best_pull) = (choice, pull) }
   }
 
@@ -89,13 +98,15 @@ pub fn verdict_on(analysis: Analysis) -> Verdict {
     return if is_mostly_blank { :skipped } else { :nobody_right }
   }
 
-  if rival(analysis) is some(choice) {
+  // A wrong key can fool all but the very best, and then few choose the true answer.
+  is_backward = analysis.separation is some(separation) and separation < backward_separation
+  if rival(analysis, however_few: is_backward) is some(choice) {
     return if key_attracts_strong(analysis) { :second_answer(choice) } else { :wrong_key(choice) }
   }
 
   if analysis.separation is some(separation) and separation >= sound_separation { return :sound }
   if consensus(analysis) is some(choice) { return :wrong_key(choice) }
-  if analysis.share_right().fraction() >= easy_share { return :too_easy }
+  if analysis.share_right().fraction() >= easy_share and not is_backward { return :too_easy }
   if is_mostly_blank { return :skipped }
   if analysis.separation is none { :unmeasured } else { :confusing }
 }

@@ -59,6 +59,19 @@ test "a rival needs a tenth of the students, and a pull above 0.1" {
   expect verdict_on(figures(50, 40, pull_of_a: 0.001, pull_of_b: 0.101)) == :second_answer(:b)
 }
 
+test "below a separation of −0.2, a rival can be one student, but still needs its pull" {
+  expect verdict_on(figures(60, 39, separation: -0.201, pull_of_b: 0.101)) == :wrong_key(:b)
+  expect verdict_on(figures(60, 39, separation: -0.2, pull_of_b: 0.101)) == :confusing
+  expect verdict_on(figures(60, 39, separation: -0.201, pull_of_b: 0.1)) == :confusing
+}
+
+test "below a separation of −0.2, very easy gives way to confusing, and the other flags stay" {
+  expect verdict_on(figures(90, 0, separation: -0.201)) == :confusing
+  expect verdict_on(figures(90, 0, separation: -0.2)) == :too_easy
+  expect verdict_on(figures(1, 51, separation: -0.201)) == :skipped
+  expect verdict_on(figures(10, 0, separation: -0.201)) == :wrong_key(:b)
+}
+
 test "a separation of 0.2 is sound, unless the key has a rival" {
   expect verdict_on(figures(50, 0, separation: 0.2)) == :sound
   expect verdict_on(figures(50, 0, separation: 0.199)) == :confusing
