@@ -84,3 +84,13 @@ test "a question that a few of the weak got wrong is still very easy" {
   tab = open_groups("AAAA", [(9, "AAAA"), (41, "AABB"), (4, "BABB"), (41, "ABBB"), (5, "BBBB")])
   expect first_judgment(tab) == ["Very easy", "0.10"]
 }
+
+test "a wrong key isn't taken for one of two answers because the weak left the question blank" {
+  (with_key, separation) = each((3, "−0.29"), (5, "−0.18"))
+  tab = open_groups("BAA", [(30, "AAA"), (with_key, "BAA"), (2, "BBB"), (30, "-BB"), (5, "-AA")])
+  expect first_judgment(tab) == ["Wrong key?", separation, "Preview: Rekey to A"]
+
+  // With no penalty, the sheets can't tell the two apart.
+  tab.type("Marking", "+1 right, no penalty")
+  expect tab.texts(css(".verdict b")) == ["Two answers?"]
+}
