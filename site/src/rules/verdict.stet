@@ -1,6 +1,6 @@
 // Reads a question's figures as an examiner would. The thresholds are rules of thumb.
 import ./analysis { Analysis, analyze }
-import ./marking { Choice, Ruling, is_accepted }
+import ./marking { Choice, Ruling, Scheme, is_accepted, marks }
 import ./scoring { Marked }
 
 // A question that separates students this well is doing its job.
@@ -80,6 +80,9 @@ pub fn verdict_on(analysis: Analysis) -> Verdict {
   claim if not analysis.ruling.is_dropped and is_below(analysis.separation, -0.2) {
     result.is_misfire()
   }
+
+  // A key that rewards the weak at all is never taken for one of two right answers.
+  claim if is_below(analysis.separation, 0.0) { result is not :second_answer(_) }
 
   // The page never urges a teacher to accept an option that's accepted already, or that nobody
   // chose.
@@ -167,5 +170,14 @@ pub proof fn rewarding_the_weak_is_flagged(marked: Marked, question: Size) {
     if is_below(analysis.separation, -0.2) and verdict_on(analysis) returns found {
       found.is_misfire() and found.remedy(ruling) is not none
     }
+  }
+}
+
+// Whatever is offered for a question whose separation is below 0, the key in force earns no marks
+// after it.
+pub proof fn remedy_keeps_no_backward_key(analysis: Analysis, choice: Choice, scheme: Scheme) {
+  require is_below(analysis.separation, 0.0) and analysis.ruling.accepted.has(choice)
+  claim if verdict_on(analysis).remedy(analysis.ruling) is some(offered) {
+    marks(:chose(choice), offered, scheme) <= 0
   }
 }
