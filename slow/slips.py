@@ -55,6 +55,8 @@ OTHERS = [
      ":skipped | :nobody_right\n}", ":skipped\n}"),
     ("a question that rewards the weak is very easy", "rules/verdict.stet",
      " and not is_backward {", " {"),
+    ("a key that rewards the weak is one of two answers", "rules/verdict.stet",
+     "and separation < 0.0 {", "and separation < backward_separation {"),
     ("another question's drop is taken for this one's", "rules/decisions.stet",
      "earlier.question == question", "earlier.question <= question"),
     ("one blank makes a student absent", "rules/sheets_csv.stet",

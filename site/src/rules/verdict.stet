@@ -60,7 +60,10 @@ fn consensus(analysis: Analysis) -> Choice? {
   none
 }
 
-fn key_attracts_strong(analysis: Analysis) -> Bool {
+// When the weak leave a question blank, every option leans toward the strong, even a wrong key. So
+// its marks mustn't favor the weak either.
+fn key_holds_up(analysis: Analysis) -> Bool {
+  if analysis.separation is some(separation) and separation < 0.0 { return false }
   analysis.answers.any(
     option => analysis.ruling.outcome(option.answer) == :right
       and option.pull is some(pull)
@@ -104,7 +107,7 @@ pub fn verdict_on(analysis: Analysis) -> Verdict {
   // A wrong key can fool all but the very best, and then few choose the true answer.
   is_backward = analysis.separation is some(separation) and separation < backward_separation
   if rival(analysis, however_few: is_backward) is some(choice) {
-    return if key_attracts_strong(analysis) { :second_answer(choice) } else { :wrong_key(choice) }
+    return if key_holds_up(analysis) { :second_answer(choice) } else { :wrong_key(choice) }
   }
 
   if analysis.separation is some(separation) and separation >= sound_separation { return :sound }

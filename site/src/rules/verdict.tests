@@ -59,6 +59,13 @@ test "a rival needs a tenth of the students, and a pull above 0.1" {
   expect verdict_on(figures(50, 40, pull_of_a: 0.001, pull_of_b: 0.101)) == :second_answer(:b)
 }
 
+test "a key that has a rival is wrong below a separation of 0, whichever way it leans" {
+  expect verdict_on(figures(50, 40, separation: -0.001, pull_of_a: 0.3, pull_of_b: 0.2))
+    == :wrong_key(:b)
+  expect verdict_on(figures(50, 40, separation: 0.0, pull_of_a: 0.3, pull_of_b: 0.2))
+    == :second_answer(:b)
+}
+
 test "below a separation of −0.2, a rival can be one student, but still needs its pull" {
   expect verdict_on(figures(60, 39, separation: -0.201, pull_of_b: 0.101)) == :wrong_key(:b)
   expect verdict_on(figures(60, 39, separation: -0.2, pull_of_b: 0.101)) == :confusing
