@@ -57,6 +57,18 @@ test "work that was saved with a student named Subject still opens" {
   ]
 }
 
+test "work that was saved with a Subject row one column early opens as it did" {
+  older = `{"sheets":{"name":"old.csv","text":"N,C,1,2,3,4\nSubject,Physics,Physics,Maths,Maths,\nKey,,A,B,C,D\nRavi,East,A,B,A,A"},"decided":{"corrections":[{"question":3,"ruling":{"accepted":["a"]}}]}}`
+  tab = open_saved(older)
+  tab.click("Rank list")
+  expect tab.texts(css("thead th"))[9..] == ["Physics", "Maths"]
+  expect table_rows(tab) == ["Ravi | East | 1 | 1 | – | 6 → 11 | 3 | 1 | 0 | 4 | 2 → 7"]
+  tab.click("Undo Question 4")
+  tab.reload()
+  tab.click("Rank list")
+  expect table_rows(tab) == ["Ravi | East | 1 | 1 | – | 6 | 2 | 2 | 0 | 4 | 2"]
+}
+
 test "a tab that hasn't heard of another exam doesn't give it a correction" {
   (tab, other) = (open_tab("/"), open_tab("/", browser: "other"))
   drop_sheets(other, quiz)

@@ -89,6 +89,27 @@ test "a refused file leaves the open exam with its corrections" {
   expect tab.screen() == before
 }
 
+test "a Subject row that starts one column early is refused, and opens once it's moved along" {
+  early = """
+    Name,Class,Q1,Q2,Q3,Q4
+    Subject,Physics,Physics,Maths,Maths,
+    Key,,A,B,C,D
+    Asha,East,A,B,C,D
+    Ravi,East,A,B,A,A
+    """
+  tab = open_quiz()
+  before = tab.screen()
+  drop_sheets(tab, early)
+  expect tab.texts(css("dialog .danger"))
+    == ["Line 2: the subjects start in the third column, since the second is for the class."]
+  tab.click("Close")
+  expect tab.screen() == before
+
+  drop_sheets(tab, early.replace("Physics,Physics,Maths,Maths,", ",Physics,Physics,Maths,Maths"))
+  for button in ["Rank list", "Ravi"] { tab.click(button) }
+  expect tab.texts(css("dialog dl div > *")) == ["Physics", "8", "Rank 1", "Maths", "−2", "Rank 2"]
+}
+
 test "every part of the page calls a question by its heading's number" {
   tab = open_tab("/")
   drop_sheets(tab, quiz.replace("Q1,Q2,Q3,Q4", "Q40,q7,999,Q01"))
