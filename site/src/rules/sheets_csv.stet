@@ -81,8 +81,26 @@ spec fn without_subject_row(rows: [Row]) -> [Row] {
   rows[..1] + rows[1..].filter(row => not row.is_named("subject"))
 }
 
+// Says that each filled cell from this one on is the subject of the question in its own column.
+spec fn has_subjects_in(exam: Exam, row: Row, from: Int) -> Bool {
+  every at, cell in row.cells {
+    at < from
+      or cell.is_empty()
+      or (0 <= at - first_answer < exam.questions.size
+        and exam.subject_name(at - first_answer) is some(name)
+        and unicode.fold_simple(name) == unicode.fold_simple(cell))
+  }
+}
+
 pub fn read_exam(text: Str) -> Exam {
   claim if succeeds { is_all_of(result, without_subject_row(filled_rows(text))) }
+
+  // Nothing after a Subject row's name is passed over, or given to another column.
+  claim if succeeds {
+    every at, row in filled_rows(text) {
+      at == 0 or not row.is_named("subject") or has_subjects_in(result, row, 1)
+    }
+  }
 
   var rows = filled_rows(text)
   subject_row = take_subject_row(edit rows)
@@ -96,6 +114,7 @@ pub fn read_saved_exam(text: Str) -> Exam {
 
 fn read_rows(rows: [Row], subject_row: Row?) -> Exam {
   claim if succeeds { is_all_of(result, rows) }
+  claim if succeeds and subject_row is some(row) { has_subjects_in(result, row, first_answer) }
 
   if rows.size < 3 {
     fail Unreadable { reason: "The file needs headings, a key and at least one student." }
@@ -149,6 +168,9 @@ fn filled_rows(text: Str) -> List<Row> {
 // Takes out the Subject row, if there is one, which leaves a file as it would be without it.
 fn take_subject_row(edit rows: List<Row>) -> Row? {
   claim if succeeds { rows == without_subject_row(old rows) }
+  claim if succeeds {
+    every at, row in old rows { at == 0 or not row.is_named("subject") or result == row }
+  }
 
   misplaced = "the Subject row goes after the headings, just above or just below the key."
 
@@ -170,6 +192,7 @@ fn take_subject_row(edit rows: List<Row>) -> Row? {
 
 fn split_into_subjects(take exam: Exam, row: Row) -> Exam {
   require row.cells.size == first_answer + exam.questions.size
+  claim if succeeds { has_subjects_in(result, row, first_answer) }
   claim if succeeds {
     result.students == exam.students
       and result.absent == exam.absent
