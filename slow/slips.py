@@ -83,6 +83,8 @@ OTHERS = [
      "(@absent + away).sorted_by(absentee => absentee.place)", "away + @absent"),
     ("an empty cell takes the newest subject", "rules/sheets_csv.stet",
      "positions.push(positions[at - 1])", "positions.push(subjects.size - 1)"),
+    ("a Subject row can have a dash for its class", "rules/sheets_csv.stet",
+     "and not class.is_empty() {", "and class.size > 1 {"),
     ("a subject's rank list opens another's sheet", "views/rank_changes.stet",
      "after.sittings[subject].students[value]", "value"),
     ("a subject's download has no old scores", "views/rank_list.stet",

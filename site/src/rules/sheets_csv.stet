@@ -104,12 +104,25 @@ pub fn read_exam(text: Str) -> Exam {
 
   var rows = filled_rows(text)
   subject_row = take_subject_row(edit rows)
+  if subject_row is some(row) and row.cells.get(1) is some(class) and not class.is_empty() {
+    fail row.problem("the subjects start in the third column, since the second is for the class.")
+  }
+
   read_rows(rows, subject_row)
 }
 
-// Earlier versions took a row named Subject for a student's, and what they saved still has to open.
+// What earlier versions saved still has to open. Some passed over a Subject row's class cell, and
+// some took a row named Subject for a student's.
 pub fn read_saved_exam(text: Str) -> Exam {
-  read_exam(text) catch _ { read_rows(filled_rows(text), none) }
+  claim if read_exam(text) returns opened { succeeds and result == opened }
+
+  {
+    var rows = filled_rows(text)
+    subject_row = take_subject_row(edit rows)
+    read_rows(rows, subject_row)
+  } catch _ {
+    read_rows(filled_rows(text), none)
+  }
 }
 
 fn read_rows(rows: [Row], subject_row: Row?) -> Exam {

@@ -197,6 +197,17 @@ test "a Subject row that's elsewhere, or a second one, is refused by its line" {
   }
 }
 
+test "a Subject row with anything in the class column is refused, even if it has other faults" {
+  row = "Subject,{each("Art,Art,Law,Law,", "Art,Art,Law,Law", "Art,,Art,,", "Class,Art,,,", "-,Art,,,")}"
+  reason = "the subjects start in the third column, since the second is for the class."
+  expect complaint("{heading_row}\n{row}\n{key_row}\n{uma}") == "Line 2: {reason}"
+  expect complaint("{heading_row}\n{key_row}\n\n{row}\n{uma}") == "Line 4: {reason}"
+}
+
+test "a Subject row's class cell is empty if it only has spaces" {
+  expect read_exam("{heading_row}\nSubject, ,Art,,,\n{key_row}\n{uma}").subjects == ["Art"]
+}
+
 test "headings that start with the word Subject are still headings" {
   expect read_exam("Subject,Class,Q7\nKey,,A\nUma,East,A")
     == read_exam("N,C,Q7\nKey,,A\nUma,East,A")
@@ -204,7 +215,7 @@ test "headings that start with the word Subject are still headings" {
 
 test "a file with a Subject row is checked like any other, and so is that row" {
   for (lines, reason) in [
-    ("Subject,Art,,Art\nKey,,A,B\nUma,,A,B", "Line 2: question 31 has no subject."),
+    ("Subject,,,Art\nKey,,A,B\nUma,,A,B", "Line 2: question 31 has no subject."),
     ("Key,,A,B\nSubject,,Art\nUma,,A,B", "Line 3: expected 4 cells, but found 3."),
     ("Subject,,Art,\nJai,,A,B\nUma,,A,B", "Line 3: expected the key, in a row named Key."),
     ("Subject,,Art,\nKey,,A,B\nKey,,A,B", "Line 4: there's a key already."),
