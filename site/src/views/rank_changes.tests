@@ -1,5 +1,6 @@
+import random
 import test_tabs { BrowserTab, css }
-import ./quiz { open_quiz }
+import ./quiz { download_ranks, open_quiz, table_rows, two_subjects }
 
 with test_tabs
 
@@ -39,4 +40,43 @@ test "on a phone, one long name hides nobody's rank or score" {
     "Asha | 1 | – | 3 | 1 | 1 | 0",
     "Ravi | 3 | – | −2 | 0 | 2 | 0",
   ]
+}
+
+const screen_height = 640
+
+fn expect_all_readable(tab: BrowserTab) {
+  expect readable_rows(tab) == table_rows(tab)
+  expect not tab.overflows_horizontally(css("html"))
+
+  // A row that's taller than the screen would leave its figures out of sight of its name.
+  expect tab.bounding_boxes(css("tbody tr")).all(row => row.height < F64(screen_height))
+}
+
+// A name has up to 2,000 pieces, and may have no place to break.
+fn draw_name(seed: Int) -> Text {
+  var rng = random.new(seed)
+  piece = ["W", "Lakshmi ", "नरसिंह ", "王", "Anne-Marie"][rng.below(5)]
+  "{piece.repeat([5, 20, 80, 2000][rng.below(4)])}{seed}"
+}
+
+test "whatever the names and the screen's width, every column can be read, and no name is lost" {
+  set_time_limit(120s)
+  width = each(360, 390, 560, 768, 1000, 1280)
+
+  // Meena rises, Ravi falls, and Om is absent.
+  (meena, ravi, om) = (draw_name(width), draw_name(width + 1), draw_name(width + 2))
+  tab = open_quiz(
+    text: two_subjects.replace("Meena", meena).replace("Ravi", ravi).replace("Om", om)
+  )
+  tab.resize(width, screen_height)
+  for target in [css(".strip button:first-child"), "Key B"] { tab.click(target) }
+  expect_all_readable(tab)
+  for button in ["Apply", "Rank list"] { tab.click(button) }
+  expect_all_readable(tab)
+
+  downloaded = download_ranks(tab).map(line => "{line.cut(',').0}")
+  expect downloaded.has(meena) and downloaded.has(ravi) and downloaded.has(om)
+  tab.click(css("tbody button", text: meena))
+  expect tab.texts(css("dialog h2")) == [meena]
+  expect not tab.overflows_horizontally(css("dialog, dialog h2"))
 }
