@@ -112,7 +112,9 @@ view RankTable(listed: List<Entry>, subjects: [Text], is_brief: Bool, on.open: S
     view cell(entry, field) {
       if entry.row is some(row) {
         match field {
-          "name" => <button class="link" on.click={on.open(row.student)}>{row.name}</button>
+          "name" => <button class="link" on.click={on.open(row.student)}>
+            <span class="name">{row.name}</span>
+          </button>
           "row.rank" => <b>"{row.rank}"</b>
           "row.places" => <Places places={row.places}/>
           "row.total" => <Score before={row.old_total} after={row.total}/>
@@ -122,6 +124,8 @@ view RankTable(listed: List<Entry>, subjects: [Text], is_brief: Bool, on.open: S
             "{@table.cell_text(entry, field)}"
           }
         }
+      } else if field == "name" {
+        <span class="name">"{@table.cell_text(entry, field)}"</span>
       } else if field == "row.rank" {
         <span class="muted">"Absent"</span>
       } else {
