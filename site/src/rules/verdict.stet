@@ -1,6 +1,6 @@
 // Reads a question's figures as an examiner would. The thresholds are rules of thumb.
 import ./analysis { Analysis, analyze }
-import ./marking { Choice, Ruling, Scheme, is_accepted, marks }
+import ./marking { Choice, Ruling, is_accepted, marks }
 import ./scoring { Marked }
 
 // A question that separates students this well is doing its job.
@@ -178,9 +178,16 @@ pub proof fn rewarding_the_weak_is_flagged(marked: Marked, question: Size) {
 
 // Whatever is offered for a question whose separation is below 0, the key in force earns no marks
 // after it.
-pub proof fn remedy_keeps_no_backward_key(analysis: Analysis, choice: Choice, scheme: Scheme) {
-  require is_below(analysis.separation, 0.0) and analysis.ruling.accepted.has(choice)
-  claim if verdict_on(analysis).remedy(analysis.ruling) is some(offered) {
-    marks(:chose(choice), offered, scheme) <= 0
+pub proof fn remedy_keeps_no_backward_key(marked: Marked, question: Size, choice: Choice) {
+  require question < marked.exam.questions.size
+
+  spec ruling = marked.rubric.rulings[question]
+
+  require ruling.accepted.has(choice)
+
+  claim if analyze(marked, question) returns analysis {
+    if is_below(analysis.separation, 0.0) and verdict_on(analysis).remedy(ruling) is some(offered) {
+      marks(:chose(choice), offered, marked.rubric.scheme) <= 0
+    }
   }
 }
