@@ -1,7 +1,7 @@
 #!/usr/bin/env python3
 """Plants slips in a copy of the project, one at a time, and says what catches each.
 
-It takes about half an hour. To try only some, give words from their names.
+It takes about 40 minutes. To try only some, give words from their names.
 """
 import pathlib
 import re
