@@ -73,3 +73,23 @@ test "one wrong option leads to the class and the questions that share a planted
   tab.click(css(".misses .entry:first-of-type"))
   expect tab.is_visible("Question 9 · Physics") and tab.count(css("#choosers")) == 0
 }
+
+test "a wrong answer's line opens its card and fades the others, until the card is closed" {
+  tab = open_tab("/")
+  tab.click("Q2: Sound")
+  tab.click(css(".curve.answer-a text"))
+  expect tab.is_visible("The 106 students who chose A")
+  expect tab.texts(css(".curve.faded text")) == ["B", "C ✓", "D", "Blank"]
+
+  opened = tab.screen()
+  tab.click(css(".curve.answer-c text"))
+  expect tab.screen() == opened
+  expect tab.texts(css(".curve.faded text")) == ["B", "C ✓", "D", "Blank"]
+
+  tab.click("Show all 35")
+  expect tab.count(css(".misses .entry")) == 35
+  tab.click("Show fewer")
+  expect tab.count(css(".misses .entry")) == 4
+  tab.click("Close this answer")
+  expect tab.count(css("#choosers")) == 0 and tab.count(css(".curve.faded")) == 0
+}

@@ -1,5 +1,5 @@
 import test_tabs { css, open_tab }
-import ./quiz { drop_sheets, open_quiz, open_sheets, table_rows }
+import ./quiz { drop_sheets, five_students, open_quiz, open_sheets, table_rows }
 
 with test_tabs
 
@@ -52,6 +52,40 @@ test "a second answer costs nobody any marks, and can be taken off again" {
   ]
   tab.click("Also accept C")
   expect not tab.is_visible("Apply")
+}
+
+test "a third answer can be accepted along with a second" {
+  tab = open_quiz(text: five_students)
+  for target in [css(".strip button:first-child"), "Also accept B", "Also accept C"] {
+    tab.click(target)
+  }
+
+  expect tab.is_visible("Preview: Accept A or B or C. Nothing has changed yet.")
+  expect table_rows(tab) == ["Ravi | East | 1 | 2 | ▲ 1 | 7 → 12"]
+  tab.click("Apply")
+  expect tab.texts(css(".verdict b")) == ["Very easy"]
+  tab.click("Rank list")
+  expect table_rows(tab) == [
+    "Ravi | East | 1 | 2 | ▲ 1 | 7 → 12 | 3 | 0 | 0",
+    "Asha | East | 1 | 1 | – | 12 | 3 | 0 | 0",
+    "Zoë | West | 3 | 3 | – | 3 → 8 | 2 | 0 | 1",
+    "Meena | West | 4 | 4 | – | −3 → 2 | 1 | 2 | 0",
+    "Om | West | Absent |  |  |  |  |  | ",
+  ]
+}
+
+test "a dropped question keeps its dot and its figures, and is struck through on a sheet" {
+  tab = open_quiz(text: five_students)
+  for target in [css(".strip button:first-child"), "Drop it", "Apply"] { tab.click(target) }
+  expect tab.texts(css(".verdict")) == [
+    "Dropped It no longer counts toward anyone's score. These figures show how it would do if it did.",
+  ]
+  expect tab.texts(css(".dot.dropped")) == ["1 Dropped"]
+  expect tab.texts(css("#question dd"))[3] == "0.49"
+  tab.click("Ravi")
+  expect tab.texts(css("dialog hgroup > *")) == ["Ravi", "East · Score 7 → 8"]
+  expect tab.texts(css("dialog .marks")) == ["−1 → 0", "4", "4"]
+  expect tab.texts(css("dialog .dropped .position")) == ["1"]
 }
 
 test "dropping a question gives back its penalties" {

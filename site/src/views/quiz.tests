@@ -46,9 +46,20 @@ pub const two_subjects = """
   Isha,East,B,C,,,C,
   """
 
-pub fn drop_sheets(tab: BrowserTab, text: Str) {
+// The totals are 7, 12, 3 and −3, and Om is absent.
+pub const five_students = """
+  Name,Class,Q1,Q2,Q3
+  Key,,A,B,C
+  Ravi,East,B,B,C
+  Om,West,,,
+  Asha,East,A,B,C
+  Zoë,West,C,B,
+  Meena,West,B,A,D
+  """
+
+pub fn drop_sheets(tab: BrowserTab, contents: [u8]) {
   tab.click("Open sheets")
-  tab.add_file("quiz.csv", "text/csv", text.bytes)
+  tab.add_file("quiz.csv", "text/csv", contents)
   tab.drop_files(css(".drop-zone"), ["quiz.csv"])
 }
 
@@ -86,6 +97,8 @@ pub fn number_at(tab: BrowserTab, selector: Str, attribute: Str) -> F64 {
 pub fn table_rows(tab: BrowserTab) -> List<Text> {
   tab.texts(css("tbody tr > *")).chunks(tab.count(css("thead th"))).map(cells => cells.join(" | "))
 }
+
+pub fn listed_names(tab: BrowserTab) -> List<Text> { tab.texts(css("tbody tr > :first-child")) }
 
 pub fn download_ranks(tab: BrowserTab) -> List<Text> {
   tab.click("Download")

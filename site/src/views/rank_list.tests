@@ -1,5 +1,7 @@
-import test_tabs { BrowserTab, css, open_tab }
-import ./quiz { download_ranks, drop_sheets, open_quiz, quiz, table_rows, untidy }
+import test_tabs { BrowserTab, css, open_tab, role, wait }
+import ./quiz {
+  download_ranks, drop_sheets, five_students, listed_names, open_quiz, quiz, table_rows, untidy,
+}
 
 with test_tabs
 
@@ -144,4 +146,49 @@ test "a double click doesn't also undo the correction that slides under the poin
   tab = open_corrected()
   tab.double_click("Undo Question 1")
   expect tab.texts(css(".log small")) == ["Drop the question"]
+}
+
+fn search_for_om(tab: BrowserTab) {
+  tab.type("Search", "om")
+  wait(1s)
+}
+
+fn filter_by_west(tab: BrowserTab) {
+  tab.click("Filter by Class")
+  tab.click(css("label", text: "West 3"))
+  tab.press("escape")
+}
+
+test "the search, the class filter and the order by name all take in the absent" {
+  tab = open_quiz(text: five_students)
+  tab.click("Rank list")
+  om = "Om | West | Absent |  |  |  |  |  | "
+  match each(0..3) {
+    0 => {
+      search_for_om(tab)
+      expect table_rows(tab) == [om]
+    }
+    1 => {
+      filter_by_west(tab)
+      expect table_rows(tab) == [
+        "Zoë | West | 3 | 3 | – | 3 | 1 | 1 | 1",
+        "Meena | West | 4 | 4 | – | −3 | 0 | 3 | 0",
+        om,
+      ]
+    }
+    else => {
+      tab.click("Student")
+      expect listed_names(tab) == ["Asha", "Meena", "Om", "Ravi", "Zoë"]
+    }
+  }
+}
+
+test "the download has everyone despite a search or a filter, as UTF-8 with a byte order mark" {
+  tab = open_quiz(text: five_students)
+  tab.click("Rank list")
+  if each(true, false) { search_for_om(tab) } else { filter_by_west(tab) }
+  expect not listed_names(tab).has("Asha")
+  expect downloaded(tab).map(line => "{line.cut(',').0}") == ["Asha", "Ravi", "Zoë", "Meena", "Om"]
+  bytes = tab.downloads()[0].body
+  expect bytes[..3] == [0xef, 0xbb, 0xbf] and bytes.utf8() is not none
 }

@@ -1,5 +1,5 @@
 import test_tabs { css, open_tab, role }
-import ./quiz { drop_sheets, open_quiz, quiz, untidy }
+import ./quiz { drop_sheets, five_students, open_quiz, quiz, table_rows, untidy }
 
 with test_tabs
 
@@ -20,6 +20,21 @@ test "the example file has the made-up exam's subjects, and its five flags" {
   expect tab.has_text(css(".exam-summary"), "quiz.csv · 600 students")
   expect tab.texts(css(".subjects button"))
     == ["Whole paper 5", "Physics 2", "Chemistry 2", "Mathematics 1"]
+}
+
+test "the five lines that the dialog shows open as a file" {
+  tab = open_tab("/")
+  tab.click("Open sheets")
+  expect example.lines().size == 5
+  expect tab.texts(css("dialog pre")) == [example.lines().join(" ")]
+  tab.click("Close")
+  drop_sheets(tab, example)
+  tab.click("Rank list")
+  expect tab.texts(css("thead th"))[9..] == ["Physics", "Maths"]
+  expect table_rows(tab) == [
+    "Jai Sen | Euler | 1 | 1 | – | 12 | 3 | 0 | 0 | 8 | 4",
+    "Uma Rao | Curie | 2 | 2 | – | 3 | 1 | 1 | 1 | 4 | −1",
+  ]
 }
 
 test "corrections are only discarded for another exam after a yes" {
@@ -51,6 +66,15 @@ test "a bad file is refused, and the exam that was open stays" {
   expect tab.is_visible("That file is over 2 MB.")
   tab.click("Close")
   expect tab.has_text(css(".exam-summary"), "10 students")
+}
+
+test "a file that was saved as Latin-1 is refused, and the exam that was open stays" {
+  tab = open_quiz(text: five_students)
+  before = tab.screen()
+  drop_sheets(tab, five_students.bytes.replace("ë", [235]))
+  expect tab.texts(css("dialog .danger")) == ["That isn't UTF-8 text. Save it as CSV UTF-8."]
+  tab.click("Close")
+  expect tab.screen() == before
 }
 
 test "an absent student is counted at the top, and in no question's figures or classes" {
