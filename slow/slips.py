@@ -49,7 +49,7 @@ OTHERS = [
      "share_of(analysis.tally.blank)", "share_of(analysis.tally.blank + analysis.tally.wrong / 4)"),
     ("a sheet draws a blank as wrong", "views/answer_sheet.stet",
      ':blank => "quiet"', ':blank => "danger"'),
-    ("an unclear cell is read as a blank", "rules/sheets_csv.stet",
+    ("an unclear cell is read as a blank", "rules/sheets/reader.stet",
      'if cell is "" | "-" {', 'if cell is "" | "-" | "x" {'),
     ("a question that nobody got right isn't flagged", "rules/verdict.stet",
      ":skipped | :nobody_right\n}", ":skipped\n}"),
@@ -59,9 +59,9 @@ OTHERS = [
      "and separation < 0.0 {", "and separation < backward_separation {"),
     ("another question's drop is taken for this one's", "rules/decisions.stet",
      "earlier.question == question", "earlier.question <= question"),
-    ("one blank makes a student absent", "rules/sheets_csv.stet",
+    ("one blank makes a student absent", "rules/sheets/reader.stet",
      "student.answers.all(answer => answer == :blank)", "student.answers.has(:blank)"),
-    ("a class keeps each row's capitals", "rules/sheets_csv.stet",
+    ("a class keeps each row's capitals", "rules/sheets/reader.stet",
      "first_spellings(rows.map(class_in))", "rows.map(class_in)"),
     ("a question is called by its position", "rules/analysis.stet",
      "number: marked.exam.questions[question].number", "number: question + 1"),
@@ -81,9 +81,9 @@ OTHERS = [
      "sat = marked.who_sat(question)", "sat = List.filled_by(marked.totals.size, at => at)"),
     ("a subject's absent leave the file's order", "rules/exam.stet",
      "(@absent + away).sorted_by(absentee => absentee.place)", "away + @absent"),
-    ("an empty cell takes the newest subject", "rules/sheets_csv.stet",
+    ("an empty cell takes the newest subject", "rules/sheets/reader.stet",
      "positions.push(positions[at - 1])", "positions.push(subjects.size - 1)"),
-    ("a Subject row can have a dash for its class", "rules/sheets_csv.stet",
+    ("a Subject row can have a dash for its class", "rules/sheets/reader.stet",
      "and not class.is_empty() {", "and class.size > 1 {"),
     ("a subject's rank list opens another's sheet", "views/rank_changes.stet",
      "after.sittings[subject].students[value]", "value"),

@@ -6,7 +6,7 @@ import ./rules/analysis { analyze }
 import ./rules/decisions { Correction, Decisions }
 import ./rules/exam { Exam }
 import ./rules/marking { Scheme }
-import ./rules/sheets_csv { read_exam, read_saved_exam }
+import ./rules/sheets/reader { read_exam, read_saved_exam }
 import ./sample/sitting { made_up_exam }
 
 const overtaken =

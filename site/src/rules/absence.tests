@@ -2,7 +2,8 @@ import random
 import ../sample/sitting { made_up_exam }
 import ./choosers { classes, other_misses }
 import ./marking { Scheme, every_answer }
-import ./sheets_csv { read_exam, write_exam }
+import ./sheets/reader { read_exam }
+import ./sheets/writer { write_exam }
 
 test "sixty absent students, anywhere in a file of 600, change no figure, class or miss" {
   text = write_exam(made_up_exam())

@@ -7,7 +7,8 @@ import ./marking { Answer, Choice, Ruling, Scheme, Tally }
 import ./model { Marking, Model, Sheet }
 import ./rank_rows { rows_between }
 import ./scoring { Marked, Rubric }
-import ./sheets_csv { Unreadable, read_exam }
+import ./sheets/reader { read_exam }
+import ./sheets/rows { Unreadable }
 import ./toppers { top_line, top_list }
 
 // On a paper of three questions, these go round twice.

@@ -1,6 +1,6 @@
 import ./decisions { Decisions }
 import ./fixtures { marked_of }
-import ./sheets_csv { read_exam }
+import ./sheets/reader { read_exam }
 
 test "the tenth is a topper, and the eleventh is one only if they're level" {
   nine = List<Str>.filled(9, "AAA")

@@ -3,7 +3,9 @@ import browser
 import uploads
 import widgets/dialog
 import ../focus
-import ../rules/sheets_csv { Unreadable, read_exam, write_exam }
+import ../rules/sheets/reader { read_exam }
+import ../rules/sheets/rows { Unreadable }
+import ../rules/sheets/writer { write_exam }
 import ../sample/sitting { made_up_exam }
 import ../session { SheetsFile }
 

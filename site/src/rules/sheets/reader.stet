@@ -1,23 +1,16 @@
 // Answer sheets as a spreadsheet has them: a row of headings, the key, and a row for each student.
 // A row of subjects may go just above or just below the key.
-import csv
 import unicode
-import ./exam { Absentee, Exam, Question, Student, have_same_answers, is_cut_from }
-import ./marking { Answer, Choice }
+import ../exam { Absentee, Exam, Question, Student, have_same_answers, is_cut_from }
+import ../marking { Answer, Choice }
+import ./rows { Row, Unreadable, filled_rows, first_answer }
 
 // More dots than this would be unreadable.
 const max_questions = 300
 
 const max_subjects = 10
 
-// A row's answers come after its name and its class.
-const first_answer = 2
-
 type HeadingNumber = Int where 1 <= it <= 999
-
-pub data Unreadable { reason: Text }
-
-data Row { line: Size, cells: List<Text> }
 
 // The only ways to write each answer in a cell.
 spec fn spells(cell: Str, answer: Answer) -> Bool {
@@ -153,29 +146,6 @@ fn read_rows(rows: [Row], subject_row: Row?) -> Exam {
 
   exam = Exam { questions, students, absent }
   if subject_row is some(row) { split_into_subjects(exam, row) } else { exam }
-}
-
-fn Row.problem(self, what: Str) -> Unreadable { Unreadable { reason: "Line {@line}: {what}" } }
-
-fn Row.check_width(self, width: Size) {
-  if @cells.size != width {
-    fail @problem("expected {width} cells, but found {@cells.size}.")
-  }
-}
-
-fn Row.is_named(self, name: Str) -> Bool {
-  @cells.first() is some(first) and first.lower_ascii() == name
-}
-
-fn filled_rows(text: Str) -> List<Row> {
-  var reader = csv.reader(text, ',')
-  var rows = List<Row>()
-  while reader.next() catch e { fail Unreadable { reason: "This isn't a CSV file: {e}" } } {
-    cells: List<Text> = reader.row.map(cell => "{unicode.trim(cell)}")
-    if cells.any(cell => not cell.is_empty()) { rows.push(Row { line: reader.line, cells }) }
-  }
-
-  rows
 }
 
 // Takes out the Subject row, if there is one, which leaves a file as it would be without it.
@@ -413,43 +383,13 @@ fn read_answers(row: Row, numbers: [Int]) -> List<Answer> {
   answers
 }
 
-fn read_answer(cell: Str) -> Answer? {
+pub fn read_answer(cell: Str) -> Answer? {
   // A letter is never taken for a blank, and nor is anything that can't be read.
   claim every answer: Answer { (result == answer) == spells(cell, answer) }
 
   if cell is "" | "-" { return Answer.blank }
   Answer.chose(try Choice.from_name(cell.lower_ascii()))
 }
-
-pub fn write_exam(exam: Exam) -> Text {
-  var out = csv.Writer.for_people(',')
-  out.write_row(["Name", "Class"] + exam.questions.map(question => "Q{question.number}"))
-  if not exam.subjects.is_empty() {
-    out.write_row(["Subject", ""] + exam.questions.map(question => exam.subjects[question.subject]))
-  }
-
-  out.write_row(
-    ["Key", ""] + exam.questions.map(question => write_answer(:chose(question.printed_key)))
-  )
-  for student in exam.students {
-    out.write_row([student.name, student.class_name] + student.answers.map(write_answer))
-  }
-
-  for absentee in exam.absent {
-    out.write_row(
-      [absentee.name, absentee.class_name] + exam.questions.map(_ => write_answer(:blank))
-    )
-  }
-
-  out.take_text()
-}
-
-table write_answer(answer: Answer) -> Text {
-  :chose(choice) => choice.letter
-  :blank         => ""
-}
-
-pub proof fn answers_read_back(answer: Answer) { claim read_answer(write_answer(answer)) == answer }
 
 // Absent students can be added anywhere below the key, and the same answers are read.
 pub proof fn absent_add_no_answers(one: Exam, one_rows: [Row], other: Exam, other_rows: [Row]) {

@@ -1,4 +1,5 @@
-import ./fixtures { exam_of }
+import ../fixtures { exam_of }
+import ./writer { write_exam }
 
 const top = "Name,Class,Q1,Q2\nKey,,A,B\n"
 
