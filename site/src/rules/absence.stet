@@ -1,11 +1,22 @@
-// Adding absent students to a file changes nothing for anyone else. `absent_add_no_answers`, beside
-// the reader, shows that the same answers are read, and this shows that nothing else counts.
+// Adding absent students to a file changes nothing for anyone else.
 import ./analysis { analyze, curves }
 import ./decisions { Decisions }
 import ./exam { Exam, have_same_answers }
 import ./ranking { ranks }
+import ./sheets/meaning { is_read_from, is_wholly_blank }
+import ./sheets/rows { Row }
 import ./verdict { verdict_on }
 
+// Absent students can be added anywhere below the key, and the same answers are read.
+pub proof fn absent_add_no_answers(one: Exam, one_rows: [Row], other: Exam, other_rows: [Row]) {
+  require is_read_from(one, one_rows) and is_read_from(other, other_rows)
+  require one_rows[1].cells == other_rows[1].cells
+  require one_rows[2..].filter(row => not is_wholly_blank(row)).map(row => row.cells)
+    == other_rows[2..].filter(row => not is_wholly_blank(row)).map(row => row.cells)
+  claim have_same_answers(one, other)
+}
+
+// The same answers give the same figures, whoever is absent.
 pub proof fn absent_change_no_figure(one: Exam, other: Exam, decided: Decisions, question: Size) {
   require have_same_answers(one, other) and question < one.questions.size
   require one.subjects == other.subjects

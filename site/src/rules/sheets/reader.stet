@@ -1,8 +1,12 @@
 // Answer sheets as a spreadsheet has them: a row of headings, the key, and a row for each student.
 // A row of subjects may go just above or just below the key.
 import unicode
-import ../exam { Absentee, Exam, Question, Student, have_same_answers, is_cut_from }
+import ../exam { Absentee, Exam, Question, Student }
 import ../marking { Answer, Choice }
+import ./meaning {
+  are_absentees_of, are_students_of, first_spelling, has_subjects_named_in, is_read_in_full_from,
+  is_wholly_blank, spells_a_choice, spells_answer, spells_answers, without_subject_row,
+}
 import ./rows { Row, Unreadable, filled_rows, first_answer }
 
 // More dots than this would be unreadable.
@@ -12,86 +16,15 @@ const max_subjects = 10
 
 type HeadingNumber = Int where 1 <= it <= 999
 
-// The only ways to write each answer in a cell.
-spec fn spells(cell: Str, answer: Answer) -> Bool {
-  match answer {
-    :blank => cell == "" or cell == "-"
-    :chose(:a) => cell == "A" or cell == "a"
-    :chose(:b) => cell == "B" or cell == "b"
-    :chose(:c) => cell == "C" or cell == "c"
-    :chose(:d) => cell == "D" or cell == "d"
-  }
-}
-
-spec fn holds(row: Row, answers: [Answer]) -> Bool {
-  row.cells.size == first_answer + answers.size
-    and every at, answer in answers { spells(row.cells[first_answer + at], answer) }
-}
-
-spec fn is_wholly_blank(row: Row) -> Bool {
-  every at, cell in row.cells { at < first_answer or spells(cell, :blank) }
-}
-
-spec fn is_named_in(row: Row, name: Str) -> Bool { row.cells.size > 0 and row.cells[0] == name }
-
-spec fn are_students_of(rows: [Row], students: [Student]) -> Bool {
-  rows.size == students.size and every at, student in students {
-    holds(rows[at], student.answers) and is_named_in(rows[at], student.name)
-  }
-}
-
-spec fn are_absentees_of(rows: [Row], absent: [Absentee]) -> Bool {
-  rows.size == absent.size and every at, absentee in absent { is_named_in(rows[at], absentee.name) }
-}
-
-// Says that the key and each student's answers are those in their own row, cell for cell, and that
-// the absent are just those whose rows have no answer. Both lists keep the file's order.
-spec fn is_read_from(exam: Exam, rows: [Row]) -> Bool {
-  rows.size >= 2
-    and holds(rows[1], exam.questions.map(question => Answer.chose(question.printed_key)))
-    and are_students_of(rows[2..].filter(row => not is_wholly_blank(row)), exam.students)
-    and are_absentees_of(rows[2..].filter(row => is_wholly_blank(row)), exam.absent)
-}
-
-spec fn is_letter(cell: Str) -> Bool {
-  any choice: Choice { spells(cell, :chose(choice)) }
-}
-
-// Says too that no question that has a key goes unmarked, that no key is ranked, and that each
-// question has the number of its own column.
-spec fn is_all_of(exam: Exam, rows: [Row]) -> Bool {
-  is_read_from(exam, rows)
-    and rows[1].cells.count(is_letter) == exam.questions.size
-    and exam.students.all(student => student.name.lower_ascii() != "key")
-    and exam.absent.all(absentee => absentee.name.lower_ascii() != "key")
-    and rows[0].cells.size >= first_answer
-    and exam.questions.map(question => question.number)
-      == question_numbers(rows[0].cells[first_answer..])
-}
-
-spec fn without_subject_row(rows: [Row]) -> [Row] {
-  if rows.is_empty() { return rows }
-  rows[..1] + rows[1..].filter(row => not row.is_named("subject"))
-}
-
-// Says that each filled cell from this one on is the subject of the question in its own column.
-spec fn has_subjects_in(exam: Exam, row: Row, from: Int) -> Bool {
-  every at, cell in row.cells {
-    at < from
-      or cell.is_empty()
-      or (0 <= at - first_answer < exam.questions.size
-        and exam.subject_name(at - first_answer) is some(name)
-        and unicode.fold_simple(name) == unicode.fold_simple(cell))
-  }
-}
-
 pub fn read_exam(text: Str) -> Exam {
-  claim if succeeds { is_all_of(result, without_subject_row(filled_rows(text))) }
+  claim if succeeds {
+    is_read_in_full_from(result, without_subject_row(filled_rows(text)))
+  }
 
   // Nothing after a Subject row's name is passed over, or given to another column.
   claim if succeeds {
     every at, row in filled_rows(text) {
-      at == 0 or not row.is_named("subject") or has_subjects_in(result, row, 1)
+      at == 0 or not row.is_named("subject") or has_subjects_named_in(result, row, 1)
     }
   }
 
@@ -119,8 +52,10 @@ pub fn read_saved_exam(text: Str) -> Exam {
 }
 
 fn read_rows(rows: [Row], subject_row: Row?) -> Exam {
-  claim if succeeds { is_all_of(result, rows) }
-  claim if succeeds and subject_row is some(row) { has_subjects_in(result, row, first_answer) }
+  claim if succeeds { is_read_in_full_from(result, rows) }
+  claim if succeeds and subject_row is some(row) {
+    has_subjects_named_in(result, row, first_answer)
+  }
 
   if rows.size < 3 {
     fail Unreadable { reason: "The file needs headings, a key and at least one student." }
@@ -175,7 +110,7 @@ fn take_subject_row(edit rows: List<Row>) -> Row? {
 
 fn split_into_subjects(take exam: Exam, row: Row) -> Exam {
   require row.cells.size == first_answer + exam.questions.size
-  claim if succeeds { has_subjects_in(result, row, first_answer) }
+  claim if succeeds { has_subjects_named_in(result, row, first_answer) }
   claim if succeeds {
     result.students == exam.students
       and result.absent == exam.absent
@@ -241,7 +176,7 @@ fn heading_number(heading: Str) -> HeadingNumber? {
 }
 
 // Returns the headings' numbers if each has one of its own, and otherwise counts from 1.
-fn question_numbers(headings: [Text]) -> List<Int> {
+pub fn question_numbers(headings: [Text]) -> List<Int> {
   claim result.size == headings.size
 
   spec is_numbered = headings.all(heading => heading_number(heading) is not none)
@@ -271,10 +206,10 @@ fn read_key(row: Row, numbers: [Int]) -> List<Question> {
   require row.cells.size == first_answer + numbers.size
   claim if succeeds { result.map(question => question.number) == numbers }
   claim if succeeds {
-    holds(row, result.map(question => Answer.chose(question.printed_key)))
+    spells_answers(row, result.map(question => Answer.chose(question.printed_key)))
   }
 
-  claim if succeeds { row.cells.count(is_letter) == result.size }
+  claim if succeeds { row.cells.count(spells_a_choice) == result.size }
 
   if row.cells[0].lower_ascii() != "key" {
     fail row.problem("expected the key, in a row named Key.")
@@ -330,10 +265,6 @@ fn class_in(row: Row) -> Text {
   if row.cells[1].is_empty() { "No class" } else { row.cells[1] }
 }
 
-spec fn first_spelling(names: [Text], folded: Str) -> Text? {
-  names.first_where(name => unicode.fold_simple(name) == folded)
-}
-
 // Respells each name as the first one that differs from it only in capitals.
 fn first_spellings(names: [Text]) -> List<Text> {
   claim result.size == names.size
@@ -360,7 +291,10 @@ fn first_spellings(names: [Text]) -> List<Text> {
 
 fn read_student(row: Row, place: Size, class_name: Str, numbers: [Int]) -> Student {
   require row.cells.size == first_answer + numbers.size
-  claim if succeeds { holds(row, result.answers) and result.name == row.cells[0] }
+  claim if succeeds {
+    spells_answers(row, result.answers) and result.name == row.cells[0]
+  }
+
   claim if succeeds { result.name.lower_ascii() != "key" }
 
   if row.cells[0].is_empty() { fail row.problem("the student has no name.") }
@@ -370,7 +304,7 @@ fn read_student(row: Row, place: Size, class_name: Str, numbers: [Int]) -> Stude
 
 fn read_answers(row: Row, numbers: [Int]) -> List<Answer> {
   require row.cells.size == first_answer + numbers.size
-  claim if succeeds { holds(row, result) }
+  claim if succeeds { spells_answers(row, result) }
   claim fails == row.cells[first_answer..].any(cell => read_answer(cell) is none)
 
   var answers = List<Answer>()
@@ -385,119 +319,8 @@ fn read_answers(row: Row, numbers: [Int]) -> List<Answer> {
 
 pub fn read_answer(cell: Str) -> Answer? {
   // A letter is never taken for a blank, and nor is anything that can't be read.
-  claim every answer: Answer { (result == answer) == spells(cell, answer) }
+  claim every answer: Answer { (result == answer) == spells_answer(cell, answer) }
 
   if cell is "" | "-" { return Answer.blank }
   Answer.chose(try Choice.from_name(cell.lower_ascii()))
-}
-
-// Absent students can be added anywhere below the key, and the same answers are read.
-pub proof fn absent_add_no_answers(one: Exam, one_rows: [Row], other: Exam, other_rows: [Row]) {
-  require is_read_from(one, one_rows) and is_read_from(other, other_rows)
-  require one_rows[1].cells == other_rows[1].cells
-  require one_rows[2..].filter(row => not is_wholly_blank(row)).map(row => row.cells)
-    == other_rows[2..].filter(row => not is_wholly_blank(row)).map(row => row.cells)
-  claim have_same_answers(one, other)
-}
-
-// Says that a row is another's name and class, and then just its cells for these questions.
-spec fn is_cut_to(cut: Row, row: Row, columns: [Int]) -> Bool {
-  cut.cells.size == first_answer + columns.size
-    and row.cells.size >= first_answer
-    and cut.cells[0] == row.cells[0]
-    and every at, column in columns {
-      0 <= column < row.cells.size - first_answer
-        and cut.cells[first_answer + at] == row.cells[first_answer + column]
-    }
-}
-
-// A file of just one subject's columns is read as that subject's questions, and those who sat it.
-pub proof fn cut_file_has_one_subject(
-  whole: Exam,
-  rows: [Row],
-  own: Exam,
-  cut: [Row],
-  subject: Size,
-) {
-  require is_read_from(whole, rows) and subject < whole.subjects.size
-  require is_read_from(own, cut) and own.subjects.is_empty() and cut.size == rows.size
-  require every at, row in rows { is_cut_to(cut[at], row, whole.columns(subject)) }
-  claim is_cut_from(own, whole, subject)
-
-  cut_rows_hold_sitters(rows[2..], cut[2..], whole.students, own.students, whole.columns(subject))
-  prove every student in whole.students {
-    whole.has_sat(student, subject) == is_in(student, whole.columns(subject))
-  }
-
-  filter_by_position(whole.students, whole.columns(subject))
-  prove whole.sitters(subject) == range_list(0, whole.students.size)
-    .filter(at => is_in(whole.students[at], whole.columns(subject)))
-}
-
-proof fn filter_by_position(students: [Student], columns: [Int]) {
-  claim range_list(0, students.size)
-      .filter(at => is_in(students[at], columns))
-      .map(at => students[at])
-    == students.filter(student => is_in(student, columns))
-
-  if students.is_empty() { return }
-  last = students.size - 1
-  earlier = students[..last]
-  filter_by_position(earlier, columns)
-  filter_same(
-    range_list(0, last),
-    at => is_in(students[at], columns),
-    at => is_in(earlier[at], columns),
-  )
-}
-
-spec fn is_in(student: Student, columns: [Int]) -> Bool {
-  any column in columns {
-    0 <= column < student.answers.size and student.answers[column] != :blank
-  }
-}
-
-spec fn are_cut_to(cut: [Student], students: [Student], columns: [Int]) -> Bool {
-  cut.size == students.size and every at, student in students {
-    cut[at].name == student.name
-      and cut[at].answers.size == columns.size
-      and every place, column in columns {
-        0 <= column < student.answers.size and cut[at].answers[place] == student.answers[column]
-      }
-  }
-}
-
-proof fn cut_rows_hold_sitters(
-  rows: [Row],
-  cut: [Row],
-  whole: [Student],
-  own: [Student],
-  columns: [Int],
-) {
-  require cut.size == rows.size and every at, row in rows { is_cut_to(cut[at], row, columns) }
-  require are_students_of(rows.filter(row => not is_wholly_blank(row)), whole)
-  require are_students_of(cut.filter(row => not is_wholly_blank(row)), own)
-  claim are_cut_to(own, whole.filter(student => is_in(student, columns)), columns)
-
-  if rows.is_empty() { return }
-  last = rows.size - 1
-  (in_whole, in_own) = (Int(not is_wholly_blank(rows[last])), Int(not is_wholly_blank(cut[last])))
-  cut_rows_hold_sitters(
-    rows[..last],
-    cut[..last],
-    whole[..whole.size - in_whole],
-    own[..own.size - in_own],
-    columns,
-  )
-  if in_whole == 1 {
-    student = whole[whole.size - 1]
-    prove holds(rows[last], student.answers) and is_named_in(rows[last], student.name)
-    prove is_in(student, columns) == (in_own == 1)
-    prove whole.filter(each => is_in(each, columns))
-      == whole[..whole.size - 1].filter(each => is_in(each, columns)) + [student][..in_own]
-    if in_own == 1 {
-      prove holds(cut[last], own[own.size - 1].answers)
-        and is_named_in(cut[last], own[own.size - 1].name)
-    }
-  }
 }
