@@ -81,7 +81,7 @@ OTHERS = [
      "sat = marked.who_sat(question)", "sat = List.filled_by(marked.totals.size, at => at)"),
     ("a subject's absent leave the file's order", "rules/exam.stet",
      "(@absent + away).sorted_by(absentee => absentee.place)", "away + @absent"),
-    ("an empty cell takes the newest subject", "rules/sheets/reader.stet",
+    ("an empty cell takes the newest subject", "rules/sheets/subject_row.stet",
      "positions.push(positions[at - 1])", "positions.push(subjects.size - 1)"),
     ("a Subject row can have a dash for its class", "rules/sheets/reader.stet",
      "and not class.is_empty() {", "and class.size > 1 {"),

@@ -3,7 +3,7 @@
 import unicode
 import ../exam { Absentee, Exam, Student }
 import ../marking { Answer, Choice }
-import ./reader { question_numbers }
+import ./numbering { question_numbers }
 import ./rows { Row, first_answer }
 
 // The only ways to write each answer in a cell.
@@ -69,7 +69,7 @@ pub spec fn is_read_in_full_from(exam: Exam, rows: [Row]) -> Bool {
 
 pub spec fn without_subject_row(rows: [Row]) -> [Row] {
   if rows.is_empty() { return rows }
-  rows[..1] + rows[1..].filter(row => not row.is_named("subject"))
+  rows[..1] + rows[1..].filter(row => not row.is_subject_row())
 }
 
 // Says that each filled cell from this one on is the subject of the question in its own column.

@@ -1,5 +1,5 @@
-// Answer sheets as a spreadsheet has them: a row of headings, the key, and a row for each student.
-// A row of subjects may go just above or just below the key.
+// Reads answer sheets as a spreadsheet has them: a row of headings, the key, a row for each
+// student, and perhaps a row of subjects.
 import unicode
 import ../exam { Absentee, Exam, Question, Student }
 import ../marking { Answer, Choice }
@@ -7,14 +7,12 @@ import ./meaning {
   are_absentees_of, are_students_of, first_spelling, has_subjects_named_in, is_read_in_full_from,
   is_wholly_blank, spells_a_choice, spells_answer, spells_answers, without_subject_row,
 }
+import ./numbering { question_numbers }
 import ./rows { Row, Unreadable, filled_rows, first_answer }
+import ./subject_row { split_into_subjects, take_subject_row }
 
 // More dots than this would be unreadable.
 const max_questions = 300
-
-const max_subjects = 10
-
-type HeadingNumber = Int where 1 <= it <= 999
 
 pub fn read_exam(text: Str) -> Exam {
   claim if succeeds {
@@ -24,7 +22,7 @@ pub fn read_exam(text: Str) -> Exam {
   // Nothing after a Subject row's name is passed over, or given to another column.
   claim if succeeds {
     every at, row in filled_rows(text) {
-      at == 0 or not row.is_named("subject") or has_subjects_named_in(result, row, 1)
+      at == 0 or not row.is_subject_row() or has_subjects_named_in(result, row, 1)
     }
   }
 
@@ -83,125 +81,6 @@ fn read_rows(rows: [Row], subject_row: Row?) -> Exam {
   if subject_row is some(row) { split_into_subjects(exam, row) } else { exam }
 }
 
-// Takes out the Subject row, if there is one, which leaves a file as it would be without it.
-fn take_subject_row(edit rows: List<Row>) -> Row? {
-  claim if succeeds { rows == without_subject_row(old rows) }
-  claim if succeeds {
-    every at, row in old rows { at == 0 or not row.is_named("subject") or result == row }
-  }
-
-  misplaced = "the Subject row goes after the headings, just above or just below the key."
-
-  // Headings may start with that word too, but they go on to head the class.
-  headings = rows.first() else return none
-  if headings.is_named("subject") and headings.cells.get(1) == "" {
-    fail headings.problem(misplaced)
-  }
-
-  at = 1 + (try rows[1..].find_where(row => row.is_named("subject")))
-  if at > 2 or (at == 2 and not rows[1].is_named("key")) { fail rows[at].problem(misplaced) }
-  if rows[at + 1..].first_where(row => row.is_named("subject")) is some(second) {
-    fail second.problem("there's a Subject row already.")
-  }
-
-  prove rows[1..] == rows[1..at] + [rows[at]] + rows[at + 1..]
-  rows.remove(at)
-}
-
-fn split_into_subjects(take exam: Exam, row: Row) -> Exam {
-  require row.cells.size == first_answer + exam.questions.size
-  claim if succeeds { has_subjects_named_in(result, row, first_answer) }
-  claim if succeeds {
-    result.students == exam.students
-      and result.absent == exam.absent
-      and result.questions.size == exam.questions.size
-      and every at, question in exam.questions {
-        result.questions[at].printed_key == question.printed_key
-          and result.questions[at].number == question.number
-      }
-  }
-
-  if row.cells[first_answer].is_empty() {
-    fail row.problem("question {exam.questions[0].number} has no subject.")
-  }
-
-  (subjects, positions) = read_subjects(row.cells[first_answer..])
-  if subjects.size > max_subjects {
-    fail row.problem("expected at most {max_subjects} subjects, but found {subjects.size}.")
-  }
-
-  questions =
-    List.filled_by(positions.size, at => Question { ..exam.questions[at], subject: positions[at] })
-  split = Exam { ..exam, questions, subjects }
-  for subject, name in split.subjects {
-    if split.sitters(subject).is_empty() {
-      fail Unreadable { reason: "Nobody answered a question in {name}." }
-    }
-  }
-
-  split
-}
-
-// Returns the subjects, and the position among them of each cell's.
-fn read_subjects(cells: [Text]) -> (List<Text>, List<Size>) {
-  require cells.size >= 1 and not cells[0].is_empty()
-  claim result.1.size == cells.size and result.0.all_distinct(name => unicode.fold_simple(name))
-  claim every at, cell in cells {
-    result.1[at] < result.0.size
-      and if cell.is_empty() {
-        result.1[at] == result.1[at - 1]
-      } else {
-        unicode.fold_simple(result.0[result.1[at]]) == unicode.fold_simple(cell)
-      }
-  }
-
-  var subjects = List<Text>(), positions = List<Size>()
-  for at, cell in cells {
-    if cell.is_empty() {
-      positions.push(positions[at - 1])
-      continue
-    }
-
-    known = subjects.find_where(name => unicode.fold_simple(name) == unicode.fold_simple(cell))
-    positions.push(known else subjects.size)
-    if known is none { subjects.push(cell) }
-  }
-
-  (subjects, positions)
-}
-
-fn heading_number(heading: Str) -> HeadingNumber? {
-  digits = heading.strip_prefix("Q") else heading.strip_prefix("q") else heading
-  HeadingNumber.of(try digits.bytes.parse_digits(10))
-}
-
-// Returns the headings' numbers if each has one of its own, and otherwise counts from 1.
-pub fn question_numbers(headings: [Text]) -> List<Int> {
-  claim result.size == headings.size
-
-  spec is_numbered = headings.all(heading => heading_number(heading) is not none)
-    and headings.all_distinct(heading => heading_number(heading))
-  claim every at, number in result {
-    if is_numbered { heading_number(headings[at]) == number } else { number == at + 1 }
-  }
-
-  // A teacher who's told a number is never left with two questions to choose from.
-  claim result.all_distinct(number => number)
-
-  counted = List.filled_by(headings.size, at => at + 1)
-  var numbers = List<Int>()
-  for at, heading in headings {
-    invariant numbers.size == at and numbers.all_distinct(number => number)
-    invariant every done, found in numbers { heading_number(headings[done]) == found }
-
-    number = heading_number(heading) else return counted
-    if numbers.has(number) { return counted }
-    numbers.push(number)
-  }
-
-  numbers
-}
-
 fn read_key(row: Row, numbers: [Int]) -> List<Question> {
   require row.cells.size == first_answer + numbers.size
   claim if succeeds { result.map(question => question.number) == numbers }
@@ -211,9 +90,7 @@ fn read_key(row: Row, numbers: [Int]) -> List<Question> {
 
   claim if succeeds { row.cells.count(spells_a_choice) == result.size }
 
-  if row.cells[0].lower_ascii() != "key" {
-    fail row.problem("expected the key, in a row named Key.")
-  }
+  if not row.is_key_row() { fail row.problem("expected the key, in a row named Key.") }
 
   // A letter here means that the file has no column for the class.
   if read_answer(row.cells[1]) is some(:chose(_)) {
@@ -298,7 +175,7 @@ fn read_student(row: Row, place: Size, class_name: Str, numbers: [Int]) -> Stude
   claim if succeeds { result.name.lower_ascii() != "key" }
 
   if row.cells[0].is_empty() { fail row.problem("the student has no name.") }
-  if row.cells[0].lower_ascii() == "key" { fail row.problem("there's a key already.") }
+  if row.is_key_row() { fail row.problem("there's a key already.") }
   Student { place, name: row.cells[0], class_name, answers: read_answers(row, numbers) }
 }
 

@@ -21,7 +21,11 @@ pub fn filled_rows(text: Str) -> List<Row> {
   rows
 }
 
-pub fn Row.is_named(self, name: Str) -> Bool {
+pub fn Row.is_key_row(self) -> Bool { @is_named("key") }
+
+pub fn Row.is_subject_row(self) -> Bool { @is_named("subject") }
+
+fn Row.is_named(self, name: Str) -> Bool {
   @cells.first() is some(first) and first.lower_ascii() == name
 }
 
