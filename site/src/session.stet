@@ -6,7 +6,8 @@ import ./rules/analysis { analyze }
 import ./rules/decisions { Correction, Decisions }
 import ./rules/exam { Exam }
 import ./rules/marking { Scheme }
-import ./rules/sheets/reader { read_exam, read_saved_exam }
+import ./rules/sheets/reader { read_exam }
+import ./rules/sheets/saved { read_saved_exam }
 import ./sample/sitting { made_up_exam }
 
 const overtaken =

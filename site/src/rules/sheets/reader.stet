@@ -26,30 +26,20 @@ pub fn read_exam(text: Str) -> Exam {
     }
   }
 
-  var rows = filled_rows(text)
+  read_rows(filled_rows(text))
+}
+
+pub fn read_rows(take rows: List<Row>) -> Exam {
   subject_row = take_subject_row(edit rows)
   if subject_row is some(row) and row.cells.get(1) is some(class) and not class.is_empty() {
     fail row.problem("the subjects start in the third column, since the second is for the class.")
   }
 
-  read_rows(rows, subject_row)
+  read_table(rows, subject_row)
 }
 
-// What earlier versions saved still has to open. Some passed over a Subject row's class cell, and
-// some took a row named Subject for a student's.
-pub fn read_saved_exam(text: Str) -> Exam {
-  claim if read_exam(text) returns opened { succeeds and result == opened }
-
-  {
-    var rows = filled_rows(text)
-    subject_row = take_subject_row(edit rows)
-    read_rows(rows, subject_row)
-  } catch _ {
-    read_rows(filled_rows(text), none)
-  }
-}
-
-fn read_rows(rows: [Row], subject_row: Row?) -> Exam {
+// Reads the headings, the key and the sheets, from rows that the Subject row is no longer among.
+pub fn read_table(rows: [Row], subject_row: Row?) -> Exam {
   claim if succeeds { is_read_in_full_from(result, rows) }
   claim if succeeds and subject_row is some(row) {
     has_subjects_named_in(result, row, first_answer)
