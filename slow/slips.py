@@ -17,7 +17,7 @@ FIRST_FOUR = [
     ("an option that few chose is a rival", "rules/verdict.stet",
      "const rival_share = 0.1", "const rival_share = 0.0"),
     ("those who leave the top ten are counted as entering", "views/rank_changes.stet",
-     "move.after.rank <= top < move.before.rank", "move.before.rank <= top < move.after.rank"),
+     "move.rank <= top < move.old_rank", "move.old_rank <= top < move.rank"),
     ("the curves are drawn from strong to weak", "charts/popularity.stet",
      "Point { x: x.at(F64(band))", "Point { x: x.at(F64(band_count - 1 - band))"),
 ]
@@ -90,7 +90,7 @@ OTHERS = [
     ("a subject's download has no old scores", "views/rank_list.stet",
      "printed.only(subject), now", "now.only(subject), now"),
     ("a subject's old rank is downloaded as its rank", "views/rank_list.stet",
-     '"{figures.rank}"', '"{figures.old_rank}"'),
+     '"{move.rank}"', '"{move.old_rank}"'),
     ("choosing the open question's subject leaves it", "focus.stet",
      "if @subject != choice {", "if choice is not none {"),
     ("the toppers are nine", "rules/toppers.stet", "const last_place = 10", "const last_place = 9"),

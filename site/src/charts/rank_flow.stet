@@ -8,19 +8,19 @@ const top = 24.0
 const bottom = height - 24.0
 
 fn thread(move: Move, x: Scale) -> Text {
-  (from, to, middle) = (x.at(F64(move.before.rank)), x.at(F64(move.after.rank)), height / 2.0)
+  (from, to, middle) = (x.at(F64(move.old_rank)), x.at(F64(move.rank)), height / 2.0)
   "M {from} {top} C {from} {middle} {to} {middle} {to} {bottom}"
 }
 
 fn tone(move: Move) -> Literal {
-  if move.places() > 0 { "success" } else if move.places() < 0 { "danger" } else { "quiet" }
+  if move.places > 0 { "success" } else if move.places < 0 { "danger" } else { "quiet" }
 }
 
 // Returns the biggest rise and the biggest fall, where there are any.
 fn extremes(moves: [Move]) -> List<Move> {
   var found = List<Move>()
-  if moves.max_by(move => move.places()) is some(most) and most.places() > 0 { found.push(most) }
-  if moves.min_by(move => move.places()) is some(least) and least.places() < 0 { found.push(least) }
+  if moves.max_by(move => move.places) is some(most) and most.places > 0 { found.push(most) }
+  if moves.min_by(move => move.places) is some(least) and least.places < 0 { found.push(least) }
   found
 }
 
@@ -46,7 +46,7 @@ pub view RankFlow(moves: [Move], students: [Student], width: F64) {
       <g class="named {tone(move)}">
         <path class="outline" d={thread(move, @x)}/>
         <path d={thread(move, @x)}/>
-        <circle cx={@x.at(F64(move.after.rank))} cy={bottom} r="4.5"/>
+        <circle cx={@x.at(F64(move.rank))} cy={bottom} r="4.5"/>
       </g>
     }
   </svg>
@@ -54,9 +54,9 @@ pub view RankFlow(moves: [Move], students: [Student], width: F64) {
     for move in @named {
       <span>
         <b class={tone(move)}>
-          if move.places() > 0 { "Biggest rise" } else { "Biggest fall" }
+          if move.places > 0 { "Biggest rise" } else { "Biggest fall" }
         </b>
-        " {students[move.student].name}, {move.before.rank} → {move.after.rank}"
+        " {students[move.student].name}, {move.old_rank} → {move.rank}"
       </span>
     }
   </p>

@@ -76,7 +76,7 @@ fn is_close(found: F64?, expected: F64?) -> Bool {
 
 fn expect_ranks(before: Marked, after: Marked, was: Model, model: Model) {
   rows = rows_between(before, after, false)
-  expect rows.map(row => (row.old_total, row.old_rank, row.total, row.rank))
+  expect rows.map(row => (row.move.old_total, row.move.old_rank, row.move.total, row.move.rank))
     == model.students().map(at => (was.total(at), was.rank(at), model.total(at), model.rank(at)))
   expect rows.map(row => (row.right, row.wrong, row.blank))
     == model.students().map(at => model.counts(model.counted().map(question => (at, question))))
@@ -84,9 +84,9 @@ fn expect_ranks(before: Marked, after: Marked, was: Model, model: Model) {
   // Each subject is known here by its first question.
   firsts = model.questions().filter(at => model.subjects.size > 0 and model.alike(at)[0] == at)
   for at, row in rows {
-    expect row.subjects.map(found => found.map(figures => (figures.old_total, figures.old_rank)))
+    expect row.subjects.map(found => found.map(move => (move.old_total, move.old_rank)))
       == firsts.map(first => was.standing(at, first))
-    expect row.subjects.map(found => found.map(figures => (figures.total, figures.rank)))
+    expect row.subjects.map(found => found.map(move => (move.total, move.rank)))
       == firsts.map(first => model.standing(at, first))
   }
 }

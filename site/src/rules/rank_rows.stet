@@ -4,38 +4,33 @@ import ./exam { Absentee }
 import ./moves { Move, moves_between }
 import ./scoring { Marked, Sitting }
 
-// A student's old and new figures in one subject.
-pub data InSubject { old_rank: Int, rank: Int, old_total: Int, total: Int }
-
-pub InSubject is fields.Fields
-
 // `subjects` has none for each subject that the student didn't sit.
-pub data Row {
-  student: Size,
+pub data RankRow {
   name: Text,
   class_name: Text,
-  old_rank: Int,
-  rank: Int,
-  places: Int,
-  old_total: Int,
-  total: Int,
+  move: Move,
   right: Int,
   wrong: Int,
   blank: Int,
-  subjects: List<InSubject?>,
+  subjects: List<Move?>,
 }
 
-pub Row is fields.Fields
+pub RankRow is fields.Fields
 
 // A name in a rank table. An absent student has no row of figures.
-pub data Entry { id: Text, name: Text, class_name: Text, row: Row? }
+pub data Entry { id: Text, name: Text, class_name: Text, row: RankRow? }
 
 pub Entry is fields.Fields
 
 // Lists the absent after everyone else, in their own order.
-pub fn entries(rows: [Row], absent: [Absentee]) -> List<Entry> {
-  ranked =
-    rows.map(row => Entry { id: "{row.student}", name: row.name, class_name: row.class_name, row })
+pub fn entries(rows: [RankRow], absent: [Absentee]) -> List<Entry> {
+  ranked = rows.map(row => Entry {
+    id: "{row.move.student}",
+    name: row.name,
+    class_name: row.class_name,
+    row,
+  })
+
   ranked + List.filled_by(absent.size, at => Entry {
     id: "absent {at}",
     name: absent[at].name,
@@ -50,35 +45,38 @@ spec fn rank_of(totals: [Int], student: Int) -> Int {
   1 + totals.count(other => other > totals[student])
 }
 
+// Says that a move has the scores at this position in two lists, and the ranks that they give.
+spec fn is_move_at(move: Move, at: Int, before: [Int], after: [Int]) -> Bool {
+  0 <= at < before.size == after.size
+    and move.old_total == before[at]
+    and move.total == after[at]
+    and move.old_rank == rank_of(before, at)
+    and move.rank == rank_of(after, at)
+    and move.places == move.old_rank - move.rank
+}
+
 // Says that every figure in a row is that student's own, and that the counts explain the score.
-spec fn is_true_of(row: Row, before: Marked, after: Marked) -> Bool {
-  if not row.student < before.totals.size == after.totals.size { return false }
-  (sheet, scheme) = (after.exam.students[row.student], after.rubric.scheme)
+spec fn is_true_of(row: RankRow, before: Marked, after: Marked) -> Bool {
+  if not is_move_at(row.move, row.move.student, before.totals, after.totals) { return false }
+  (sheet, scheme) = (after.exam.students[row.move.student], after.rubric.scheme)
   row.name == sheet.name
     and row.class_name == sheet.class_name
-    and row.old_total == before.totals[row.student]
-    and row.total == after.totals[row.student]
-    and row.old_rank == rank_of(before.totals, row.student)
-    and row.rank == rank_of(after.totals, row.student)
-    and row.places == row.old_rank - row.rank
     and after.rubric.gives_counts(sheet.answers, row.right, row.wrong, row.blank)
-    and row.total == row.right * scheme.reward - row.wrong * scheme.penalty
+    and row.move.total == row.right * scheme.reward - row.wrong * scheme.penalty
 }
 
-// Says that these are a student's own figures in a subject, or none if they didn't sit it.
-spec fn is_true_in(found: InSubject?, student: Int, was: Sitting, now: Sitting) -> Bool {
-  figures = found else return not now.students.has(student)
-  was.totals.size == now.totals.size == now.students.size and any at, sitter in now.students {
-    sitter == student
-      and figures.old_total == was.totals[at]
-      and figures.total == now.totals[at]
-      and figures.old_rank == rank_of(was.totals, at)
-      and figures.rank == rank_of(now.totals, at)
-  }
+// Says that this is a student's own move in a subject, or none if they didn't sit it.
+spec fn is_true_in(found: Move?, student: Int, was: Sitting, now: Sitting) -> Bool {
+  move = found else return not now.students.has(student)
+  move.student == student
+    and now.totals.size == now.students.size
+    and any at, sitter in now.students {
+      sitter == student and is_move_at(move, at, was.totals, now.totals)
+    }
 }
 
-// Returns every student's figures in one subject, where they sat it.
-pub fn figures_in(before: Marked, after: Marked, subject: Size) -> List<InSubject?> {
+// Returns every student's move in one subject, where they sat it.
+pub fn moves_in(before: Marked, after: Marked, subject: Size) -> List<Move?> {
   require subject < after.sittings.size == before.sittings.size
   require before.sittings[subject].students == after.sittings[subject].students
   claim result.size == after.totals.size
@@ -87,58 +85,48 @@ pub fn figures_in(before: Marked, after: Marked, subject: Size) -> List<InSubjec
   }
 
   sitting = after.sittings[subject]
-  var figures = List<InSubject?>.filled(after.totals.size, none)
+  var moves = List<Move?>.filled(after.totals.size, none)
   for at, move in moves_between(before.sittings[subject].totals, sitting.totals) {
-    figures[sitting.students[at]] = InSubject {
-      old_rank: move.before.rank,
-      rank: move.after.rank,
-      old_total: move.before.total,
-      total: move.after.total,
-    }
+    student = sitting.students[at]
+    moves[student] = Move { ..move, student }
   }
 
-  figures
+  moves
 }
 
 // Compares two markings of one exam, with the students in the order of their sheets.
-pub fn rows_between(before: Marked, after: Marked, only_movers: Bool) -> List<Row> {
+pub fn rows_between(before: Marked, after: Marked, only_movers: Bool) -> List<RankRow> {
   require before.totals.size == after.totals.size
   require before.sittings.size == after.sittings.size
   claim every row in result { is_true_of(row, before, after) }
   claim every row in result {
     row.subjects.size == after.exam.subjects.size and every subject, found in row.subjects {
-      is_true_in(found, row.student, before.sittings[subject], after.sittings[subject])
+      is_true_in(found, row.move.student, before.sittings[subject], after.sittings[subject])
     }
   }
 
   // Nobody is listed twice, and nobody whose rank changes is left out.
-  claim result.map(row => Int(row.student)) == range_list(0, after.totals.size)
+  claim result.map(row => Int(row.move.student)) == range_list(0, after.totals.size)
     .filter(at => not only_movers or rank_of(before.totals, at) != rank_of(after.totals, at))
 
-  by_subject =
-    List.filled_by(after.exam.subjects.size, subject => figures_in(before, after, subject))
-  var rows = List<Row>()
+  by_subject = List.filled_by(after.exam.subjects.size, subject => moves_in(before, after, subject))
+  var rows = List<RankRow>()
   for move in moves_between(before.totals, after.totals) {
-    if not only_movers or move.places() != 0 {
-      rows.push(row_for(move, after, by_subject.map(figures => figures[move.student])))
+    if not only_movers or move.places != 0 {
+      rows.push(row_for(move, after, by_subject.map(moves => moves[move.student])))
     }
   }
 
   rows
 }
 
-fn row_for(move: Move, after: Marked, take subjects: List<InSubject?>) -> Row {
+fn row_for(move: Move, after: Marked, take subjects: List<Move?>) -> RankRow {
   student = after.exam.students[move.student]
   counts = after.tally_of(move.student)
-  Row {
-    student: move.student,
+  RankRow {
     name: student.name,
     class_name: student.class_name,
-    old_rank: move.before.rank,
-    rank: move.after.rank,
-    places: move.places(),
-    old_total: move.before.total,
-    total: move.after.total,
+    move,
     right: counts.right,
     wrong: counts.wrong,
     blank: counts.blank,

@@ -2,8 +2,9 @@ import ./decisions { Correction, Decisions }
 import ./fixtures { exam_of }
 import ./marking { Ruling }
 
-fn described(row: Row) -> Text {
-  "{row.name} {row.old_rank}>{row.rank} {row.old_total}>{row.total} {row.right}/{row.wrong}/{row.blank}"
+fn described(row: RankRow) -> Text {
+  (move, counts) = (row.move, "{row.right}/{row.wrong}/{row.blank}")
+  "{row.name} {move.old_rank}>{move.rank} {move.old_total}>{move.total} {counts}"
 }
 
 test "a dropped question leaves the counts, whether it was right, wrong or blank" {

@@ -1,7 +1,7 @@
 // One student's sheet, to answer "Why did my rank change?"
 import widgets/dialog
 import ../rules/marking { Answer, Choice, Outcome }
-import ../rules/rank_rows { figures_in }
+import ../rules/rank_rows { moves_in }
 import ../rules/scoring { Marked, Rubric }
 import ./words { answer_name, key_letters, whole }
 
@@ -52,9 +52,9 @@ view Subjects(student: Size, before: Marked, after: Marked) {
     for subject, name in after.exam.subjects key subject {
       <div>
         <dt>{name}</dt>
-        if figures_in(before, after, subject)[student] is some(figures) {
-          <dd><Score before={figures.old_total} after={figures.total}/></dd>
-          <dd class="rank">"Rank " <Score before={figures.old_rank} after={figures.rank}/></dd>
+        if moves_in(before, after, subject)[student] is some(move) {
+          <dd><Score before={move.old_total} after={move.total}/></dd>
+          <dd class="rank">"Rank " <Score before={move.old_rank} after={move.rank}/></dd>
         } else {
           <dd class="muted">"Absent"</dd>
         }

@@ -5,7 +5,7 @@ import ../charts/viewport
 import ../focus
 import ../rules/exam { Student }
 import ../rules/moves { Move, moves_between }
-import ../rules/rank_rows { Entry, InSubject, entries, rows_between }
+import ../rules/rank_rows { Entry, entries, rows_between }
 import ../rules/scoring { Marked }
 import ./answer_sheet { AnswerSheet, Score }
 
@@ -57,12 +57,12 @@ view Ranks(before: Marked, after: Marked, only_movers: Bool, on.open: Size) {
 view Summary(moves: [Move], students: [Student], width: F64) {
   <div id="rank-summary" class="stack">
     <dl class="figures">
-      <div><dt>"Rise"</dt><dd class="success">"{moves.count(move => move.places() > 0)}"</dd></div>
-      <div><dt>"Fall"</dt><dd class="danger">"{moves.count(move => move.places() < 0)}"</dd></div>
-      <div><dt>"Stay put"</dt><dd>"{moves.count(move => move.places() == 0)}"</dd></div>
+      <div><dt>"Rise"</dt><dd class="success">"{moves.count(move => move.places > 0)}"</dd></div>
+      <div><dt>"Fall"</dt><dd class="danger">"{moves.count(move => move.places < 0)}"</dd></div>
+      <div><dt>"Stay put"</dt><dd>"{moves.count(move => move.places == 0)}"</dd></div>
       <div>
         <dt>"Enter the top {top}"</dt>
-        <dd>"{moves.count(move => move.after.rank <= top < move.before.rank)}"</dd>
+        <dd>"{moves.count(move => move.rank <= top < move.old_rank)}"</dd>
       </div>
     </dl>
     <RankFlow moves={moves} students={students} width={width}/>
@@ -75,10 +75,10 @@ view RankTable(listed: List<Entry>, subjects: [Text], is_brief: Bool, on.open: S
   live columns = [
     column("name", "Student"),
     column("class_name", "Class", filter: true, hidden: viewport.is_narrow),
-    column("row.rank", "Rank", searchable: false),
-    column("row.old_rank", "Was", hidden: viewport.is_narrow, searchable: false),
-    column("row.places", "Move", searchable: false),
-    column("row.total", "Score", searchable: false),
+    column("row.move.rank", "Rank", searchable: false),
+    column("row.move.old_rank", "Was", hidden: viewport.is_narrow, searchable: false),
+    column("row.move.places", "Move", searchable: false),
+    column("row.move.total", "Score", searchable: false),
     column("row.right", "Right", hidden: is_brief, searchable: false),
     column("row.wrong", "Wrong", hidden: is_brief, searchable: false),
     column("row.blank", "Blank", hidden: is_brief, searchable: false),
@@ -98,7 +98,7 @@ view RankTable(listed: List<Entry>, subjects: [Text], is_brief: Bool, on.open: S
     entry => entry.id,
     @columns,
     @query,
-    default_sort: "row.rank",
+    default_sort: "row.move.rank",
     on.query: @query = value,
   )
 
@@ -112,12 +112,12 @@ view RankTable(listed: List<Entry>, subjects: [Text], is_brief: Bool, on.open: S
     view cell(entry, field) {
       if entry.row is some(row) {
         match field {
-          "name" => <button class="link" on.click={on.open(row.student)}>
+          "name" => <button class="link" on.click={on.open(row.move.student)}>
             <span class="name">{row.name}</span>
           </button>
-          "row.rank" => <b>"{row.rank}"</b>
-          "row.places" => <Places places={row.places}/>
-          "row.total" => <Score before={row.old_total} after={row.total}/>
+          "row.move.rank" => <b>"{row.move.rank}"</b>
+          "row.move.places" => <Places places={row.move.places}/>
+          "row.move.total" => <Score before={row.move.old_total} after={row.move.total}/>
           else => if @subject_fields.find(field) is some(subject) {
             <SubjectScore found={row.subjects[subject]}/>
           } else {
@@ -126,7 +126,7 @@ view RankTable(listed: List<Entry>, subjects: [Text], is_brief: Bool, on.open: S
         }
       } else if field == "name" {
         <span class="name">"{@table.cell_text(entry, field)}"</span>
-      } else if field == "row.rank" {
+      } else if field == "row.move.rank" {
         <span class="muted">"Absent"</span>
       } else {
         "{@table.cell_text(entry, field)}"
@@ -135,9 +135,9 @@ view RankTable(listed: List<Entry>, subjects: [Text], is_brief: Bool, on.open: S
   </data_table.DataTable>
 }
 
-view SubjectScore(found: InSubject?) {
-  if found is some(figures) {
-    <Score before={figures.old_total} after={figures.total}/>
+view SubjectScore(found: Move?) {
+  if found is some(move) {
+    <Score before={move.old_total} after={move.total}/>
   } else {
     <span class="muted">"Absent"</span>
   }

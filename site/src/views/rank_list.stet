@@ -3,7 +3,8 @@ import browser
 import csv
 import icons { Icon }
 import ../focus
-import ../rules/rank_rows { InSubject, rows_between }
+import ../rules/moves { Move }
+import ../rules/rank_rows { rows_between }
 import ../rules/scoring { Marked }
 import ../session
 import ./rank_changes { RankChanges }
@@ -12,8 +13,8 @@ const usual_headings: List<Text> = [
   "Name", "Class", "Rank", "Score", "Right", "Wrong", "Blank", "Old rank", "Old score",
 ]
 
-fn subject_cells(found: InSubject?) -> List<Text> {
-  if found is some(figures) { ["{figures.total}", "{figures.rank}"] } else { ["", "Absent"] }
+fn subject_cells(found: Move?) -> List<Text> {
+  if found is some(move) { ["{move.total}", "{move.rank}"] } else { ["", "Absent"] }
 }
 
 fn ranks_csv(printed: Marked, now: Marked) -> Text {
@@ -22,8 +23,17 @@ fn ranks_csv(printed: Marked, now: Marked) -> Text {
   headings: List<Text> =
     usual_headings + now.exam.subjects.flat_map(name => ["{name} score", "{name} rank"])
   out.write_row(headings)
-  for row in rows.sorted_by(row => row.rank) {
-    numbers = [row.rank, row.total, row.right, row.wrong, row.blank, row.old_rank, row.old_total]
+  for row in rows.sorted_by(row => row.move.rank) {
+    move = row.move
+    numbers = [
+      move.rank,
+      move.total,
+      row.right,
+      row.wrong,
+      row.blank,
+      move.old_rank,
+      move.old_total,
+    ]
     out.write_row(
       [row.name, row.class_name]
         + numbers.map(number => "{number}")
