@@ -5,7 +5,7 @@ import ./choosers { classes, other_misses }
 import ./decisions { Correction, Decisions }
 import ./marking { Answer, Choice, Ruling, Scheme, Tally }
 import ./model { Marking, Model, Sheet }
-import ./rank_rows { rows_between }
+import ./rank_rows { compare }
 import ./scoring { Marked, Rubric }
 import ./sheets/reader { read_exam }
 import ./sheets/rows { Unreadable }
@@ -75,7 +75,7 @@ fn is_close(found: F64?, expected: F64?) -> Bool {
 }
 
 fn expect_ranks(before: Marked, after: Marked, was: Model, model: Model) {
-  rows = rows_between(before, after, false)
+  rows = compare(before, after, false).rows
   expect rows.map(row => (row.move.old_total, row.move.old_rank, row.move.total, row.move.rank))
     == model.students().map(at => (was.total(at), was.rank(at), model.total(at), model.rank(at)))
   expect rows.map(row => (row.right, row.wrong, row.blank))
@@ -206,7 +206,7 @@ fn expect_like_own_file(marked: Marked, model: Model, sheets: [Sheet], question:
 
   part = marked.only(marked.exam.questions[question].subject)
   expect (part.exam.students, part.exam.absent) == (own.students, own.absent)
-  expect rows_between(part, part, false) == rows_between(alone, alone, false)
+  expect compare(part, part, false) == compare(alone, alone, false)
   for at, column in columns {
     expect Analysis { ..analyze(marked, column), question: at, number: at + 1 }
       == analyze(alone, at)

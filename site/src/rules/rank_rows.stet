@@ -17,6 +17,9 @@ pub data RankRow {
 
 pub RankRow is fields.Fields
 
+// `moves` has everyone, for the counts and the chart, even if `rows` has only some.
+pub data Comparison { moves: List<Move>, rows: List<RankRow> }
+
 // A name in a rank table. An absent student has no row of figures.
 pub data Entry { id: Text, name: Text, class_name: Text, row: RankRow? }
 
@@ -95,29 +98,31 @@ pub fn moves_in(before: Marked, after: Marked, subject: Size) -> List<Move?> {
 }
 
 // Compares two markings of one exam, with the students in the order of their sheets.
-pub fn rows_between(before: Marked, after: Marked, only_movers: Bool) -> List<RankRow> {
+pub fn compare(before: Marked, after: Marked, only_movers: Bool) -> Comparison {
   require before.totals.size == after.totals.size
   require before.sittings.size == after.sittings.size
-  claim every row in result { is_true_of(row, before, after) }
-  claim every row in result {
+  claim result.moves == moves_between(before.totals, after.totals)
+  claim every row in result.rows { is_true_of(row, before, after) }
+  claim every row in result.rows {
     row.subjects.size == after.exam.subjects.size and every subject, found in row.subjects {
       is_true_in(found, row.move.student, before.sittings[subject], after.sittings[subject])
     }
   }
 
   // Nobody is listed twice, and nobody whose rank changes is left out.
-  claim result.map(row => Int(row.move.student)) == range_list(0, after.totals.size)
+  claim result.rows.map(row => Int(row.move.student)) == range_list(0, after.totals.size)
     .filter(at => not only_movers or rank_of(before.totals, at) != rank_of(after.totals, at))
 
   by_subject = List.filled_by(after.exam.subjects.size, subject => moves_in(before, after, subject))
+  moves = moves_between(before.totals, after.totals)
   var rows = List<RankRow>()
-  for move in moves_between(before.totals, after.totals) {
+  for move in moves {
     if not only_movers or move.places != 0 {
-      rows.push(row_for(move, after, by_subject.map(moves => moves[move.student])))
+      rows.push(row_for(move, after, by_subject.map(in_subject => in_subject[move.student])))
     }
   }
 
-  rows
+  Comparison { moves, rows }
 }
 
 fn row_for(move: Move, after: Marked, take subjects: List<Move?>) -> RankRow {

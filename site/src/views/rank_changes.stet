@@ -4,8 +4,8 @@ import ../charts/rank_flow { RankFlow }
 import ../charts/viewport
 import ../focus
 import ../rules/exam { Student }
-import ../rules/moves { Move, moves_between }
-import ../rules/rank_rows { Entry, entries, rows_between }
+import ../rules/moves { Move }
+import ../rules/rank_rows { Entry, compare, entries }
 import ../rules/scoring { Marked }
 import ./answer_sheet { AnswerSheet, Score }
 
@@ -33,15 +33,12 @@ pub view RankChanges(before: Marked, after: Marked, only_movers: Bool) {
 }
 
 view Ranks(before: Marked, after: Marked, only_movers: Bool, on.open: Size) {
-  live moves = moves_between(before.totals, after.totals)
-  live listed = entries(
-    rows_between(before, after, only_movers),
-    if only_movers { [] } else { after.exam.absent },
-  )
+  live compared = compare(before, after, only_movers)
+  live listed = entries(@compared.rows, if only_movers { [] } else { after.exam.absent })
 
   if before.rubric != after.rubric {
     <Summary
-      moves={@moves}
+      moves={@compared.moves}
       students={after.exam.students}
       width={viewport.fit(if only_movers { 640.0 } else { 940.0 })}
     />
@@ -110,38 +107,37 @@ view RankTable(listed: List<Entry>, subjects: [Text], is_brief: Bool, on.open: S
     class="pin-first"
   >
     view cell(entry, field) {
-      if entry.row is some(row) {
-        match field {
-          "name" => <button class="link" on.click={on.open(row.move.student)}>
-            <span class="name">{row.name}</span>
-          </button>
-          "row.move.rank" => <b>"{row.move.rank}"</b>
-          "row.move.places" => <Places places={row.move.places}/>
-          "row.move.total" => <Score before={row.move.old_total} after={row.move.total}/>
-          else => if @subject_fields.find(field) is some(subject) {
-            <SubjectScore found={row.subjects[subject]}/>
-          } else {
-            "{@table.cell_text(entry, field)}"
-          }
-        }
-      } else if field == "name" {
-        <span class="name">"{@table.cell_text(entry, field)}"</span>
-      } else if field == "row.move.rank" {
-        <span class="muted">"Absent"</span>
-      } else {
-        "{@table.cell_text(entry, field)}"
+      match (field, entry.row) {
+        ("name", _) => <StudentName entry={entry} on.open={on.open(value)}/>
+        ("row.move.rank", none) => <Absent/>
+        ("row.move.rank", some(row)) => <b>"{row.move.rank}"</b>
+        ("row.move.places", some(row)) => <Places places={row.move.places}/>
+        ("row.move.total", some(row)) => <Marks found={row.move}/>
+        (_, some(row)) if @subject_fields.find(field) is some(subject) => <Marks
+          found={row.subjects[subject]}
+        />
+        else => "{@table.cell_text(entry, field)}"
       }
     }
   </data_table.DataTable>
 }
 
-view SubjectScore(found: Move?) {
-  if found is some(move) {
-    <Score before={move.old_total} after={move.total}/>
+// An absent student has no sheet to open.
+view StudentName(entry: Entry, on.open: Size) {
+  if entry.row is some(row) {
+    <button class="link" on.click={on.open(row.move.student)}><Name entry={entry}/></button>
   } else {
-    <span class="muted">"Absent"</span>
+    <Name entry={entry}/>
   }
 }
+
+view Name(entry: Entry) { <span class="name">{entry.name}</span> }
+
+view Marks(found: Move?) {
+  if found is some(move) { <Score before={move.old_total} after={move.total}/> } else { <Absent/> }
+}
+
+view Absent() { <span class="muted">"Absent"</span> }
 
 view Places(places: Int) {
   if places > 0 {

@@ -4,7 +4,7 @@ import csv
 import icons { Icon }
 import ../focus
 import ../rules/moves { Move }
-import ../rules/rank_rows { rows_between }
+import ../rules/rank_rows { compare }
 import ../rules/scoring { Marked }
 import ../session
 import ./rank_changes { RankChanges }
@@ -18,25 +18,17 @@ fn subject_cells(found: Move?) -> List<Text> {
 }
 
 fn ranks_csv(printed: Marked, now: Marked) -> Text {
-  rows = rows_between(printed, now, false)
+  rows = compare(printed, now, false).rows
   var out = csv.Writer.for_people(',')
   headings: List<Text> =
     usual_headings + now.exam.subjects.flat_map(name => ["{name} score", "{name} rank"])
   out.write_row(headings)
   for row in rows.sorted_by(row => row.move.rank) {
     move = row.move
-    numbers = [
-      move.rank,
-      move.total,
-      row.right,
-      row.wrong,
-      row.blank,
-      move.old_rank,
-      move.old_total,
-    ]
+    shown = [move.rank, move.total, row.right, row.wrong, row.blank, move.old_rank, move.old_total]
     out.write_row(
       [row.name, row.class_name]
-        + numbers.map(number => "{number}")
+        + shown.map(number => "{number}")
         + row.subjects.flat_map(subject_cells)
     )
   }
