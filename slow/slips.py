@@ -54,9 +54,10 @@ OTHERS = [
     ("a question that nobody got right isn't flagged", "rules/verdict.stet",
      ":skipped | :nobody_right\n}", ":skipped\n}"),
     ("a question that rewards the weak is very easy", "rules/verdict.stet",
-     " and not is_backward {", " {"),
+     "{ :skipped } else { :confusing }",
+     "{ :skipped } else if analysis.share_right().fraction() >= easy_share { :too_easy } else { :confusing }"),
     ("a key that rewards the weak is one of two answers", "rules/verdict.stet",
-     "and separation < 0.0 {", "and separation < backward_separation {"),
+     "separates_below(analysis, 0.0)", "separates_below(analysis, backward_separation)"),
     ("another question's drop is taken for this one's", "rules/decisions.stet",
      "earlier.question == question", "earlier.question <= question"),
     ("one blank makes a student absent", "rules/sheets/reader.stet",

@@ -13,7 +13,13 @@ const backward_separation = -0.2
 const rival_share = 0.1
 const rival_pull = 0.1
 
+// A wrong option that this many chose casts doubt on the key, whoever they are.
+const consensus_share = 0.9
+
+// A question is very easy if this many got it right.
 const easy_share = 0.9
+
+// It's mostly blank if more than this many left it so.
 const skipped_share = 0.5
 
 pub type Verdict =
@@ -26,52 +32,6 @@ pub type Verdict =
   | unmeasured
   | sound
   | dropped
-
-// Returns the wrong option that most attracts strong students, if there is one.
-fn rival(analysis: Analysis, however_few: Bool = false) -> Choice? {
-  var best: Choice? = none
-  var best_pull = rival_pull
-  for option in analysis.answers {
-    :chose(choice) = option.answer else continue
-    pull = option.pull else continue
-    is_enough = if however_few {
-      option.share.part > 0
-    } else {
-      option.share.fraction() >= rival_share
-    }
-
-    if analysis.ruling.accepted.has(choice) or not is_enough { continue }
-    if pull > best_pull { (best, best_pull) = (choice, pull) }
-  }
-
-  best
-}
-
-// Returns the wrong option that nearly everyone chose, if there is one. It can't be found by its
-// pull, since the weak choose it as well as the strong.
-fn consensus(analysis: Analysis) -> Choice? {
-  for option in analysis.answers {
-    :chose(choice) = option.answer else continue
-    if not analysis.ruling.accepted.has(choice) and option.share.fraction() >= easy_share {
-      return choice
-    }
-  }
-
-  none
-}
-
-// When the weak leave a question blank, every option leans toward the strong, even a wrong key. So
-// its marks mustn't favor the weak either.
-fn key_holds_up(analysis: Analysis) -> Bool {
-  if analysis.separation is some(separation) and separation < 0.0 { return false }
-  analysis.answers.any(
-    option => analysis.ruling.outcome(option.answer) == :right
-      and option.pull is some(pull)
-      and pull > 0.0
-  )
-}
-
-spec fn is_below(figure: F64?, limit: F64) -> Bool { figure is some(value) and value < limit }
 
 pub fn verdict_on(analysis: Analysis) -> Verdict {
   claim (result == :dropped) == analysis.ruling.is_dropped
@@ -95,26 +55,86 @@ pub fn verdict_on(analysis: Analysis) -> Verdict {
   }
 
   if analysis.ruling.is_dropped { return :dropped }
-  is_mostly_blank = analysis.share_of(analysis.tally.blank).fraction() > skipped_share
+  if analysis.tally.right == 0 { return verdict_if_nobody_right(analysis) }
+  if separates_below(analysis, backward_separation) { return verdict_if_backward(analysis) }
+  usual_verdict(analysis)
+}
 
-  // With nobody right, a separation only tells the blanks from the wrong, so it has no say.
-  if analysis.tally.right == 0 {
-    if rival(analysis) is some(choice) { return :wrong_key(choice) }
-    if consensus(analysis) is some(choice) { return :wrong_key(choice) }
-    return if is_mostly_blank { :skipped } else { :nobody_right }
-  }
+// What claims mean by a figure that can be measured, and is under a limit.
+spec fn is_below(figure: F64?, limit: F64) -> Bool { figure is some(value) and value < limit }
 
-  // A wrong key can fool all but the very best, and then few choose the true answer.
-  is_backward = analysis.separation is some(separation) and separation < backward_separation
-  if rival(analysis, however_few: is_backward) is some(choice) {
-    return if key_holds_up(analysis) { :second_answer(choice) } else { :wrong_key(choice) }
+// With nobody right, a separation only tells the blanks from the wrong, so it has no say.
+fn verdict_if_nobody_right(analysis: Analysis) -> Verdict {
+  if rival(analysis, rival_share) is some(choice) { return :wrong_key(choice) }
+  if consensus(analysis) is some(choice) { return :wrong_key(choice) }
+  if is_mostly_blank(analysis) { :skipped } else { :nobody_right }
+}
+
+// A wrong key can fool all but the very best, so here a rival counts however few chose it.
+fn verdict_if_backward(analysis: Analysis) -> Verdict {
+  if rival(analysis, 0.0) is some(choice) { return :wrong_key(choice) }
+  if consensus(analysis) is some(choice) { return :wrong_key(choice) }
+  if is_mostly_blank(analysis) { :skipped } else { :confusing }
+}
+
+fn usual_verdict(analysis: Analysis) -> Verdict {
+  if rival(analysis, rival_share) is some(choice) {
+    // When the weak leave a question blank, every option leans toward the strong, even a wrong key.
+    // So the key's marks mustn't favor the weak either.
+    is_key_right = key_attracts_strong(analysis) and not separates_below(analysis, 0.0)
+    return if is_key_right { :second_answer(choice) } else { :wrong_key(choice) }
   }
 
   if analysis.separation is some(separation) and separation >= sound_separation { return :sound }
   if consensus(analysis) is some(choice) { return :wrong_key(choice) }
-  if analysis.share_right().fraction() >= easy_share and not is_backward { return :too_easy }
-  if is_mostly_blank { return :skipped }
+  if analysis.share_right().fraction() >= easy_share { return :too_easy }
+  if is_mostly_blank(analysis) { return :skipped }
   if analysis.separation is none { :unmeasured } else { :confusing }
+}
+
+// Returns the wrong option that most attracts strong students, if any does. It passes over one that
+// nobody chose, or that under `least_share` of the students did.
+fn rival(analysis: Analysis, least_share: F64) -> Choice? {
+  var best: Choice? = none
+  var best_pull = rival_pull
+  for option in analysis.answers {
+    :chose(choice) = option.answer else continue
+    pull = option.pull else continue
+    if analysis.ruling.accepted.has(choice) { continue }
+    if option.share.part == 0 or option.share.fraction() < least_share { continue }
+    if pull > best_pull { (best, best_pull) = (choice, pull) }
+  }
+
+  best
+}
+
+// Returns the wrong option that nearly everyone chose, if there is one. It can't be found by its
+// pull, since the weak choose it as well as the strong.
+fn consensus(analysis: Analysis) -> Choice? {
+  for option in analysis.answers {
+    :chose(choice) = option.answer else continue
+    if not analysis.ruling.accepted.has(choice) and option.share.fraction() >= consensus_share {
+      return choice
+    }
+  }
+
+  none
+}
+
+fn key_attracts_strong(analysis: Analysis) -> Bool {
+  analysis.answers.any(
+    option => analysis.ruling.outcome(option.answer) == :right
+      and option.pull is some(pull)
+      and pull > 0.0
+  )
+}
+
+fn separates_below(analysis: Analysis, limit: F64) -> Bool {
+  analysis.separation is some(separation) and separation < limit
+}
+
+fn is_mostly_blank(analysis: Analysis) -> Bool {
+  analysis.share_of(analysis.tally.blank).fraction() > skipped_share
 }
 
 // Returns the correction that's worth trying, given the ruling in force.
@@ -145,7 +165,8 @@ pub fn suspects(analyses: [Analysis]) -> List<Analysis> {
     .sorted_by(analysis => analysis.separation else 0.0)
 }
 
-// The same goes from the sheets, under any marking. The teacher is offered a correction too.
+// If no sheet has the right answer to a question that counts, it's flagged under any marking, and
+// the teacher is offered a correction.
 pub proof fn nobody_right_is_flagged(marked: Marked, question: Size) {
   require question < marked.exam.questions.size
 
@@ -161,7 +182,7 @@ pub proof fn nobody_right_is_flagged(marked: Marked, question: Size) {
   }
 }
 
-// And so it does for a question whose separation is below −0.2.
+// A question that counts is also flagged, with a correction, if its separation is below −0.2.
 pub proof fn rewarding_the_weak_is_flagged(marked: Marked, question: Size) {
   require question < marked.exam.questions.size
 
