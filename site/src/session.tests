@@ -1,5 +1,6 @@
 import test_tabs { BrowserTab, css, open_blank_tab, open_tab }
-import ./views/quiz { drop_sheets, open_quiz, quiz, table_rows }
+import ./views/exams { quiz }
+import ./views/helpers { drop_sheets, open_quiz, table_rows }
 
 with test_tabs
 

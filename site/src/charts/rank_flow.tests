@@ -1,5 +1,5 @@
 import test_tabs { BrowserTab, css }
-import ../views/quiz { number_at, open_quiz }
+import ../views/helpers { number_at, open_quiz }
 
 with test_tabs
 

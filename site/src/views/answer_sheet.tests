@@ -1,5 +1,5 @@
 import test_tabs { css }
-import ./quiz { open_quiz }
+import ./helpers { open_quiz }
 
 test "a student's sheet shows where their marks changed" with test_tabs {
   tab = open_quiz()

@@ -1,5 +1,6 @@
 import test_tabs { css, open_tab }
-import ./quiz { drop_sheets, open_quiz, quiz }
+import ./exams { quiz }
+import ./helpers { open_file, open_quiz }
 
 with test_tabs
 
@@ -20,8 +21,7 @@ test "a wrong option shows its students' classes and their other misses" {
 }
 
 test "a class isn't split by its capitals" {
-  tab = open_tab("/")
-  drop_sheets(tab, quiz.replace("Fay,West", "Fay,WEST").replace("Hal,East", "Hal,east"))
+  tab = open_file(quiz.replace("Fay,West", "Fay,WEST").replace("Hal,East", "Hal,east"))
   tab.click(css(".option.answer-b"))
   expect tab.texts(css(".classes .title")) == ["West", "East"]
   expect tab.texts(css(".classes .entry .note")) == ["2 of 6", "1 of 4"]

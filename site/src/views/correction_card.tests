@@ -1,5 +1,6 @@
 import test_tabs { css, open_tab }
-import ./quiz { drop_sheets, five_students, open_quiz, open_sheets, table_rows }
+import ./exams { five_students }
+import ./helpers { open_file, open_question, open_quiz, open_sheets, table_rows }
 
 with test_tabs
 
@@ -55,11 +56,9 @@ test "a second answer costs nobody any marks, and can be taken off again" {
 }
 
 test "a third answer can be accepted along with a second" {
-  tab = open_quiz(text: five_students)
-  for target in [css(".strip button:first-child"), "Also accept B", "Also accept C"] {
-    tab.click(target)
-  }
-
+  tab = open_file(five_students)
+  open_question(tab, 1)
+  for button in ["Also accept B", "Also accept C"] { tab.click(button) }
   expect tab.is_visible("Preview: Accept A or B or C. Nothing has changed yet.")
   expect table_rows(tab) == ["Ravi | East | 1 | 2 | ▲ 1 | 7 → 12"]
   tab.click("Apply")
@@ -75,8 +74,9 @@ test "a third answer can be accepted along with a second" {
 }
 
 test "a dropped question keeps its dot and its figures, and is struck through on a sheet" {
-  tab = open_quiz(text: five_students)
-  for target in [css(".strip button:first-child"), "Drop it", "Apply"] { tab.click(target) }
+  tab = open_file(five_students)
+  open_question(tab, 1)
+  for button in ["Drop it", "Apply"] { tab.click(button) }
   expect tab.texts(css(".verdict")) == [
     "Dropped It no longer counts toward anyone's score. These figures show how it would do if it did.",
   ]
@@ -163,7 +163,7 @@ test "two tabs that preview the same correction make it only once" {
 test "taking every suggestion leaves nothing flagged" {
   tab = open_tab("/")
   for question in [7, 11, 18, 21, 29] {
-    tab.click(css(".strip button:nth-child({question})"))
+    open_question(tab, question)
     tab.click(css("#correction header button"))
     tab.click("Apply")
   }
@@ -187,9 +187,8 @@ test "a correction still counts if the browser can't save it" {
 }
 
 test "with a tie, more can enter the top ten than leave it" {
-  tab = open_tab("/")
-  drop_sheets(tab, "N,C,1,2\nKey,,A,A\n{"Sam,,,A\n".repeat(9)}Ada,,A,\nBen,,B,\nCy,,B,")
-  tab.click(css(".strip button:first-child"))
+  tab = open_file("N,C,1,2\nKey,,A,A\n{"Sam,,,A\n".repeat(9)}Ada,,A,\nBen,,B,\nCy,,B,")
+  open_question(tab, 1)
   tab.click("Key B")
   expect tab.texts(css("#rank-summary dd")) == ["2", "1", "9", "2"]
 }

@@ -1,6 +1,6 @@
 import random
-import test_tabs { BrowserTab, css, open_tab }
-import ./quiz { drop_sheets, number_at, open_quiz, open_sheets }
+import test_tabs { BrowserTab, css }
+import ./helpers { number_at, open_file, open_question, open_quiz, open_sheets }
 
 with test_tabs
 
@@ -78,8 +78,9 @@ test "among 180 dots, the open one is on top and numbered, and the captions are 
   expect tab.texts(css(".dot ~ .caption"))
     == ["Separates strong from weak", "Measures little", "Rewards the weak"]
   expect tab.count(css(".caption ~ .dot")) == 0
+  expect tab.texts(css(".strip button")) == List.filled_by(180, at => "{at + 1}")
   for number in 1..=180 by 22 {
-    tab.click(css(".strip button:nth-child({number})"))
+    open_question(tab, number)
     expect tab.texts(css(".scatter > .open-dot:last-child")) == ["{number}"]
     expect tab.attribute(css(".open-dot"), "style")
       == tab.attribute(css(".dot:has([aria-label='Question {number}'])"), "style")
@@ -93,7 +94,7 @@ test "a caption gives way to a dot" {
   // Most have everything right, so the dots lie along the right, where a caption would go.
   tab = open_sheets(List.filled(40, "AAA") + ["BBA", "BAB", "ABB", "BAA", "ABA", "AAB"])
   for number in 1..=3 {
-    tab.click(css(".strip button:nth-child({number})"))
+    open_question(tab, number)
     expect are_apart(tab, ".caption.success", ".open-dot")
   }
 }
@@ -107,8 +108,7 @@ test "a file near the size limit opens, and its dots aren't buried under labels"
     for _ in 0..180 { text.add([",A", ",B", ",C", ",D", ","][rng.below(5)]) }
   }
 
-  tab = open_tab("/")
-  drop_sheets(tab, text)
+  tab = open_file(text)
   expect tab.is_visible("180 to look into")
   expect tab.texts(css(".dot")) == List.filled(180, "")
 }

@@ -1,5 +1,5 @@
 import test_tabs { BrowserTab, css, role, wait }
-import ./quiz { number_at, open_groups, open_quiz, open_sheets }
+import ./helpers { number_at, open_groups, open_question, open_quiz, open_sheets }
 
 with test_tabs
 
@@ -47,7 +47,7 @@ test "a curve's counts can be read with the keyboard" {
 
 test "a tie is drawn in the fifth where its middle falls, and keeps its rank" {
   tab = open_sheets(List.filled_by(10, at => if at == 0 { "AAA" } else { "BBB" }))
-  tab.click(css(".strip button:first-child"))
+  open_question(tab, 1)
   expect tab.attribute("Line for B", "data-tip")
     == "B · Middle 9 of 9 (100%), Strongest 0 of 1 (0%)"
   tab.click("Rank list")
@@ -56,7 +56,7 @@ test "a tie is drawn in the fifth where its middle falls, and keeps its rank" {
 
 test "a line's label stays at its end when a tie leaves the strongest fifth empty" {
   tab = open_sheets(["AA", "AA", "AA", "AA", "BA"])
-  tab.click(css(".strip button:first-child"))
+  open_question(tab, 1)
   expect tab.attribute("Line for B", "data-tip") == "B · Middle 1 of 5 (20%)"
   gap = number_at(tab, ".curve.answer-b text", "x") - number_at(tab, ".curve.answer-b circle", "cx")
   expect 0.0 < gap < 15.0
@@ -64,7 +64,7 @@ test "a line's label stays at its end when a tie leaves the strongest fifth empt
 
 // Returns question 1's verdict, its separation, and any correction that's offered.
 fn first_judgment(tab: BrowserTab) -> List<Text> {
-  tab.click(css(".strip button:first-child"))
+  open_question(tab, 1)
   tab.texts(css(".verdict b, #question dl > :last-child dd, #correction header button"))
 }
 

@@ -1,6 +1,7 @@
 import random
 import test_tabs { BrowserTab, css }
-import ./quiz { download_ranks, open_quiz, table_rows, two_subjects }
+import ./exams { two_subjects }
+import ./helpers { download_names, open_file, open_question, table_rows }
 
 with test_tabs
 
@@ -29,9 +30,10 @@ fn right_of(tab: BrowserTab, target: Str) -> F64 {
 test "on a phone, one long name hides nobody's rank or score" {
   set_time_limit(120s)
   name = each("VENKATA SAI LAKSHMI NARASIMHA REDDY", "W".repeat(80))
-  tab = open_quiz(text: "Name,Class,Q1,Q2\nKey,,A,B\n{name},East,A,C\nAsha,East,B,B\nRavi,West,C,C")
+  tab = open_file("Name,Class,Q1,Q2\nKey,,A,B\n{name},East,A,C\nAsha,East,B,B\nRavi,West,C,C")
   tab.resize(each(360, 390), 800)
-  for target in [css(".strip button:first-child"), "Drop it"] { tab.click(target) }
+  open_question(tab, 1)
+  tab.click("Drop it")
   expect readable_rows(tab) == ["{name} | 2 | ▼ 1 | 3 → −1", "Ravi | 2 | ▲ 1 | −2 → −1"]
 
   tab.click("Rank list")
@@ -65,16 +67,15 @@ test "whatever the names and the screen's width, every column can be read, and n
 
   // Meena rises, Ravi falls, and Om is absent.
   (meena, ravi, om) = (draw_name(width), draw_name(width + 1), draw_name(width + 2))
-  tab = open_quiz(
-    text: two_subjects.replace("Meena", meena).replace("Ravi", ravi).replace("Om", om)
-  )
+  tab = open_file(two_subjects.replace("Meena", meena).replace("Ravi", ravi).replace("Om", om))
   tab.resize(width, screen_height)
-  for target in [css(".strip button:first-child"), "Key B"] { tab.click(target) }
+  open_question(tab, 1)
+  tab.click("Key B")
   expect_all_readable(tab)
   for button in ["Apply", "Rank list"] { tab.click(button) }
   expect_all_readable(tab)
 
-  downloaded = download_ranks(tab).map(line => "{line.cut(',').0}")
+  downloaded = download_names(tab)
   expect downloaded.has(meena) and downloaded.has(ravi) and downloaded.has(om)
   tab.click(css("tbody button", text: meena))
   expect tab.texts(css("dialog h2")) == [meena]

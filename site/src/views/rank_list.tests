@@ -1,6 +1,8 @@
-import test_tabs { BrowserTab, css, open_tab, role, wait }
-import ./quiz {
-  download_ranks, drop_sheets, five_students, listed_names, open_quiz, quiz, table_rows, untidy,
+import test_tabs { BrowserTab, css, wait }
+import ./exams { five_students, quiz, untidy }
+import ./helpers {
+  download_names, download_ranks, drop_sheets, listed_names, open_corrected_quiz, open_file,
+  open_question, open_quiz, table_rows,
 }
 
 with test_tabs
@@ -18,16 +20,6 @@ const as_printed: List<Text> = [
   "Jo | West | 10 | 10 | – | −4 | 0 | 4 | 0",
 ]
 
-// Rekeys question 1 to C, and drops question 2.
-fn open_corrected() -> BrowserTab {
-  tab = open_quiz()
-  for button in ["Key C", "Apply", "Next question", "Drop it", "Apply", "Rank list"] {
-    tab.click(button)
-  }
-
-  tab
-}
-
 // Downloads the ranks, and returns the lines after the headings.
 fn downloaded(tab: BrowserTab) -> List<Text> { download_ranks(tab)[1..] }
 
@@ -39,7 +31,7 @@ test "a tie shares a rank, and a preview doesn't reach the list" {
 }
 
 test "corrections outlast a reload, and can be undone oldest first" {
-  tab = open_corrected()
+  tab = open_corrected_quiz()
   tab.reload()
   tab.click("Rank list")
   expect tab.texts(css(".log small")) == ["Rekey to C", "Drop the question"]
@@ -51,7 +43,7 @@ test "corrections outlast a reload, and can be undone oldest first" {
 }
 
 test "undoing everything asks first" {
-  tab = open_corrected()
+  tab = open_corrected_quiz()
   tab.click("Undo all")
   tab.press("escape")
   expect tab.count(css(".log li")) == 2
@@ -61,7 +53,7 @@ test "undoing everything asks first" {
 }
 
 test "the old scores follow the marking, and undoing everything keeps it" {
-  tab = open_corrected()
+  tab = open_corrected_quiz()
   tab.type("Marking", "+3 right, −1 wrong")
   expect table_rows(tab)[0] == "Ada | East | 1 | 1 | – | 8 → 9 | 3 | 0 | 0"
   tab.click("Undo all")
@@ -70,13 +62,13 @@ test "the old scores follow the marking, and undoing everything keeps it" {
 }
 
 test "the log leads back to a question, and marks a correction that's been replaced" {
-  tab = open_corrected()
+  tab = open_corrected_quiz()
   for button in ["Question 1", "Key B", "Apply", "Rank list"] { tab.click(button) }
   expect tab.texts(css(".log li > :last-child")) == ["Replaced", "Undo", "Undo"]
 }
 
 test "another exam starts with no corrections, after a warning" {
-  tab = open_corrected()
+  tab = open_corrected_quiz()
   tab.click("Open sheets")
   expect tab.is_visible("Opening another exam discards your 2 corrections.")
   tab.click("Close")
@@ -86,7 +78,7 @@ test "another exam starts with no corrections, after a warning" {
 }
 
 test "the download has the corrected ranks, and the old ones" {
-  tab = open_corrected()
+  tab = open_corrected_quiz()
   lines = downloaded(tab)
   expect lines.size == 10
   expect lines[3..6]
@@ -94,8 +86,7 @@ test "the download has the corrected ranks, and the old ones" {
 }
 
 test "the download names the absent last, and a drop makes nobody else absent" {
-  tab = open_tab("/")
-  drop_sheets(tab, untidy)
+  tab = open_file(untidy)
   tab.click("Rank list")
   at_first: List<Text> = [
     "Asha,East,1,12,3,0,0,1,12",
@@ -106,8 +97,10 @@ test "the download names the absent last, and a drop makes nobody else absent" {
   ]
   expect downloaded(tab) == at_first
 
-  for target in ["Questions", css(".strip button:first-child"), "Drop it"] { tab.click(target) }
-  expect tab.texts(css("tbody tr > :first-child")) == ["Ravi", "Zoya"]
+  tab.click("Questions")
+  open_question(tab, 31)
+  tab.click("Drop it")
+  expect listed_names(tab) == ["Ravi", "Zoya"]
   expect tab.texts(css("#rank-summary dd")) == ["1", "1", "2", "0"]
   for button in ["Apply", "Rank list"] { tab.click(button) }
   expect table_rows(tab) == [
@@ -124,26 +117,24 @@ test "the download names the absent last, and a drop makes nobody else absent" {
 }
 
 test "the absent stay last, and in the file's order, whichever way the scores are sorted" {
-  tab = open_tab("/")
-  drop_sheets(tab, "N,C,1\nKey,,A\nZed,X,\nLow,X,B\nAbe,X,\nTop,X,A\nZed,X,")
+  tab = open_file("N,C,1\nKey,,A\nZed,X,\nLow,X,B\nAbe,X,\nTop,X,A\nZed,X,")
   tab.click("Rank list")
-  expect downloaded(tab).map(line => "{line.cut(',').0}") == ["Top", "Low", "Zed", "Abe", "Zed"]
+  expect download_names(tab) == ["Top", "Low", "Zed", "Abe", "Zed"]
   for order in ["Top Low", "Low Top", "Top Low"] {
-    expect tab.texts(css("tbody tr > :first-child")).join(" ") == "{order} Zed Abe Zed"
+    expect listed_names(tab).join(" ") == "{order} Zed Abe Zed"
     tab.click("Score")
   }
 }
 
 test "a downloaded name or class gets no apostrophe, unless it would run as a formula" {
-  tab = open_tab("/")
-  drop_sheets(tab, "N,C,1\nKey,,A\n007,11-2,A\n=1+1,11-2,B\n008,11-3,")
+  tab = open_file("N,C,1\nKey,,A\n007,11-2,A\n=1+1,11-2,B\n008,11-3,")
   tab.click("Rank list")
   expect downloaded(tab)
     == ["007,11-2,1,4,1,0,0,1,4", "'=1+1,11-2,2,-1,0,1,0,2,-1", "008,11-3,Absent,,,,,,"]
 }
 
 test "a double click doesn't also undo the correction that slides under the pointer" {
-  tab = open_corrected()
+  tab = open_corrected_quiz()
   tab.double_click("Undo Question 1")
   expect tab.texts(css(".log small")) == ["Drop the question"]
 }
@@ -160,7 +151,7 @@ fn filter_by_west(tab: BrowserTab) {
 }
 
 test "the search, the class filter and the order by name all take in the absent" {
-  tab = open_quiz(text: five_students)
+  tab = open_file(five_students)
   tab.click("Rank list")
   om = "Om | West | Absent |  |  |  |  |  | "
   match each(0..3) {
@@ -184,11 +175,11 @@ test "the search, the class filter and the order by name all take in the absent"
 }
 
 test "the download has everyone despite a search or a filter, as UTF-8 with a byte order mark" {
-  tab = open_quiz(text: five_students)
+  tab = open_file(five_students)
   tab.click("Rank list")
   if each(true, false) { search_for_om(tab) } else { filter_by_west(tab) }
   expect not listed_names(tab).has("Asha")
-  expect downloaded(tab).map(line => "{line.cut(',').0}") == ["Asha", "Ravi", "Zoë", "Meena", "Om"]
+  expect download_names(tab) == ["Asha", "Ravi", "Zoë", "Meena", "Om"]
   bytes = tab.downloads()[0].body
   expect bytes[..3] == [0xef, 0xbb, 0xbf] and bytes.utf8() is not none
 }

@@ -1,5 +1,8 @@
 import test_tabs { css, open_tab, role }
-import ./quiz { drop_sheets, five_students, open_quiz, quiz, table_rows, untidy }
+import ./exams { five_students, quiz, untidy }
+import ./helpers {
+  drop_sheets, open_corrected_quiz, open_file, open_question, open_quiz, table_rows,
+}
 
 with test_tabs
 
@@ -38,11 +41,7 @@ test "the five lines that the dialog shows open as a file" {
 }
 
 test "corrections are only discarded for another exam after a yes" {
-  tab = open_quiz()
-  for button in ["Key C", "Apply", "Next question", "Drop it", "Apply", "Rank list"] {
-    tab.click(button)
-  }
-
+  tab = open_corrected_quiz()
   if each(true, false) {
     drop_sheets(tab, quiz)
   } else {
@@ -69,7 +68,7 @@ test "a bad file is refused, and the exam that was open stays" {
 }
 
 test "a file that was saved as Latin-1 is refused, and the exam that was open stays" {
-  tab = open_quiz(text: five_students)
+  tab = open_file(five_students)
   before = tab.screen()
   drop_sheets(tab, five_students.bytes.replace("ë", [235]))
   expect tab.texts(css("dialog .danger")) == ["That isn't UTF-8 text. Save it as CSV UTF-8."]
@@ -78,11 +77,10 @@ test "a file that was saved as Latin-1 is refused, and the exam that was open st
 }
 
 test "an absent student is counted at the top, and in no question's figures or classes" {
-  tab = open_tab("/")
-  drop_sheets(tab, untidy)
+  tab = open_file(untidy)
   expect tab.has_text(css(".exam-summary"), "quiz.csv · 4 students · 1 absent · 3 questions · ")
   expect tab.texts(css(".strip button")) == ["31", "32", "33"]
-  tab.click(css(".strip button:first-child"))
+  open_question(tab, 31)
   expect tab.texts(css(".option .count")) == ["2", "2", "0", "0", "0"]
   tab.click(css(".option.answer-blank"))
   expect tab.is_visible("Nobody left it blank")
@@ -135,8 +133,7 @@ test "a Subject row that starts one column early is refused, and opens once it's
 }
 
 test "every part of the page calls a question by its heading's number" {
-  tab = open_tab("/")
-  drop_sheets(tab, quiz.replace("Q1,Q2,Q3,Q4", "Q40,q7,999,Q01"))
+  tab = open_file(quiz.replace("Q1,Q2,Q3,Q4", "Q40,q7,999,Q01"))
   expect tab.texts(css(".strip button")) == ["40", "7", "999", "1"]
   expect tab.texts(css(".dot")) == ["40 Wrong key?", "7 Two answers?", "999", "1"]
   expect tab.attribute("Question 999", "data-tip") == "Q999: 30% right, separation 0.50"
@@ -158,8 +155,7 @@ test "a tab that's on a late question follows another to a shorter paper" {
 }
 
 test "one student and one question leave nothing to plot, and the page says so" {
-  tab = open_tab("/")
-  drop_sheets(tab, "Name,Class,Q1\nKey,,A\nAda,East,B")
+  tab = open_file("Name,Class,Q1\nKey,,A\nAda,East,B")
   expect tab.count(css(".dot")) == 0
   expect tab.is_visible("Not plotted: 1 question with no spread of marks to compare.")
   expect tab.texts(css(".verdict b")) == ["Wrong key?"]

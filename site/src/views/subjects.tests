@@ -1,12 +1,14 @@
 // A paper with two subjects, as the page shows it.
 import test_tabs { BrowserTab, css, open_tab }
-import ./quiz { download_ranks, drop_sheets, open_quiz, subject_row, table_rows, two_subjects }
+import ./exams { subject_row, two_subjects, without_subjects }
+import ./helpers {
+  choose_subject, download_ranks, drop_sheets, listed_names, open_file, open_question, open_quiz,
+  table_rows,
+}
 
 with test_tabs
 
 const nine_headings = "Name,Class,Rank,Score,Right,Wrong,Blank,Old rank,Old score"
-
-fn choose(tab: BrowserTab, subject: Str) { tab.click(css(".subjects [aria-label^='{subject}:']")) }
 
 // Returns the choice at the top, and the open question's number.
 fn place(tab: BrowserTab) -> List<Text> {
@@ -14,7 +16,7 @@ fn place(tab: BrowserTab) -> List<Text> {
 }
 
 test "a question is judged by those who sat its subject" {
-  tab = open_quiz(text: two_subjects)
+  tab = open_file(two_subjects)
   expect tab.texts(css(".exam-summary"))
     == ["quiz.csv · 6 students · 1 absent · 6 questions · 1 to look into"]
   expect tab.is_visible("Q6: Two answers?")
@@ -34,7 +36,7 @@ test "a question is judged by those who sat its subject" {
 }
 
 test "without the Subject row, the same questions are judged by the whole paper" {
-  tab = open_quiz(text: two_subjects.replace(subject_row, ""))
+  tab = open_file(without_subjects(two_subjects))
   expect tab.is_visible("Q5: Two answers?")
   tab.click("Q4: Wrong key?")
   expect tab.texts(css("#question dd"))[3] == "−0.05"
@@ -45,8 +47,9 @@ test "without the Subject row, the same questions are judged by the whole paper"
 }
 
 test "each of a group's other misses counts just those who sat its subject" {
-  tab = open_quiz(text: two_subjects)
-  for target in [css(".strip button:first-child"), css(".option.answer-b")] { tab.click(target) }
+  tab = open_file(two_subjects)
+  open_question(tab, 1)
+  tab.click(css(".option.answer-b"))
   expect tab.texts(css(".classes .entry > :not(.bar)")) == ["West", "2 of 2", "East", "1 of 3"]
   expect tab.texts(css(".misses .entry > :not(.bar)")) == [
     "Q5",
@@ -60,7 +63,7 @@ test "each of a group's other misses counts just those who sat its subject" {
 }
 
 test "a subject of one question can't be judged" {
-  tab = open_quiz(text: two_subjects.replace(subject_row, "subject,,Physics,,,,,Maths"))
+  tab = open_file(two_subjects.replace(subject_row, "subject,,Physics,,,,,Maths"))
   tab.click("Q6: Can't be judged")
   expect tab.texts(css(".option .count")) == ["2", "1", "0", "0", "0"]
 }
@@ -68,12 +71,12 @@ test "a subject of one question can't be judged" {
 test "a small subject gets the warning about chance, however large the exam" {
   top = "N,C,1,2\nSubject,,Art,Law\nKey,,A,A{"\nUma,,A,A".repeat(99)}"
   warning = "With under 100 students in a subject, chance alone can flag a question."
-  expect open_quiz(text: "{top}\nJai,,A,").is_visible(warning)
-  expect not open_quiz(text: "{top}\nJai,,A,A").is_visible(warning)
+  expect open_file("{top}\nJai,,A,").is_visible(warning)
+  expect not open_file("{top}\nJai,,A,A").is_visible(warning)
 }
 
 test "a bad Subject row is refused, and the open exam keeps its corrections" {
-  tab = open_quiz(text: two_subjects)
+  tab = open_file(two_subjects)
   for button in ["Key A", "Apply", "Rank list"] { tab.click(button) }
   before = tab.screen()
   lines = two_subjects.lines()
@@ -83,7 +86,7 @@ test "a bad Subject row is refused, and the open exam keeps its corrections" {
       "Line 2: question 1 has no subject.",
     ),
     (
-      "{two_subjects.replace("{subject_row}\n", "")}\n{subject_row}",
+      "{without_subjects(two_subjects)}\n{subject_row}",
       "Line 10: the Subject row goes after the headings, just above or just below the key.",
     ),
     ([0, 1, 2, 5, 9].map(at => lines[at]).join("\n"), "Nobody answered a question in Maths."),
@@ -103,7 +106,7 @@ test "the dialog explains the Subject row" {
 }
 
 test "a subject narrows the counts, the scatter, the bubbles and the arrows" {
-  tab = open_quiz(text: two_subjects)
+  tab = open_file(two_subjects)
   expect tab.texts(css(".subjects button")) == ["Whole paper 1", "Physics 0", "Maths 1"]
   expect place(tab) == ["Whole paper 1", "6"]
   tab.click("Q4: Sound")
@@ -117,35 +120,36 @@ test "a subject narrows the counts, the scatter, the bubbles and the arrows" {
     expect place(tab) == ["Maths 1", number]
   }
 
-  choose(tab, "Physics")
+  choose_subject(tab, "Physics")
   expect place(tab) == ["Physics 0", "1"]
   expect tab.texts(css(".exam-summary"))
     == ["quiz.csv · Physics · 5 students · 2 absent · 3 questions · none flagged"]
-  choose(tab, "Maths")
+  choose_subject(tab, "Maths")
   expect place(tab) == ["Maths 1", "6"]
-  choose(tab, "Whole paper")
+  choose_subject(tab, "Whole paper")
   tab.click("Next question")
   expect place(tab) == ["Whole paper 1", "1"]
 }
 
 test "a list leads to another subject's question, and switches to it unless on the whole paper" {
   (chosen, reached) = each(("Physics", "Maths"), ("Whole paper", "Whole paper"))
-  tab = open_quiz(text: two_subjects)
-  choose(tab, chosen)
-  for target in [css(".strip button:first-child"), css(".option.answer-b")] { tab.click(target) }
+  tab = open_file(two_subjects)
+  choose_subject(tab, chosen)
+  open_question(tab, 1)
+  tab.click(css(".option.answer-b"))
   expect tab.texts(css(".misses .title")) == ["Q5", "Q2", "Q6"]
   tab.click(css(".misses .entry:last-of-type"))
   expect place(tab) == ["{reached} 1", "6"]
 
   for button in ["Drop it", "Apply", "Rank list"] { tab.click(button) }
-  choose(tab, chosen)
+  choose_subject(tab, chosen)
   tab.click("Question 6")
   expect place(tab) == ["{reached} 0", "6"]
 }
 
 test "an exam opens on the whole paper, even if it was open already, or another tab opens it" {
-  (tab, other) = (open_quiz(text: two_subjects), open_tab("/"))
-  choose(tab, "Maths")
+  (tab, other) = (open_file(two_subjects), open_tab("/"))
+  choose_subject(tab, "Maths")
   expect place(other) == ["Whole paper 1", "6"]
   match each(0..3) {
     0 => tab.reload()
@@ -157,16 +161,16 @@ test "an exam opens on the whole paper, even if it was open already, or another 
 }
 
 test "a tab that's on a subject follows another to an exam that has none" {
-  tab = open_quiz(text: two_subjects)
-  choose(tab, "Maths")
+  tab = open_file(two_subjects)
+  choose_subject(tab, "Maths")
   _ = open_quiz()
   expect tab.texts(css(".exam-summary"))
     == ["quiz.csv · 10 students · 4 questions · 2 to look into"]
 }
 
 test "a subject has its own rank list and download, with those absent from it last" {
-  tab = open_quiz(text: two_subjects)
-  choose(tab, "Maths")
+  tab = open_file(two_subjects)
+  choose_subject(tab, "Maths")
   tab.click("Rank list")
   expect tab.is_visible("Where everyone stands in Maths")
   expect table_rows(tab) == [
@@ -194,31 +198,29 @@ test "a subject has its own rank list and download, with those absent from it la
 }
 
 test "those absent from one subject and those absent from all keep the file's order" {
-  tab = open_quiz(
-    text: "N,C,1,2\nSubject,,Art,Law\nKey,,A,A\nZed,,A,\nOm,,,\nTop,,A,A\nAbe,,B,\nKim,,,"
-  )
-  choose(tab, "Law")
+  tab = open_file("N,C,1,2\nSubject,,Art,Law\nKey,,A,A\nZed,,A,\nOm,,,\nTop,,A,A\nAbe,,B,\nKim,,,")
+  choose_subject(tab, "Law")
   tab.click("Rank list")
-  expect tab.texts(css("tbody tr > :first-child")) == ["Top", "Zed", "Om", "Abe", "Kim"]
+  expect listed_names(tab) == ["Top", "Zed", "Om", "Abe", "Kim"]
 }
 
 test "a preview follows the choice, and a correction leaves the other subject alone" {
-  tab = open_quiz(text: two_subjects)
+  tab = open_file(two_subjects)
   tab.click("Rank list")
   at_first = download_ranks(tab)
-  choose(tab, "Physics")
+  choose_subject(tab, "Physics")
   physics = download_ranks(tab)
 
   tab.click("Questions")
-  choose(tab, "Maths")
+  choose_subject(tab, "Maths")
   tab.click("Key A")
   expect tab.texts(css("#correction .scope")) == ["Scores and ranks are for Maths alone."]
   expect tab.texts(css("#rank-summary dd"))[..3] == ["2", "1", "1"]
-  choose(tab, "Whole paper")
+  choose_subject(tab, "Whole paper")
   expect tab.count(css("#correction .scope")) == 0
   expect tab.texts(css("#rank-summary dd"))[..3] == ["1", "1", "4"]
   tab.click("Apply")
-  choose(tab, "Maths")
+  choose_subject(tab, "Maths")
   expect table_rows(tab) == [
     "Zoya | West | 1 | 2 | ▲ 1 | 7 → 12",
     "Asha | East | 2 | 3 | ▲ 1 | 2 → 7",
@@ -232,17 +234,17 @@ test "a preview follows the choice, and a correction leaves the other subject al
     "Meena,West,2,7,2,1,0,1,12",
     "Dev,East,4,-2,0,2,1,4,-2",
   ]
-  choose(tab, "Physics")
+  choose_subject(tab, "Physics")
   expect download_ranks(tab) == physics
   for button in ["Questions", "Q5: Sound"] { tab.click(button) }
   expect tab.texts(css("#question dd"))[3] == "0.97"
 
   tab.reload()
-  choose(tab, "Physics")
+  choose_subject(tab, "Physics")
   for button in ["Rank list", "Undo all"] { tab.click(button) }
   expect tab.is_visible("All scores go back to what the printed key gives, in every subject.")
   tab.click("Undo them")
-  choose(tab, "Whole paper")
+  choose_subject(tab, "Whole paper")
   expect download_ranks(tab) == at_first
 }
 
@@ -255,8 +257,8 @@ fn standings(tab: BrowserTab) -> List<Text> {
 }
 
 test "dropping a whole subject makes nobody absent from it" {
-  tab = open_quiz(text: two_subjects)
-  choose(tab, "Maths")
+  tab = open_file(two_subjects)
+  choose_subject(tab, "Maths")
   for _ in 0..3 {
     for button in ["Drop it", "Apply", "Next question"] { tab.click(button) }
   }
@@ -265,7 +267,7 @@ test "dropping a whole subject makes nobody absent from it" {
   expect standings(tab) == [
     "Asha 1 0", "Meena 1 0", "Zoya 1 0", "Dev 1 0", "Om Absent ", "Ravi Absent ", "Isha Absent ",
   ]
-  choose(tab, "Whole paper")
+  choose_subject(tab, "Whole paper")
   expect standings(tab)
     == ["Asha 1 12", "Ravi 1 12", "Zoya 3 3", "Dev 4 0", "Meena 5 -3", "Isha 5 -3", "Om Absent "]
 }
@@ -274,7 +276,7 @@ test "the whole paper's rank list and download have every subject's figures" {
   key_row = "Key,,A,B,C,D,A,B"
   swapped = two_subjects.replace("{subject_row}\n{key_row}", "{key_row}\n{subject_row}")
   expect swapped != two_subjects
-  tab = open_quiz(text: each(two_subjects, swapped))
+  tab = open_file(each(two_subjects, swapped))
   tab.click("Rank list")
   expect download_ranks(tab) == [
     "{nine_headings},Physics score,Physics rank,Maths score,Maths rank",
@@ -299,21 +301,21 @@ test "the whole paper's rank list and download have every subject's figures" {
 }
 
 test "a correction reaches a subject's figures in the rank list, the download and a sheet" {
-  tab = open_quiz(text: two_subjects)
+  tab = open_file(two_subjects)
   for button in ["Key A", "Apply", "Rank list"] { tab.click(button) }
   expect table_rows(tab)[1] == "Zoya | West | 2 | 3 | ▲ 1 | 10 → 15 | 4 | 1 | 1 | 3 | 7 → 12"
   expect download_ranks(tab)[2] == "Zoya,West,2,15,4,1,1,3,10,3,3,12,1"
   tab.click("Ravi")
   expect tab.texts(css("dialog dl div > *")) == ["Physics", "12", "Rank 1", "Maths", "Absent"]
   tab.press("escape")
-  choose(tab, each("Whole paper", "Maths"))
+  choose_subject(tab, each("Whole paper", "Maths"))
   tab.click("Zoya")
   expect tab.texts(css("dialog dl div > *"))
     == ["Physics", "3", "Rank 3", "Maths", "7 → 12", "Rank 2 → 1"]
 }
 
 test "a subject that would run as a formula gets an apostrophe in the download's headings" {
-  tab = open_quiz(text: "N,C,1\nSubject,,=1+1\nKey,,A\nUma,,A")
+  tab = open_file("N,C,1\nSubject,,=1+1\nKey,,A\nUma,,A")
   tab.click("Rank list")
   expect download_ranks(tab)[0] == "{nine_headings},'=1+1 score,'=1+1 rank"
 }
@@ -329,7 +331,7 @@ test "three subjects fit the rank list on a laptop, and a long name doesn't spil
   for button in ["Undo all", "Undo them"] { tab.click(button) }
   drop_sheets(tab, two_subjects.replace("Maths", long))
   tab.resize(360, 740)
-  choose(tab, long)
+  choose_subject(tab, long)
   for target in ["Questions", "Q4: Sound", css(".option.answer-a"), "Key A", "Rank list"] {
     tab.click(target)
     expect not tab.overflows_horizontally(css("html"))

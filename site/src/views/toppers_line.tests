@@ -1,15 +1,17 @@
 import test_tabs { BrowserTab, css, open_tab }
-import ./quiz { drop_sheets, open_groups, open_quiz, open_sheets, table_rows }
+import ./exams { without_subjects }
+import ./helpers {
+  choose_subject, drop_sheets, open_file, open_groups, open_question, open_quiz, open_sheets,
+  table_rows,
+}
 
 with test_tabs
-
-const subject_row = "Subject,,Physics,,,,Maths,"
 
 // On questions 2 to 4, Jai is tenth with 8 and Kiran is next with 7. Only Asha, Lata and Yash sat
 // Maths.
 const exam = """
   Name,Class,Q1,Q2,Q3,Q4,Q5,Q6
-  {subject_row}
+  Subject,,Physics,,,,Maths,
   Key,,A,B,C,D,A,B
   Zoya,West,C,B,C,D,,
   Asha,East,C,B,C,D,D,B
@@ -36,12 +38,10 @@ const first_list: List<Text> = [
 
 const fifth_line = "Top 3: 1 chose B, 1 chose D, 1 left it blank."
 
-fn turn_to(tab: BrowserTab, number: Int) { tab.click(css(".strip [aria-label^='Q{number}:']")) }
-
 fn line(tab: BrowserTab) -> Text { tab.texts(css(".toppers summary")).join("\n") }
 
 fn line_on(tab: BrowserTab, number: Int) -> Text {
-  turn_to(tab, number)
+  open_question(tab, number)
   line(tab)
 }
 
@@ -51,20 +51,20 @@ fn open_list(tab: BrowserTab) -> List<Text> {
 }
 
 test "the line is the same on the whole paper, in its subject, and with no Subject row" {
-  tab = open_quiz(text: exam)
+  tab = open_file(exam)
   expected = [first_line, "Top 10: 10 chose B."]
   expect [line_on(tab, 1), line_on(tab, 2)] == expected
-  tab.click(css(".subjects [aria-label^='Physics:']"))
+  choose_subject(tab, "Physics")
   expect [line_on(tab, 1), line_on(tab, 2)] == expected
 
-  other = open_quiz(text: exam.replace("{subject_row}\n", ""))
+  other = open_file(without_subjects(exam))
   expect other.count(css(".subjects")) == 0
   expect [line_on(other, 1), line_on(other, 2)] == expected
 }
 
 test "opening the line lists the toppers by name, with their classes and answers" {
-  tab = open_quiz(text: exam)
-  turn_to(tab, 1)
+  tab = open_file(exam)
+  open_question(tab, 1)
   expect open_list(tab) == first_list
   expect tab.texts(css(".toppers thead th")) == ["Student", "Class", "Answer"]
   tab.click(css(".toppers summary"))
@@ -74,11 +74,11 @@ test "opening the line lists the toppers by name, with their classes and answers
 }
 
 test "the list starts closed, for each question and each exam" {
-  tab = open_quiz(text: exam)
+  tab = open_file(exam)
   expect not tab.is_visible("Asha")
   for number in [1, 2, 5] {
     expect not open_list(tab).is_empty() and tab.is_visible("Asha")
-    turn_to(tab, number)
+    open_question(tab, number)
     expect not tab.is_visible("Asha")
   }
 
@@ -91,8 +91,8 @@ test "the list starts closed, for each question and each exam" {
 }
 
 test "a change of marking brings in a student who's level with the tenth" {
-  tab = open_quiz(text: exam)
-  turn_to(tab, 1)
+  tab = open_file(exam)
+  open_question(tab, 1)
   expect open_list(tab) == first_list
   tab.type("Marking", "+1 right, no penalty")
   expect line(tab) == "Top 11: 7 chose C, 2 chose A, 1 chose D, 1 left it blank."
@@ -100,22 +100,22 @@ test "a change of marking brings in a student who's level with the tenth" {
 }
 
 test "the toppers follow a correction, a reload and an undo" {
-  tab = open_quiz(text: exam)
+  tab = open_file(exam)
   rekeyed = "Top 10: 6 chose C, 2 chose A, 1 chose D, 1 left it blank."
   with_kiran = first_list.map(row => row.replace("Jai | East | C", "Kiran | West | D"))
-  turn_to(tab, 4)
+  open_question(tab, 4)
   for button in ["Key A", "Apply"] { tab.click(button) }
   expect line_on(tab, 1) == rekeyed and open_list(tab) == with_kiran
   tab.reload()
   expect line_on(tab, 1) == rekeyed and open_list(tab) == with_kiran
-  turn_to(tab, 4)
+  open_question(tab, 4)
   tab.click("Undo")
   expect line_on(tab, 1) == first_line and open_list(tab) == first_list
 }
 
 test "neither previewing a correction nor applying it changes that question's toppers" {
-  tab = open_quiz(text: exam)
-  turn_to(tab, 4)
+  tab = open_file(exam)
+  open_question(tab, 4)
   for target in [css(".toppers summary"), "Key A", "Apply"] {
     tab.click(target)
     expect line(tab) == "Top 10: 9 chose D, 1 chose A."
@@ -124,9 +124,9 @@ test "neither previewing a correction nor applying it changes that question's to
 }
 
 test "a note says what the toppers go by, even while their list is closed" {
-  tab = open_quiz(text: exam)
+  tab = open_file(exam)
   for (number, subject) in [(1, "Physics"), (5, "Maths")] {
-    turn_to(tab, number)
+    open_question(tab, number)
     expect tab.is_visible("Toppers go by the rest of {subject}, leaving this question out.")
   }
 
@@ -153,7 +153,7 @@ test "the made-up exam's toppers are against both of its wrong keys" {
 test "a wrong key doesn't pick its own toppers, though another question's key does" {
   tab = open_groups("BA", [(50, "AA"), (10, "BA"), (10, "BC"), (15, "CC"), (15, "DC")])
   expect line_on(tab, 1) == "Top 60: 50 chose A, 10 chose B."
-  turn_to(tab, 2)
+  open_question(tab, 2)
   for button in ["Key C", "Apply"] { tab.click(button) }
   expect line_on(tab, 1) == "Top 40: 15 chose C, 15 chose D, 10 chose B."
 }
@@ -163,15 +163,15 @@ test "on a paper of one question, everyone is a topper" {
 }
 
 test "if fewer than ten sat a subject, they're all its toppers" {
-  tab = open_quiz(text: exam)
+  tab = open_file(exam)
   expect line_on(tab, 5) == fifth_line
   expect open_list(tab) == ["Asha | East | D", "Lata | East | Blank", "Yash | West | B"]
   expect line_on(tab, 6) == "Top 3: 1 chose A, 1 chose B, 1 chose C."
 }
 
 test "a dropped question keeps its line" {
-  tab = open_quiz(text: exam)
-  turn_to(tab, 5)
+  tab = open_file(exam)
+  open_question(tab, 5)
   for button in ["Drop it", "Apply"] { tab.click(button) }
   expect tab.is_visible("Q5: Dropped")
   expect line(tab) == fifth_line
@@ -190,7 +190,7 @@ test "every topper can still be reached when a paged list gets shorter" {
   // With no penalty, all sixty are level.
   tab = open_sheets(List<Str>.filled_by(60, at => if at < 30 { "A-" } else { "AB" }))
   tab.type("Marking", "+1 right, no penalty")
-  turn_to(tab, 1)
+  open_question(tab, 1)
   expect open_list(tab).size == 50
   tab.type("Rows per page", "25")
   for _ in 0..2 { tab.click("Next page") }
@@ -201,10 +201,10 @@ test "every topper can still be reached when a paged list gets shorter" {
 }
 
 test "the line and its list fit on a phone, even with a long name and class" {
-  tab = open_quiz(text: exam.replace("Uma,West", "{"Uma".repeat(20)},{"West".repeat(10)}"))
+  tab = open_file(exam.replace("Uma,West", "{"Uma".repeat(20)},{"West".repeat(10)}"))
   tab.resize(320, 700)
   tab.type("Marking", "+1 right, no penalty")
-  turn_to(tab, 1)
+  open_question(tab, 1)
   expect open_list(tab).size == 11
   for part in ["html", ".toppers summary", ".top-list"] {
     expect not tab.overflows_horizontally(css(part))

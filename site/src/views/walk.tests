@@ -5,7 +5,8 @@ import random
 import test_tabs { BrowserTab, css, open_tab }
 import ../rules/marking { Choice }
 import ../rules/model { Marking, Model, Sheet }
-import ./quiz { open_quiz, quiz, table_rows }
+import ./exams { quiz }
+import ./helpers { open_question, open_quiz, table_rows }
 
 with test_tabs
 
@@ -91,13 +92,9 @@ fn expect_rank_list(tab: BrowserTab, model: Model) {
   })
 }
 
-fn open_question(tab: BrowserTab, question: Int) {
-  tab.click(css(".strip button:nth-child({question + 1})"))
-}
-
 // Reads back a question's figures and two of its curves.
 fn expect_evidence(tab: BrowserTab, model: Model, question: Int) {
-  open_question(tab, question)
+  open_question(tab, question + 1)
   (right, wrong, blank) = model.counts(model.students().map(student => (student, question)))
   separation = model.separation(question)?.to_fixed(2) else "–"
   expect tab.texts(css("#question dd")) == [
@@ -141,7 +138,7 @@ fn expect_misses(tab: BrowserTab, model: Model, question: Int) {
 // Presses a button that proposes a marking, and applies that if it's any different.
 fn correct(tab: BrowserTab, button: Str, edit model: Model, question: Int, marking: Marking) {
   was = copy model
-  open_question(tab, question)
+  open_question(tab, question + 1)
   tab.click(button)
   in_force = model.marking(question)
   if marking.is_dropped == in_force.is_dropped
@@ -188,7 +185,7 @@ fn take_step(step: Step, bench: BrowserTab, list: BrowserTab, edit model: Model)
       })
     }
     :undo(question) => if model.piles[question].size > 1 {
-      open_question(bench, question)
+      open_question(bench, question + 1)
       expect_banner(bench, "Applied", model.piles[question])
       was = copy model
       model.undo(question)

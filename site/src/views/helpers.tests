@@ -1,61 +1,7 @@
-// An exam that's small enough to mark by hand, for the page tests. Question 1 should be keyed C.
+// The steps that the page tests share, and their ways of reading the page back.
 import csv
 import test_tabs { BrowserTab, css, open_tab }
-
-// At +4 and −1, the marks for questions 2 to 4 are 12, 8, 7, 4, 3, 2, 0, −1, −2 and −3, so for
-// question 1 each pair of rows is a fifth. The totals are 11, 7, 6, 3, 3, 1, 4, −2, 2 and −4.
-pub const quiz = """
-  Name,Class,Q1,Q2,Q3,Q4
-  Key,,A,B,C,D
-  Ada,East,C,B,C,D
-  Ben,East,C,B,C,-
-  Cy,West,C,B,C,A
-  Dee,East,C,B,-,-
-  Eli,West,-,B,A,-
-  Fay,West,B,B,A,A
-  Gus,West,A,-,-,-
-  Hal,East,B,-,A,-
-  Ivy,West,A,A,-,B
-  Jo,West,B,C,A,A
-  """
-
-// This one has an absent student, its own question numbers, and a class that's spelled three ways.
-pub const untidy = """
-  Name,Class,Q31,Q32,Q33
-  Key,,A,B,C
-  Asha,East,A,B,C
-  Om,West,,-,
-  Ravi,east,B,B,D
-  Meena,EAST,B,C,D
-  Zoya,West,A,,
-  """
-
-pub const subject_row = "Subject,,Physics,,Maths,,PHYSICS,Maths"
-
-// Om sat neither subject, Ravi and Isha only Physics, and Dev only Maths.
-pub const two_subjects = """
-  Name,Class,Q1,Q2,Q3,Q4,Q5,Q6
-  {subject_row}
-  Key,,A,B,C,D,A,B
-  Asha,East,A,B,C,A,A,A
-  Om,West,,,,,,
-  Ravi,East,A,B,,,A,
-  Meena,West,B,C,C,D,B,B
-  Zoya,West,B,B,C,D,,A
-  Dev,East,,,A,A,,
-  Isha,East,B,C,,,C,
-  """
-
-// The totals are 7, 12, 3 and −3, and Om is absent.
-pub const five_students = """
-  Name,Class,Q1,Q2,Q3
-  Key,,A,B,C
-  Ravi,East,B,B,C
-  Om,West,,,
-  Asha,East,A,B,C
-  Zoë,West,C,B,
-  Meena,West,B,A,D
-  """
+import ./exams { quiz }
 
 pub fn drop_sheets(tab: BrowserTab, contents: [u8]) {
   tab.click("Open sheets")
@@ -63,9 +9,21 @@ pub fn drop_sheets(tab: BrowserTab, contents: [u8]) {
   tab.drop_files(css(".drop-zone"), ["quiz.csv"])
 }
 
-pub fn open_quiz(text: Str = quiz) -> BrowserTab {
+pub fn open_file(text: Str) -> BrowserTab {
   tab = open_tab("/")
   drop_sheets(tab, text)
+  tab
+}
+
+pub fn open_quiz() -> BrowserTab { open_file(quiz) }
+
+// Rekeys question 1 to C, drops question 2, and goes to the rank list.
+pub fn open_corrected_quiz() -> BrowserTab {
+  tab = open_quiz()
+  for button in ["Key C", "Apply", "Next question", "Drop it", "Apply", "Rank list"] {
+    tab.click(button)
+  }
+
   tab
 }
 
@@ -79,14 +37,21 @@ pub fn open_sheets(sheets: [Str], keys: Text? = none) -> BrowserTab {
     for letter in sheet.chars { text.add(",{letter}") }
   }
 
-  tab = open_tab("/")
-  drop_sheets(tab, text)
-  tab
+  open_file(text)
 }
 
 // Opens an exam in which each sheet was handed in by so many students.
 pub fn open_groups(keys: Str, groups: [(Int, Str)]) -> BrowserTab {
   open_sheets(groups.flat_map(((count, sheet)) => List<Str>.filled(count, sheet)), keys: keys)
+}
+
+// Opens the question that has this number, whatever its verdict.
+pub fn open_question(tab: BrowserTab, number: Int) {
+  tab.click(css(".strip [aria-label^='Q{number}:']"))
+}
+
+pub fn choose_subject(tab: BrowserTab, name: Str) {
+  tab.click(css(".subjects [aria-label^='{name}:']"))
 }
 
 pub fn number_at(tab: BrowserTab, selector: Str, attribute: Str) -> F64 {
@@ -104,4 +69,8 @@ pub fn download_ranks(tab: BrowserTab) -> List<Text> {
   tab.click("Download")
   file = tab.downloads().last() else panic("nothing was downloaded")
   csv.rows(file.body.utf8_lossy(), ',').map(cells => cells.join(","))
+}
+
+pub fn download_names(tab: BrowserTab) -> List<Text> {
+  download_ranks(tab)[1..].map(line => "{line.cut(',').0}")
 }
