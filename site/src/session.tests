@@ -1,4 +1,4 @@
-import test_tabs { BrowserTab, css, open_blank_tab, open_tab }
+import test_tabs { BrowserTab, css, open_blank_tab, open_tab, role }
 import ./views/exams { quiz }
 import ./views/helpers { drop_sheets, open_quiz, table_rows }
 
@@ -68,6 +68,28 @@ test "work that was saved with a Subject row one column early opens as it did" {
   tab.reload()
   tab.click("Rank list")
   expect table_rows(tab) == ["Ravi | East | 1 | 1 | – | 6 | 2 | 2 | 0 | 4 | 2"]
+}
+
+test "saved work that can't be read gives way to the made-up exam, and the page says so" {
+  damaged = each(
+    `{"sheets":{"name":"x.csv","text":"x"}}`,
+    `{"sheets":{"name":"x.csv","text":"N,C,1\nKey,,A\nOm,West,"}}`,
+    `{"decided":{"corrections":[{"question":0,"ruling":{"accepted":[]}}]}}`,
+    `{"decided":{"scheme":"five_minus_two"}}`,
+    `{"decided":`,
+  )
+  tab = open_saved(damaged)
+  expect tab.has_text(css(".exam-summary"), "600 students")
+  expect tab.texts(role(:alert))
+    == ["The work that was saved in this browser can't be read, so this is the made-up exam."]
+  drop_sheets(tab, quiz)
+  expect tab.texts(role(:alert)) == []
+}
+
+test "a tab that's on a late question follows another to a shorter paper" {
+  first = open_tab("/")
+  _ = open_quiz()
+  expect first.texts(css("#question h2")) == ["Question 1"]
 }
 
 test "a tab that hasn't heard of another exam doesn't give it a correction" {

@@ -71,6 +71,9 @@ pub fn download_ranks(tab: BrowserTab) -> List<Text> {
   csv.rows(file.body.utf8_lossy(), ',').map(cells => cells.join(","))
 }
 
+// Downloads the ranks, and returns the lines after the headings.
+pub fn download_rows(tab: BrowserTab) -> List<Text> { download_ranks(tab)[1..] }
+
 pub fn download_names(tab: BrowserTab) -> List<Text> {
-  download_ranks(tab)[1..].map(line => "{line.cut(',').0}")
+  download_rows(tab).map(line => "{line.cut(',').0}")
 }

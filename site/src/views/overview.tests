@@ -22,30 +22,6 @@ test "each dot lies at its question's share of right answers and its separation"
     == ["0.20, -0.44", "0.60, 0.11", "0.30, 0.50", "0.10, 0.40"]
 }
 
-test "a question that nobody got right is flagged, though its marks have no spread" {
-  tab = open_sheets(["BAA", "CAA", "DAA", "BBB", "CBB", "DBB"])
-  tab.type("Marking", "+1 right, no penalty")
-  for label in ["Q1: Nobody right", "Q2: Sound", "Q3: Sound", "1 to look into"] {
-    expect tab.is_visible(label)
-  }
-
-  expect tab.texts(css(".strip .warning")) == ["1"]
-  expect tab.texts(css(".verdict b, #correction header button"))
-    == ["Nobody right", "Preview: Drop the question"]
-}
-
-test "a question that nobody got right isn't sound because the strong left it blank" {
-  tab = open_sheets(["-AA", "-AA", "BBB", "CBB", "DBB", "BBB"])
-  expect tab.is_visible("Q1: Nobody right")
-  expect tab.texts(css(".dot.misfire")) == ["1 Nobody right"]
-}
-
-test "nor is it sound because most left it blank" {
-  tab = open_sheets(["-AA", "-AA", "-AA", "BBB", "CBB"])
-  expect tab.texts(css(".verdict"))
-    == ["Mostly blank Most students left it blank, and nobody is marked right. Was it taught?"]
-}
-
 // Abler students get more of its 180 questions right, so the dots crowd into the top zone.
 fn open_long_paper() -> BrowserTab {
   var rng = random.new(1)

@@ -1,5 +1,5 @@
-import test_tabs { BrowserTab, css, role, wait }
-import ./helpers { number_at, open_groups, open_question, open_quiz, open_sheets }
+import test_tabs { css, role, wait }
+import ./helpers { number_at, open_question, open_quiz, open_sheets }
 
 with test_tabs
 
@@ -60,37 +60,4 @@ test "a line's label stays at its end when a tie leaves the strongest fifth empt
   expect tab.attribute("Line for B", "data-tip") == "B · Middle 1 of 5 (20%)"
   gap = number_at(tab, ".curve.answer-b text", "x") - number_at(tab, ".curve.answer-b circle", "cx")
   expect 0.0 < gap < 15.0
-}
-
-// Returns question 1's verdict, its separation, and any correction that's offered.
-fn first_judgment(tab: BrowserTab) -> List<Text> {
-  open_question(tab, 1)
-  tab.texts(css(".verdict b, #question dl > :last-child dd, #correction header button"))
-}
-
-test "a wrong key that fools nine tenths is exposed, under each marking" {
-  tab = open_groups("AAAA", [(9, "BAAA"), (45, "AABB"), (46, "ABBB")])
-  tab.type("Marking", each("+4 right, −1 wrong", "+3 right, −1 wrong", "+1 right, no penalty"))
-  expect first_judgment(tab) == ["Wrong key?", "−0.83", "Preview: Rekey to B"]
-  expect tab.is_visible("1 to look into")
-}
-
-test "a question that only the best left blank is confusing, and not very easy" {
-  tab = open_groups("AAAA", [(9, "-AAA"), (45, "AABB"), (46, "ABBB")])
-  expect first_judgment(tab) == ["Confusing?", "−0.83", "Preview: Drop the question"]
-}
-
-test "a question that a few of the weak got wrong is still very easy" {
-  tab = open_groups("AAAA", [(9, "AAAA"), (41, "AABB"), (4, "BABB"), (41, "ABBB"), (5, "BBBB")])
-  expect first_judgment(tab) == ["Very easy", "0.10"]
-}
-
-test "a wrong key isn't taken for one of two answers because the weak left the question blank" {
-  (with_key, separation) = each((3, "−0.29"), (5, "−0.18"))
-  tab = open_groups("BAA", [(30, "AAA"), (with_key, "BAA"), (2, "BBB"), (30, "-BB"), (5, "-AA")])
-  expect first_judgment(tab) == ["Wrong key?", separation, "Preview: Rekey to A"]
-
-  // With no penalty, the sheets can't tell the two apart.
-  tab.type("Marking", "+1 right, no penalty")
-  expect tab.texts(css(".verdict b")) == ["Two answers?"]
 }

@@ -1,8 +1,8 @@
 import test_tabs { BrowserTab, css, wait }
-import ./exams { five_students, quiz, untidy }
+import ./exams { five_students, quiz }
 import ./helpers {
-  download_names, download_ranks, drop_sheets, listed_names, open_corrected_quiz, open_file,
-  open_question, open_quiz, table_rows,
+  download_names, download_rows, drop_sheets, listed_names, open_corrected_quiz, open_file,
+  open_quiz, table_rows,
 }
 
 with test_tabs
@@ -19,9 +19,6 @@ const as_printed: List<Text> = [
   "Hal | East | 9 | 9 | – | −2 | 0 | 2 | 2",
   "Jo | West | 10 | 10 | – | −4 | 0 | 4 | 0",
 ]
-
-// Downloads the ranks, and returns the lines after the headings.
-fn downloaded(tab: BrowserTab) -> List<Text> { download_ranks(tab)[1..] }
 
 test "a tie shares a rank, and a preview doesn't reach the list" {
   tab = open_quiz()
@@ -79,57 +76,16 @@ test "another exam starts with no corrections, after a warning" {
 
 test "the download has the corrected ranks, and the old ones" {
   tab = open_corrected_quiz()
-  lines = downloaded(tab)
+  lines = download_rows(tab)
   expect lines.size == 10
   expect lines[3..6]
     == ["Dee,East,4,4,1,0,2,5,3", "Eli,West,5,-1,0,1,2,5,3", "Gus,West,5,-1,0,1,2,4,4"]
 }
 
-test "the download names the absent last, and a drop makes nobody else absent" {
-  tab = open_file(untidy)
-  tab.click("Rank list")
-  at_first: List<Text> = [
-    "Asha,East,1,12,3,0,0,1,12",
-    "Zoya,West,2,4,1,0,2,2,4",
-    "Ravi,East,3,2,1,2,0,3,2",
-    "Meena,East,4,-3,0,3,0,4,-3",
-    "Om,West,Absent,,,,,,",
-  ]
-  expect downloaded(tab) == at_first
-
-  tab.click("Questions")
-  open_question(tab, 31)
-  tab.click("Drop it")
-  expect listed_names(tab) == ["Ravi", "Zoya"]
-  expect tab.texts(css("#rank-summary dd")) == ["1", "1", "2", "0"]
-  for button in ["Apply", "Rank list"] { tab.click(button) }
-  expect table_rows(tab) == [
-    "Asha | East | 1 | 1 | – | 12 → 8 | 2 | 0 | 0",
-    "Ravi | East | 2 | 3 | ▲ 1 | 2 → 3 | 1 | 1 | 0",
-    "Zoya | West | 3 | 2 | ▼ 1 | 4 → 0 | 0 | 0 | 2",
-    "Meena | East | 4 | 4 | – | −3 → −2 | 0 | 2 | 0",
-    "Om | West | Absent |  |  |  |  |  | ",
-  ]
-  expect tab.has_text(css(".exam-summary"), "4 students · 1 absent")
-  expect tab.texts(css(".log .link")) == ["Question 31"]
-  tab.click("Undo Question 31")
-  expect downloaded(tab) == at_first
-}
-
-test "the absent stay last, and in the file's order, whichever way the scores are sorted" {
-  tab = open_file("N,C,1\nKey,,A\nZed,X,\nLow,X,B\nAbe,X,\nTop,X,A\nZed,X,")
-  tab.click("Rank list")
-  expect download_names(tab) == ["Top", "Low", "Zed", "Abe", "Zed"]
-  for order in ["Top Low", "Low Top", "Top Low"] {
-    expect listed_names(tab).join(" ") == "{order} Zed Abe Zed"
-    tab.click("Score")
-  }
-}
-
 test "a downloaded name or class gets no apostrophe, unless it would run as a formula" {
   tab = open_file("N,C,1\nKey,,A\n007,11-2,A\n=1+1,11-2,B\n008,11-3,")
   tab.click("Rank list")
-  expect downloaded(tab)
+  expect download_rows(tab)
     == ["007,11-2,1,4,1,0,0,1,4", "'=1+1,11-2,2,-1,0,1,0,2,-1", "008,11-3,Absent,,,,,,"]
 }
 

@@ -2,8 +2,8 @@
 import test_tabs { BrowserTab, css, open_tab }
 import ./exams { subject_row, two_subjects, without_subjects }
 import ./helpers {
-  choose_subject, download_ranks, drop_sheets, listed_names, open_file, open_question, open_quiz,
-  table_rows,
+  choose_subject, download_ranks, download_rows, drop_sheets, listed_names, open_file,
+  open_question, open_quiz, table_rows,
 }
 
 with test_tabs
@@ -96,6 +96,27 @@ test "a bad Subject row is refused, and the open exam keeps its corrections" {
     tab.click("Close")
     expect tab.screen() == before
   }
+}
+
+test "a Subject row that starts one column early is refused, and opens once it's moved along" {
+  early = """
+    Name,Class,Q1,Q2,Q3,Q4
+    Subject,Physics,Physics,Maths,Maths,
+    Key,,A,B,C,D
+    Asha,East,A,B,C,D
+    Ravi,East,A,B,A,A
+    """
+  tab = open_quiz()
+  before = tab.screen()
+  drop_sheets(tab, early)
+  expect tab.texts(css("dialog .danger"))
+    == ["Line 2: the subjects start in the third column, since the second is for the class."]
+  tab.click("Close")
+  expect tab.screen() == before
+
+  drop_sheets(tab, early.replace("Physics,Physics,Maths,Maths,", ",Physics,Physics,Maths,Maths"))
+  for button in ["Rank list", "Ravi"] { tab.click(button) }
+  expect tab.texts(css("dialog dl div > *")) == ["Physics", "8", "Rank 1", "Maths", "−2", "Rank 2"]
 }
 
 test "the dialog explains the Subject row" {
@@ -250,7 +271,7 @@ test "a preview follows the choice, and a correction leaves the other subject al
 
 // Returns each downloaded name, with its rank and score.
 fn standings(tab: BrowserTab) -> List<Text> {
-  download_ranks(tab)[1..].map(line => {
+  download_rows(tab).map(line => {
     cells = line.split(',').list()
     "{cells[0]} {cells[2]} {cells[3]}"
   })
