@@ -19,7 +19,7 @@ FIRST_FOUR = [
     ("those who leave the top ten are counted as entering", "views/rank_changes.stet",
      "move.rank <= top < move.old_rank", "move.old_rank <= top < move.rank"),
     ("the curves are drawn from strong to weak", "charts/popularity.stet",
-     "Point { x: x.at(F64(band))", "Point { x: x.at(F64(band_count - 1 - band))"),
+     "Point { x: x.at(F64(fifth))", "Point { x: x.at(F64(fifth_count - 1 - fifth))"),
 ]
 
 OTHERS = [
@@ -28,10 +28,10 @@ OTHERS = [
     ("pull goes by totals", "rules/analysis.stet",
      "popularity(answer, given, ability)", "popularity(answer, given, marked.totals)"),
     ("the curves go by totals", "rules/analysis.stet",
-     "curves_by(marked.answers_to(question), bands(marked.rest_scores(question)))",
-     "curves_by(marked.answers_to(question), bands(marked.totals))"),
+     "curves_by(marked.answers_to(question), fifths_of(marked.rest_scores(question)))",
+     "curves_by(marked.answers_to(question), fifths_of(marked.totals))"),
     ("the usual misses go by totals", "rules/choosers.stet",
-     "ability = bands(marked.scores_without(question, other))", "ability = bands(marked.totals)"),
+     "ability = fifths_of(marked.scores_without(question, other))", "ability = fifths_of(marked.totals)"),
     ("a blank isn't a usual miss", "rules/choosers.stet",
      "ruling.outcome(given) != :right", "ruling.outcome(given) == :wrong"),
     ("the favorite wrong option is the rarest", "rules/choosers.stet", ".max_by(", ".min_by("),
@@ -40,9 +40,9 @@ OTHERS = [
     ("the misses ignore corrections", "views/choosers_card.stet",
      "other_misses(session.marked,", "other_misses(session.decided.as_printed().mark(session.exam),"),
     ("everyone is in one fifth", "rules/ranking.stet",
-     "halves * band_count / (2", "halves / (2"),
+     "halves * fifth_count / (2", "halves / (2"),
     ("the fifths run backward", "rules/ranking.stet",
-     "Band(band_count - 1 - halves", "Band(halves"),
+     "Fifth(fifth_count - 1 - halves", "Fifth(halves"),
     ("a row's wrong count takes in blanks", "rules/rank_rows.stet",
      "wrong: counts.wrong,", "wrong: counts.wrong + counts.blank,"),
     ("wrong answers count toward mostly blank", "rules/verdict.stet",

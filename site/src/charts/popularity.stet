@@ -1,7 +1,7 @@
 // A line for each answer, showing how its popularity changes from weak students to strong ones.
 import ../rules/analysis { Curve, Share }
 import ../rules/marking { Answer, Ruling }
-import ../rules/ranking { band_count }
+import ../rules/ranking { fifth_count }
 import ../views/words { answer_name, hue, percent }
 import ./frame { Point, Scale }
 import ./labels
@@ -9,14 +9,14 @@ import ./viewport
 
 const height = 250.0
 const y = Scale { low: 0.0, high: 1.0, start: height - 44.0, end: 8.0 }
-const band_names: List<Text> = ["Weakest", "Weak", "Middle", "Strong", "Strongest"]
+const fifth_names: List<Text> = ["Weakest", "Weak", "Middle", "Strong", "Strongest"]
 
-// An empty band has no point, rather than one at 0%.
+// An empty fifth has no point, rather than one at 0%.
 fn points(curve: Curve, x: Scale) -> List<(Int, Point)> {
   var found = List<(Int, Point)>()
-  for band, share in curve.shares {
+  for fifth, share in curve.shares {
     if share.whole > 0 {
-      found.push((band, Point { x: x.at(F64(band)), y: y.at(share.fraction()) }))
+      found.push((fifth, Point { x: x.at(F64(fifth)), y: y.at(share.fraction()) }))
     }
   }
 
@@ -32,8 +32,8 @@ fn counts(share: Share) -> Text { "{share.part} of {share.whole} ({percent(share
 // A whole line is one stop for the keyboard, so its tip has every point's counts.
 fn summary(curve: Curve) -> Text {
   var parts = List<Text>()
-  for band, share in curve.shares {
-    if share.whole > 0 { parts.push("{band_names[band]} {counts(share)}") }
+  for fifth, share in curve.shares {
+    if share.whole > 0 { parts.push("{fifth_names[fifth]} {counts(share)}") }
   }
 
   "{answer_name(curve.answer)} · {parts.join(", ")}"
@@ -41,7 +41,7 @@ fn summary(curve: Curve) -> Text {
 
 pub view PopularityChart(curves: [Curve], ruling: Ruling, picked: Answer?, on.pick: Answer) {
   live width = viewport.fit(380.0)
-  live x = Scale { low: 0.0, high: F64(band_count - 1), start: 46.0, end: @width - 48.0 }
+  live x = Scale { low: 0.0, high: F64(fifth_count - 1), start: 46.0, end: @width - 48.0 }
   live label_levels = labels.spread(curves.map(curve => end_of(curve, @x).y))
 
   <svg
@@ -83,8 +83,8 @@ view Axes(x: Scale) {
     <line class="rule" class.zero={quarter == 0} x1={x.start} x2={x.end} y1={level} y2={level}/>
     <text class="tick y" x={x.start - 10.0} y={level}>"{25 * quarter}%"</text>
   }
-  for band in 0..band_count by 2 {
-    <text class="tick x" x={x.at(F64(band))} y={y.start + 19.0}>{band_names[band]}</text>
+  for fifth in 0..fifth_count by 2 {
+    <text class="tick x" x={x.at(F64(fifth))} y={y.start + 19.0}>{fifth_names[fifth]}</text>
   }
   <text class="axis" x={x.middle()} y={height - 4.0}>
     "Students in fifths, by their other marks"
@@ -98,8 +98,8 @@ view Line(curve: Curve, x: Scale) {
     (from, to) = (found[at - 1].1, found[at].1)
     <line x1={from.x} y1={from.y} x2={to.x} y2={to.y}/>
   }
-  for (band, point) in found key band {
-    tip = "{answer_name(curve.answer)} · {band_names[band]} fifth: {counts(curve.shares[band])}"
+  for (fifth, point) in found key fifth {
+    tip = "{answer_name(curve.answer)} · {fifth_names[fifth]} fifth: {counts(curve.shares[fifth])}"
     <circle cx={point.x} cy={point.y} r="4" role="img" aria-label={tip} data-tip={tip}/>
   }
 }

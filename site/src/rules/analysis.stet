@@ -2,7 +2,7 @@
 // that subject's other questions.
 import ./correlation { correlation }
 import ./marking { Answer, Ruling, Scheme, Tally, every_answer, is_accepted, marks }
-import ./ranking { Band, band_count, bands }
+import ./ranking { Fifth, fifth_count, fifths_of }
 import ./scoring { Marked, differ_only_at, rest_scores_agree }
 
 // Some students out of a group.
@@ -96,52 +96,52 @@ fn popularity(answer: Answer, given: [Answer], ability: [Int]) -> Popularity {
   }
 }
 
-// How many in each band of ability gave an answer, from the weakest band up.
+// How many in each fifth of ability gave an answer, from the weakest fifth up.
 pub data Curve { key answer: Answer, shares: List<Share> }
 
-spec fn answers_in(band: Int, answers: [Answer], fifths: [Band]) -> [Answer] {
+spec fn answers_in(fifth: Int, answers: [Answer], fifths: [Fifth]) -> [Answer] {
   require answers.size <= fifths.size
 
-  range_list(0, answers.size).filter(at => fifths[at] == band).map(at => answers[at])
+  range_list(0, answers.size).filter(at => fifths[at] == fifth).map(at => answers[at])
 }
 
 pub fn curves(marked: Marked, question: Size) -> List<Curve> {
   require question < marked.exam.questions.size
 
   // Each point counts one fifth of the students, by the scores that leave the question out.
-  claim are_curves_of(result, marked.answers_to(question), bands(marked.rest_scores(question)))
+  claim are_curves_of(result, marked.answers_to(question), fifths_of(marked.rest_scores(question)))
 
-  curves_by(marked.answers_to(question), bands(marked.rest_scores(question)))
+  curves_by(marked.answers_to(question), fifths_of(marked.rest_scores(question)))
 }
 
-spec fn are_curves_of(found: [Curve], answers: [Answer], fifths: [Band]) -> Bool {
+spec fn are_curves_of(found: [Curve], answers: [Answer], fifths: [Fifth]) -> Bool {
   require answers.size == fifths.size
 
   found.map(curve => curve.answer) == every_answer and every curve in found {
-    curve.shares.size == band_count and every band, share in curve.shares {
-      share.whole == answers_in(band, answers, fifths).size
-        and share.part == answers_in(band, answers, fifths).count_of(curve.answer)
+    curve.shares.size == fifth_count and every fifth, share in curve.shares {
+      share.whole == answers_in(fifth, answers, fifths).size
+        and share.part == answers_in(fifth, answers, fifths).count_of(curve.answer)
     }
   }
 }
 
-fn curves_by(answers: [Answer], fifths: [Band]) -> List<Curve> {
+fn curves_by(answers: [Answer], fifths: [Fifth]) -> List<Curve> {
   require answers.size == fifths.size
   claim are_curves_of(result, answers, fifths)
 
-  var by_band = List.filled(band_count, List<Answer>())
-  for student, band in fifths {
-    invariant by_band.size == band_count
-    invariant every fifth, members in by_band {
+  var by_fifth = List.filled(fifth_count, List<Answer>())
+  for student, own in fifths {
+    invariant by_fifth.size == fifth_count
+    invariant every fifth, members in by_fifth {
       members == range_list(0, student).filter(at => fifths[at] == fifth).map(at => answers[at])
     }
 
-    by_band[band].push(answers[student])
+    by_fifth[own].push(answers[student])
   }
 
   every_answer.map(answer => Curve {
     answer,
-    shares: by_band.map(band => share_giving(answer, band)),
+    shares: by_fifth.map(members => share_giving(answer, members)),
   })
 }
 

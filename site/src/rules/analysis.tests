@@ -18,7 +18,7 @@ test "under penalty marking, a blank lies between a right answer and a wrong one
   expect analysis.answers.map(option => option.share.part) == [1, 1, 0, 0, 1]
 }
 
-test "bands leave the question out" {
+test "fifths leave the question out" {
   // With the first question counted, the first student would pass the second.
   found = curves(marked_of(["A----", "BA---", "-AA--", "CAAA-", "CAAAA"]), 0)
   expect found.map(curve => curve.shares.map(share => "{share.part}").join(""))

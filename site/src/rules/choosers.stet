@@ -2,15 +2,15 @@
 import ./analysis { Share }
 import ./exam { Exam, Student }
 import ./marking { Answer, Choice, Ruling, Tally, is_accepted }
-import ./ranking { Band, band_count, bands }
+import ./ranking { Fifth, fifth_count, fifths_of }
 import ./scoring { Marked, differ_only_at, scores_without_agree }
 
 pub data InClass { key class_name: Text, names: List<Text>, share: Share, stands_out: Bool }
 
 // Another question, and how the choosers who sat its subject did on it. `expected` is how many of
-// them would have missed it if each did as their band of ability does. Without that, the list would
-// just be the hardest questions. `favorite` is their commonest wrong option, with how many chose
-// it.
+// them would have missed it if each did as their fifth of ability does. Without that, the list
+// would just be the hardest questions. `favorite` is their commonest wrong option, with how many
+// chose it.
 pub data Miss {
   key question: Size,
   tally: Tally,
@@ -120,8 +120,8 @@ spec fn is_missed(marked: Marked, question: Size, is_chooser: [Bool]) -> Bool {
   not ruling.is_dropped and theirs.count(answer => is_accepted(answer, ruling)) < theirs.size
 }
 
-// Says that a miss counts the choosers' own answers, and compares them with their own bands.
-spec fn is_true_of(miss: Miss, marked: Marked, is_chooser: [Bool], ability: [Band]) -> Bool {
+// Says that a miss counts the choosers' own answers, and compares them with their own fifths.
+spec fn is_true_of(miss: Miss, marked: Marked, is_chooser: [Bool], ability: [Fifth]) -> Bool {
   require miss.question < marked.exam.questions.size
   require is_chooser.size == ability.size == marked.who_sat(miss.question).size
 
@@ -132,7 +132,7 @@ spec fn is_true_of(miss: Miss, marked: Marked, is_chooser: [Bool], ability: [Ban
     and miss.tally.right + miss.tally.wrong + miss.tally.blank == theirs.size
     and identical(
       miss.expected,
-      usual_misses(of_choosers(ability, is_chooser), missed_by_band(answers, ruling, ability)),
+      usual_misses(of_choosers(ability, is_chooser), missed_by_fifth(answers, ruling, ability)),
     )
 }
 
@@ -152,7 +152,7 @@ pub fn other_misses(marked: Marked, question: Size, answer: Answer) -> List<Miss
       miss,
       marked,
       gave(marked, question, answer, miss.question),
-      bands(marked.scores_without(question, miss.question)),
+      fifths_of(marked.scores_without(question, miss.question)),
     )
   }
 
@@ -169,7 +169,7 @@ pub fn other_misses(marked: Marked, question: Size, answer: Answer) -> List<Miss
   var misses = List<Miss>()
   for other, ruling in marked.rubric.rulings {
     if other == question or ruling.is_dropped { continue }
-    ability = bands(marked.scores_without(question, other))
+    ability = fifths_of(marked.scores_without(question, other))
     is_chooser = marked.who_sat(other).map(student => gave_it[student])
     prove is_chooser == gave(marked, question, answer, other)
     miss = miss_on(marked, other, is_chooser, ability)
@@ -195,7 +195,7 @@ fn who_gave(marked: Marked, question: Size, answer: Answer) -> List<Bool> {
   gave_it
 }
 
-fn miss_on(marked: Marked, question: Size, is_chooser: [Bool], ability: [Band]) -> Miss {
+fn miss_on(marked: Marked, question: Size, is_chooser: [Bool], ability: [Fifth]) -> Miss {
   proved require question < marked.exam.questions.size
   proved require is_chooser.size == ability.size == marked.who_sat(question).size
   claim result.question == question and is_true_of(result, marked, is_chooser, ability)
@@ -204,7 +204,7 @@ fn miss_on(marked: Marked, question: Size, is_chooser: [Bool], ability: [Band]) 
   theirs = choosers_only(answers, is_chooser)
   found = ruling.tally(theirs)
   expected =
-    usual_misses(choosers_only(ability, is_chooser), missed_by_band(answers, ruling, ability))
+    usual_misses(choosers_only(ability, is_chooser), missed_by_fifth(answers, ruling, ability))
   Miss {
     question,
     tally: found,
@@ -226,22 +226,22 @@ fn choosers_only<T: Equal + Copy + Owned>(items: [T], is_chooser: [Bool]) -> Lis
   kept
 }
 
-// Returns how many in each band didn't get a question right, whether they were wrong or blank.
-fn missed_by_band(answers: [Answer], ruling: Ruling, ability: [Band]) -> List<Share> {
+// Returns how many in each fifth didn't get a question right, whether they were wrong or blank.
+fn missed_by_fifth(answers: [Answer], ruling: Ruling, ability: [Fifth]) -> List<Share> {
   require answers.size == ability.size
-  claim result.size == band_count
-  claim every band, share in result {
-    share.whole == ability.count_of(band)
+  claim result.size == fifth_count
+  claim every fifth, share in result {
+    share.whole == ability.count_of(fifth)
       and share.part == range_list(0, answers.size)
-        .count(at => ability[at] == band and not is_accepted(answers[at], ruling))
+        .count(at => ability[at] == fifth and not is_accepted(answers[at], ruling))
   }
 
-  var missed = List.filled(band_count, Share { part: 0, whole: 0 })
+  var missed = List.filled(fifth_count, Share { part: 0, whole: 0 })
   for student, given in answers {
-    invariant every band, share in missed {
-      share.whole == ability[..student].count_of(band)
+    invariant every fifth, share in missed {
+      share.whole == ability[..student].count_of(fifth)
         and share.part == range_list(0, student)
-          .count(at => ability[at] == band and not is_accepted(answers[at], ruling))
+          .count(at => ability[at] == fifth and not is_accepted(answers[at], ruling))
     }
 
     missed[ability[student]].whole += 1
@@ -251,10 +251,10 @@ fn missed_by_band(answers: [Answer], ruling: Ruling, ability: [Band]) -> List<Sh
   missed
 }
 
-fn usual_misses(their_bands: [Band], missed: [Share]) -> F64 {
-  require missed.size == band_count
+fn usual_misses(their_fifths: [Fifth], missed: [Share]) -> F64 {
+  require missed.size == fifth_count
 
-  their_bands.sum(band => missed[band].fraction())
+  their_fifths.sum(fifth => missed[fifth].fraction())
 }
 
 fn commonest_wrong(answers: [Answer], ruling: Ruling) -> (Choice, Size)? {

@@ -1,9 +1,9 @@
-// Puts students in order, as ranks and as bands of ability. Neither ever splits a tie.
+// Puts students in order, as ranks and as fifths of ability. Neither ever splits a tie.
 
-pub const band_count = 5
+pub const fifth_count = 5
 
 // A fifth of the students, where 0 is the weakest.
-pub type Band = Int where 0 <= it < band_count
+pub type Fifth = Int where 0 <= it < fifth_count
 
 fn count_above(ascending: [Int], score: Int) -> Size {
   proved require every j in 0..ascending.size {
@@ -42,15 +42,15 @@ pub proof fn ranks_are_fair(totals: [Int], one: Size, other: Size) {
   claim (ranks(totals)[one] < ranks(totals)[other]) == (totals[one] > totals[other])
 }
 
-// Returns each student's band. A tie goes into the one where its middle falls, so bands differ in
+// Returns each student's fifth. A tie goes into the one where its middle falls, so fifths differ in
 // size, and any of them may be empty.
-pub fn bands(scores: [Int]) -> List<Band> {
+pub fn fifths_of(scores: [Int]) -> List<Fifth> {
   claim result.size == scores.size
   claim every i, one in scores {
     every j, other in scores { one != other or result[i] == result[j] }
   }
 
-  claim every at, score in scores { is_in_band(scores, score, result[at]) }
+  claim every at, score in scores { is_in_fifth(scores, score, result[at]) }
 
   // The fifths never run backward.
   claim every i, one in scores {
@@ -63,25 +63,25 @@ pub fn bands(scores: [Int]) -> List<Band> {
     }
   }
 
-  // A large exam has far fewer scores than students, so each score's band is only worked out once.
+  // A large exam has far fewer scores than students, so each score's fifth is only worked out once.
   ascending = scores.sorted()
-  var band_of = Map<Int, Band>()
+  var known_fifths = Map<Int, Fifth>()
   for at, score in ascending {
-    invariant every done in ascending[..at] { band_of.has(done) }
-    invariant every known, band in band_of { is_in_band(scores, known, band) }
+    invariant every done in ascending[..at] { known_fifths.has(done) }
+    invariant every known, fifth in known_fifths { is_in_fifth(scores, known, fifth) }
 
     if at > 0 and score == ascending[at - 1] { continue }
     halves = 2 * count_above(ascending, score) + count_equal(ascending, score) - 1
-    band_of[score] = Band(band_count - 1 - halves * band_count / (2 * scores.size))
+    known_fifths[score] = Fifth(fifth_count - 1 - halves * fifth_count / (2 * scores.size))
   }
 
-  scores.map(score => band_of[score])
+  scores.map(score => known_fifths[score])
 }
 
 // A student is in the strongest fifth if under a fifth are above them, in the next if under two
 // fifths are, and so on.
-spec fn is_in_band(scores: [Int], score: Int, band: Int) -> Bool {
-  (4 - band) * 2 * scores.size <= 5 * halves_above(scores, score) < (5 - band) * 2 * scores.size
+spec fn is_in_fifth(scores: [Int], score: Int, fifth: Int) -> Bool {
+  (4 - fifth) * 2 * scores.size <= 5 * halves_above(scores, score) < (5 - fifth) * 2 * scores.size
 }
 
 // Above a student are all who scored higher, and half of the others in their tie. Counting them in
@@ -91,20 +91,21 @@ spec fn halves_above(scores: [Int], score: Int) -> Int {
 }
 
 // Only ties can make the fifths uneven. Without any, each is within one student of a true fifth.
-pub proof fn bands_are_fifths(scores: [Int], band: Band) {
+pub proof fn fifths_are_fifths(scores: [Int], fifth: Fifth) {
   require scores.all_distinct(score => score)
-  claim scores.size - 5 < 5 * bands(scores).count(found => found == band) < scores.size + 5
+  claim scores.size - 5 < 5 * fifths_of(scores).count(found => found == fifth) < scores.size + 5
 
-  // The band is a stretch of the ranks, and with no ties each rank is held by one student.
+  // The fifth is a stretch of the ranks, and with no ties each rank is held by one student.
   spec places = ranks(scores)
-  spec first = ((4 - band) * scores.size + 4) / 5 + 1
-  spec next = ((5 - band) * scores.size + 4) / 5 + 1
+  spec first = ((4 - fifth) * scores.size + 4) / 5 + 1
+  spec next = ((5 - fifth) * scores.size + 4) / 5 + 1
   each_rank_is_held(places, first, next)
 
   // With no ties, those above a student are just those with a better rank.
   prove every at, score in scores { halves_above(scores, score) == 2 * (places[at] - 1) }
-  prove every at, place in places { (bands(scores)[at] == band) == (first <= place < next) }
-  prove bands(scores).count(found => found == band) == places.count(place => first <= place < next)
+  prove every at, place in places { (fifths_of(scores)[at] == fifth) == (first <= place < next) }
+  prove fifths_of(scores).count(found => found == fifth)
+    == places.count(place => first <= place < next)
 }
 
 proof fn each_rank_is_held(places: [Int], from: Int, to: Int) {

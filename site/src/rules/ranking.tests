@@ -4,29 +4,29 @@ test "equal totals share a rank, and the next rank is skipped" {
   expect ranks([]).is_empty()
 }
 
-test "ten different scores make five bands of two" {
-  expect bands([9, 0, 1, 8, 2, 7, 3, 6, 4, 5]) == [4, 0, 0, 4, 1, 3, 1, 3, 2, 2]
+test "ten different scores put two students in each fifth" {
+  expect fifths_of([9, 0, 1, 8, 2, 7, 3, 6, 4, 5]) == [4, 0, 0, 4, 1, 3, 1, 3, 2, 2]
 }
 
-test "a tie stays in one band, where its middle falls" {
-  expect bands([1, 5, 5, 5, 9]) == [0, 2, 2, 2, 4]
-  expect bands([]).is_empty()
+test "a tie stays in one fifth, where its middle falls" {
+  expect fifths_of([1, 5, 5, 5, 9]) == [0, 2, 2, 2, 4]
+  expect fifths_of([]).is_empty()
 }
 
 test "half a student isn't rounded up or down" {
   // Above the pair is half a student, which is under a fifth of five, but not under a fifth of two.
-  expect bands([9, 9, 3, 2, 1]) == [4, 4, 2, 1, 0]
-  expect bands([9, 9]) == [3, 3]
+  expect fifths_of([9, 9, 3, 2, 1]) == [4, 4, 2, 1, 0]
+  expect fifths_of([9, 9]) == [3, 3]
 }
 
-test "a small exam leaves bands empty, and so does one where everyone ties" {
-  expect bands([7]) == [4]
-  expect bands([-1, 2]) == [2, 4]
-  expect bands([3, 3, 3, 3, 3, 3]) == [2, 2, 2, 2, 2, 2]
+test "a small exam leaves fifths empty, and so does one where everyone ties" {
+  expect fifths_of([7]) == [4]
+  expect fifths_of([-1, 2]) == [2, 4]
+  expect fifths_of([3, 3, 3, 3, 3, 3]) == [2, 2, 2, 2, 2, 2]
 }
 
-test "a higher score is never in a weaker band" (scores: List<Int>) {
-  found = bands(scores)
+test "a higher score is never in a weaker fifth" (scores: List<Int>) {
+  found = fifths_of(scores)
   for i, one in scores {
     for j, other in scores { expect one < other or found[i] >= found[j] }
   }

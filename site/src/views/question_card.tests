@@ -20,8 +20,8 @@ test "each point of a curve is drawn at its fifth's share" {
     ("b", [1, 1, 1, 0, 0]),
     ("blank", [0, 0, 1, 0, 0]),
   ] {
-    for band, count in counts {
-      point = ".curve.answer-{answer} circle:nth-of-type({band + 1})"
+    for fifth, count in counts {
+      point = ".curve.answer-{answer} circle:nth-of-type({fifth + 1})"
       grid_line = ".popularity > .rule:nth-of-type({1 + 2 * count})"
       expect number_at(tab, point, "cy") == number_at(tab, grid_line, "y1")
     }
