@@ -79,7 +79,7 @@ OTHERS = [
     ("Apply corrects another question", "focus.stet",
      "session.correct(correction)", "session.correct(Correction { ..correction, question: 0 })"),
     ("absence from a subject is taken for a blank", "rules/choosers.stet",
-     "sat = marked.who_sat(question)", "sat = List.filled_by(marked.totals.size, at => at)"),
+     "sitters = marked.sitters_for(question)", "sitters = List.filled_by(marked.totals.size, at => at)"),
     ("a subject's absent leave the file's order", "rules/exam.stet",
      "(@absent + away).sorted_by(absentee => absentee.place)", "away + @absent"),
     ("an empty cell takes the newest subject", "rules/sheets/subject_row.stet",
@@ -87,7 +87,7 @@ OTHERS = [
     ("a Subject row can have a dash for its class", "rules/sheets/reader.stet",
      "and not class.is_empty() {", "and class.size > 1 {"),
     ("a subject's rank list opens another's sheet", "views/rank_changes.stet",
-     "after.sittings[subject].students[value]", "value"),
+     "after.sittings[subject].sitters[value]", "value"),
     ("a subject's download has no old scores", "views/rank_list.stet",
      "printed.only(subject), now", "now.only(subject), now"),
     ("a subject's old rank is downloaded as its rank", "views/rank_list.stet",

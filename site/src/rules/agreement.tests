@@ -93,13 +93,13 @@ fn expect_ranks(before: Marked, after: Marked, was: Model, model: Model) {
 
 fn expect_evidence(marked: Marked, model: Model, question: Place) {
   (analysis, lines) = (analyze(marked, question), curves(marked, question))
-  present = model.present(question)
-  expect counts_in(analysis.tally) == model.counts(present.map(at => (at, Int(question))))
+  sitters = model.sitters_for(question)
+  expect counts_in(analysis.tally) == model.counts(sitters.map(at => (at, Int(question))))
   expect is_close(analysis.separation, model.separation(question))
 
   fifths = List.filled_by(5, fifth => model.in_fifth(fifth, [Int(question)]))
   for at, answer in answers {
-    gave_it = present.map(student => Int(model.answer(student, question) == letter(answer)))
+    gave_it = sitters.map(student => Int(model.answer(student, question) == letter(answer)))
     expect analysis.answers[at].answer == answer and lines[at].answer == answer
     expect analysis.answers[at].share.part == gave_it.sum()
     expect is_close(analysis.answers[at].pull, model.against_ability(gave_it, question))
@@ -110,15 +110,15 @@ fn expect_evidence(marked: Marked, model: Model, question: Place) {
 }
 
 fn expect_misses(marked: Marked, model: Model, question: Place, answer: Answer) {
-  everyone = model.who_gave(model.present(question), question, letter(answer))
+  everyone = model.who_gave(model.sitters_for(question), question, letter(answer))
   misses = other_misses(marked, question, answer)
   expect misses.map(miss => Int(miss.question)).sorted() == model.counted().filter(
     other => other != question
-      and everyone.any(at => model.present(other).has(at) and not model.is_right(at, other))
+      and everyone.any(at => model.sitters_for(other).has(at) and not model.is_right(at, other))
   )
 
   for at, miss in misses {
-    group = everyone.filter(student => model.present(miss.question).has(student))
+    group = everyone.filter(student => model.sitters_for(miss.question).has(student))
     expect counts_in(miss.tally)
       == model.counts(group.map(student => (student, Int(miss.question))))
     expect is_close(miss.expected, model.usual_misses(group, question, miss.question))
@@ -140,10 +140,11 @@ fn expect_misses(marked: Marked, model: Model, question: Place, answer: Answer) 
 fn expect_classes(marked: Marked, model: Model, question: Place, answer: Answer) {
   found = classes(marked.exam, question, answer)
   expect found.map(class => class.class_name).sorted()
-    == Set.of(model.present(question).map(at => model.sheets[at].class_name)).keys().sorted()
+    == Set.of(model.sitters_for(question).map(at => model.sheets[at].class_name)).keys().sorted()
 
   for class in found {
-    members = model.present(question).filter(at => model.sheets[at].class_name == class.class_name)
+    members =
+      model.sitters_for(question).filter(at => model.sheets[at].class_name == class.class_name)
     names = model.who_gave(members, question, letter(answer)).map(at => model.sheets[at].name)
     expect (class.names, class.share.part, class.share.whole)
       == (names.sorted(), names.size, members.size)
@@ -228,7 +229,7 @@ fn expect_agreement(
 
   var decided = Decisions {}, model = Model(printed_keys, sheets)
   if not subjects.is_empty() { model.set_subjects(subjects) }
-  if model.questions().any(at => model.present(at).is_empty()) {
+  if model.questions().any(at => model.sitters_for(at).is_empty()) {
     expect read_exam(text) fails Unreadable { .. }
     return
   }

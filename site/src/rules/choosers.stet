@@ -35,11 +35,11 @@ fn stands_out(found: Share, expected: F64) -> Bool {
 pub fn classes(exam: Exam, question: Size, answer: Answer) -> List<InClass> {
   require question < exam.questions.size
 
-  spec sat = exam.sitters(exam.questions[question].subject).map(at => exam.students[at])
-  claim are_classes_of(result, sat, question, answer)
+  spec sheets = exam.sitters(exam.questions[question].subject).map(at => exam.students[at])
+  claim are_classes_of(result, sheets, question, answer)
 
-  present = exam.sitters(exam.questions[question].subject).map(at => exam.students[at])
-  classes_among(present, question, answer)
+  sitters = exam.sitters(exam.questions[question].subject).map(at => exam.students[at])
+  classes_among(sitters, question, answer)
 }
 
 // Says that every student's class is there, and that each class counts its own students.
@@ -107,13 +107,14 @@ spec fn of_choosers<T: Exact>(items: [T], is_chooser: [Bool]) -> [T] {
 spec fn gave(marked: Marked, opened: Size, answer: Answer, listed: Size) -> [Bool] {
   require opened < marked.exam.questions.size and listed < marked.exam.questions.size
 
-  marked.who_sat(listed).map(
-    at => marked.who_sat(opened).has(at) and marked.exam.students[at].answers[opened] == answer
+  marked.sitters_for(listed).map(
+    at => marked.sitters_for(opened).has(at) and marked.exam.students[at].answers[opened] == answer
   )
 }
 
 spec fn is_missed(marked: Marked, question: Size, is_chooser: [Bool]) -> Bool {
-  require question < marked.exam.questions.size and is_chooser.size == marked.who_sat(question).size
+  require question < marked.exam.questions.size
+    and is_chooser.size == marked.sitters_for(question).size
 
   ruling = marked.rubric.rulings[question]
   theirs = of_choosers(marked.answers_to(question), is_chooser)
@@ -123,7 +124,7 @@ spec fn is_missed(marked: Marked, question: Size, is_chooser: [Bool]) -> Bool {
 // Says that a miss counts the choosers' own answers, and compares them with their own fifths.
 spec fn is_true_of(miss: Miss, marked: Marked, is_chooser: [Bool], ability: [Fifth]) -> Bool {
   require miss.question < marked.exam.questions.size
-  require is_chooser.size == ability.size == marked.who_sat(miss.question).size
+  require is_chooser.size == ability.size == marked.sitters_for(miss.question).size
 
   (answers, ruling) = (marked.answers_to(miss.question), marked.rubric.rulings[miss.question])
   theirs = of_choosers(answers, is_chooser)
@@ -170,7 +171,7 @@ pub fn other_misses(marked: Marked, question: Size, answer: Answer) -> List<Miss
   for other, ruling in marked.rubric.rulings {
     if other == question or ruling.is_dropped { continue }
     ability = fifths_of(marked.scores_without(question, other))
-    is_chooser = marked.who_sat(other).map(student => gave_it[student])
+    is_chooser = marked.sitters_for(other).map(student => gave_it[student])
     prove is_chooser == gave(marked, question, answer, other)
     miss = miss_on(marked, other, is_chooser, ability)
     if miss.count() > 0 { misses.push(miss) }
@@ -183,12 +184,12 @@ fn who_gave(marked: Marked, question: Size, answer: Answer) -> List<Bool> {
   require question < marked.exam.questions.size
   claim result.size == marked.exam.students.size
   claim every at, student in marked.exam.students {
-    result[at] == (marked.who_sat(question).has(at) and student.answers[question] == answer)
+    result[at] == (marked.sitters_for(question).has(at) and student.answers[question] == answer)
   }
 
-  sat = marked.who_sat(question)
+  sitters = marked.sitters_for(question)
   var gave_it = List.filled(marked.exam.students.size, false)
-  for student in sat {
+  for student in sitters {
     gave_it[student] = marked.exam.students[student].answers[question] == answer
   }
 
@@ -197,7 +198,7 @@ fn who_gave(marked: Marked, question: Size, answer: Answer) -> List<Bool> {
 
 fn miss_on(marked: Marked, question: Size, is_chooser: [Bool], ability: [Fifth]) -> Miss {
   proved require question < marked.exam.questions.size
-  proved require is_chooser.size == ability.size == marked.who_sat(question).size
+  proved require is_chooser.size == ability.size == marked.sitters_for(question).size
   claim result.question == question and is_true_of(result, marked, is_chooser, ability)
 
   (answers, ruling) = (marked.answers_to(question), marked.rubric.rulings[question])
@@ -276,7 +277,7 @@ pub proof fn key_cannot_sway_misses(one: Marked, other: Marked, question: Size, 
   }
 
   prove every listed in 0..one.exam.questions.size {
-    one.who_sat(listed) == other.who_sat(listed)
+    one.sitters_for(listed) == other.sitters_for(listed)
       and one.answers_to(listed) == other.answers_to(listed)
       and gave(one, question, answer, listed) == gave(other, question, answer, listed)
   }

@@ -52,7 +52,7 @@ pub fn Exam.columns(self, subject: Size) -> List<Int> {
   List.filled_by(@questions.size, at => at).filter(at => @questions[at].subject == subject)
 }
 
-// One answer in a subject makes a student present in it. Corrections have no say in that.
+// One answer in a subject makes a student one of its sitters. Corrections have no say in that.
 pub spec fn Exam.has_sat(self, student: Student, subject: Size) -> Bool {
   require student.answers.size == @questions.size
 

@@ -52,7 +52,7 @@ pub fn Model.alike(self, question: Int) -> List<Int> {
 }
 
 // Returns the students who sat this question's subject.
-pub fn Model.present(self, question: Int) -> List<Int> {
+pub fn Model.sitters_for(self, question: Int) -> List<Int> {
   @students().filter(student => @alike(question).any(other => @answer(student, other) != "-"))
 }
 
@@ -104,20 +104,20 @@ pub fn Model.ability(self, student: Int, left_out: [Int]) -> Int {
 
 // Returns a student's score and rank in this question's subject, if they sat it.
 pub fn Model.standing(self, student: Int, question: Int) -> (Int, Int)? {
-  if not @present(question).has(student) { return none }
+  if not @sitters_for(question).has(student) { return none }
   counted = @alike(question).filter(other => @counted().has(other))
   scores = @students().map(each => counted.sum(other => @worth(each, other)))
-  (scores[student], 1 + @present(question).count(other => scores[other] > scores[student]))
+  (scores[student], 1 + @sitters_for(question).count(other => scores[other] > scores[student]))
 }
 
 // Takes the ten best on the other questions of this one's subject, among those who sat it, and
 // anyone level with the tenth.
 pub fn Model.toppers(self, question: Int) -> List<Int> {
-  present = @present(question)
-  if present.size < 10 { return present }
+  sitters = @sitters_for(question)
+  if sitters.size < 10 { return sitters }
   scores = @students().map(student => @ability(student, [question]))
-  tenth = present.map(student => scores[student]).sorted().reversed()[9]
-  present.filter(student => scores[student] >= tenth)
+  tenth = sitters.map(student => scores[student]).sorted().reversed()[9]
+  sitters.filter(student => scores[student] >= tenth)
 }
 
 // Returns each answer that a topper gave, and how many did. It counts down from the most that an
@@ -140,14 +140,15 @@ pub fn Model.top_votes(self, question: Int) -> List<(Text, Int)> {
 // of the others in a tie is half ahead.
 pub fn Model.fifth(self, student: Int, left_out: [Int]) -> Int {
   own = @ability(student, left_out)
-  others =
-    @present(left_out[0]).filter(other => other != student).map(other => @ability(other, left_out))
+  others = @sitters_for(left_out[0])
+    .filter(other => other != student)
+    .map(other => @ability(other, left_out))
   ahead = F64(others.count(other => other > own)) + F64(others.count(other => other == own)) / 2.0
   4 - [1, 2, 3, 4].count(fifths => 5.0 * ahead >= F64(fifths * (others.size + 1)))
 }
 
 pub fn Model.in_fifth(self, fifth: Int, left_out: [Int]) -> List<Int> {
-  @present(left_out[0]).filter(student => @fifth(student, left_out) == fifth)
+  @sitters_for(left_out[0]).filter(student => @fifth(student, left_out) == fifth)
 }
 
 pub fn Model.who_gave(self, students: [Int], question: Int, answer: Str) -> List<Int> {
@@ -178,7 +179,7 @@ pub fn Model.usual_misses(self, students: [Int], opened: Int, other: Int) -> F64
 
 // The textbook's correlation, by distances from the mean, between `values` and ability.
 pub fn Model.against_ability(self, values: [Int], left_out: Int) -> F64? {
-  abilities = @present(left_out).map(student => @ability(student, [left_out]))
+  abilities = @sitters_for(left_out).map(student => @ability(student, [left_out]))
   if values.min() == values.max() or abilities.min() == abilities.max() { return none }
   (xs, ys) = (from_mean(values), from_mean(abilities))
   List.filled_by(xs.size, at => xs[at] * ys[at]).sum() / xs.sum(x => x * x).sqrt()
@@ -186,7 +187,7 @@ pub fn Model.against_ability(self, values: [Int], left_out: Int) -> F64? {
 }
 
 pub fn Model.separation(self, question: Int) -> F64? {
-  @against_ability(@present(question).map(student => @worth(student, question)), question)
+  @against_ability(@sitters_for(question).map(student => @worth(student, question)), question)
 }
 
 fn from_mean(values: [Int]) -> List<F64> {

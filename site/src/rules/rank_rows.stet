@@ -70,10 +70,10 @@ spec fn is_true_of(row: RankRow, before: Marked, after: Marked) -> Bool {
 
 // Says that this is a student's own move in a subject, or none if they didn't sit it.
 spec fn is_true_in(found: Move?, student: Int, was: Sitting, now: Sitting) -> Bool {
-  move = found else return not now.students.has(student)
+  move = found else return not now.sitters.has(student)
   move.student == student
-    and now.totals.size == now.students.size
-    and any at, sitter in now.students {
+    and now.totals.size == now.sitters.size
+    and any at, sitter in now.sitters {
       sitter == student and is_move_at(move, at, was.totals, now.totals)
     }
 }
@@ -81,7 +81,7 @@ spec fn is_true_in(found: Move?, student: Int, was: Sitting, now: Sitting) -> Bo
 // Returns every student's move in one subject, where they sat it.
 pub fn moves_in(before: Marked, after: Marked, subject: Size) -> List<Move?> {
   require subject < after.sittings.size == before.sittings.size
-  require before.sittings[subject].students == after.sittings[subject].students
+  require before.sittings[subject].sitters == after.sittings[subject].sitters
   claim result.size == after.totals.size
   claim every student, found in result {
     is_true_in(found, student, before.sittings[subject], after.sittings[subject])
@@ -90,7 +90,7 @@ pub fn moves_in(before: Marked, after: Marked, subject: Size) -> List<Move?> {
   sitting = after.sittings[subject]
   var moves = List<Move?>.filled(after.totals.size, none)
   for at, move in moves_between(before.sittings[subject].totals, sitting.totals) {
-    student = sitting.students[at]
+    student = sitting.sitters[at]
     moves[student] = Move { ..move, student }
   }
 

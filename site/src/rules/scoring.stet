@@ -28,14 +28,14 @@ pub fn Rubric.total_on(self, answers: [Answer], questions: [Int]) -> Int {
 }
 
 // Those who sat one subject, and each one's marks in it.
-pub data Sitting { students: List<Int>, totals: List<Int> }
+pub data Sitting { sitters: List<Int>, totals: List<Int> }
 
 fn sitting_of(exam: Exam, rubric: Rubric, subject: Size) -> Sitting {
   require rubric.rulings.size == exam.questions.size
 
-  (students, columns) = (exam.sitters(subject), exam.columns(subject))
-  totals = students.map(student => rubric.total_on(exam.students[student].answers, columns))
-  Sitting { students, totals }
+  (sitters, columns) = (exam.sitters(subject), exam.columns(subject))
+  totals = sitters.map(student => rubric.total_on(exam.students[student].answers, columns))
+  Sitting { sitters, totals }
 }
 
 // An exam with every sheet marked, as a whole and subject by subject.
@@ -78,10 +78,10 @@ pub fn Marked.only(self, subject: Size) -> Marked {
 }
 
 // Returns the students that a question is judged by, who are those that sat its subject.
-pub fn Marked.who_sat(self, question: Size) -> [Int] {
+pub fn Marked.sitters_for(self, question: Size) -> [Int] {
   require question < @exam.questions.size
 
-  @sittings[@exam.questions[question].subject].students
+  @sittings[@exam.questions[question].subject].sitters
 }
 
 // Returns what each of them put for it.
@@ -92,7 +92,7 @@ pub fn Marked.answers_to(self, question: Size) -> List<Answer> {
   claim result.size == sitters.size
   claim every at, student in sitters { result[at] == @exam.students[student].answers[question] }
 
-  @who_sat(question).map(student => @exam.students[student].answers[question])
+  @sitters_for(question).map(student => @exam.students[student].answers[question])
 }
 
 // Says that these are a student's counts, over the questions that haven't been dropped.
@@ -155,7 +155,7 @@ pub fn Marked.rest_scores(self, left_out: Size) -> List<Int> {
 
   sitting = @sittings[@exam.questions[left_out].subject]
   var scores = sitting.totals
-  for at, student in sitting.students {
+  for at, student in sitting.sitters {
     scores[at] -= @rubric.marks_for(@exam.students[student].answers, left_out)
   }
 
@@ -167,9 +167,9 @@ pub fn Marked.rest_scores(self, left_out: Size) -> List<Int> {
 pub fn Marked.scores_without(self, opened: Size, listed: Size) -> List<Int> {
   require opened < @exam.questions.size and listed < @exam.questions.size and opened != listed
   claim never panics
-  claim result.size == @who_sat(listed).size
+  claim result.size == @sitters_for(listed).size
   claim if @exam.questions[opened].subject == @exam.questions[listed].subject {
-    every at, student in @who_sat(listed) {
+    every at, student in @sitters_for(listed) {
       result[at]
         == @rest_scores(opened)[at] - @rubric.marks_for(@exam.students[student].answers, listed)
     }
@@ -182,7 +182,7 @@ pub fn Marked.scores_without(self, opened: Size, listed: Size) -> List<Int> {
   }
 
   var scores = @rest_scores(opened)
-  for at, student in @who_sat(listed) {
+  for at, student in @sitters_for(listed) {
     scores[at] -= @rubric.marks_for(@exam.students[student].answers, listed)
   }
 
@@ -202,10 +202,10 @@ pub proof fn question_is_left_out(
   require one.rubric.scheme == other.rubric.scheme
 
   // These are the student's places among those who sat the subject.
-  require here < one.who_sat(left_out).size and there < other.who_sat(left_out).size
+  require here < one.sitters_for(left_out).size and there < other.sitters_for(left_out).size
 
-  spec first = one.exam.students[one.who_sat(left_out)[here]].answers
-  spec second = other.exam.students[other.who_sat(left_out)[there]].answers
+  spec first = one.exam.students[one.sitters_for(left_out)[here]].answers
+  spec second = other.exam.students[other.sitters_for(left_out)[there]].answers
 
   require every question in 0..one.exam.questions.size {
     question == left_out
@@ -262,7 +262,7 @@ pub proof fn rest_scores_agree(one: Marked, other: Marked, question: Size) {
   require question < one.exam.questions.size and differ_only_at(one, other, question)
   claim one.rest_scores(question) == other.rest_scores(question)
 
-  prove every student in 0..one.who_sat(question).size {
+  prove every student in 0..one.sitters_for(question).size {
     one.rest_scores(question)[student] == other.rest_scores(question)[student]
   } by {
     question_is_left_out(one, other, question, student, student)
@@ -289,7 +289,7 @@ pub proof fn rest_scores_agree_within(one: Marked, other: Marked, question: Size
   }
 
   prove one.rubric.rulings[question] == other.rubric.rulings[question]
-  prove every at in 0..one.who_sat(question).size {
+  prove every at in 0..one.sitters_for(question).size {
     one.rest_scores(question)[at] == other.rest_scores(question)[at]
   }
 }

@@ -224,7 +224,7 @@ pub proof fn other_subjects_have_no_say(
 spec fn score_in(marked: Marked, subject: Int, student: Int) -> Int {
   require 0 <= subject < marked.sittings.size
 
-  at = marked.sittings[subject].students.find(student) else return 0
+  at = marked.sittings[subject].sitters.find(student) else return 0
   marked.sittings[subject].totals[at]
 }
 
@@ -266,7 +266,7 @@ proof fn score_is_its_marks(marked: Marked, student: Size, subject: Size) {
 
   spec answers = marked.exam.students[student].answers
   if marked.exam.has_sat(marked.exam.students[student], subject) {
-    prove marked.sittings[subject].students.has(student)
+    prove marked.sittings[subject].sitters.has(student)
     prove score_in(marked, subject, student)
       == marked.rubric.total_on(answers, marked.exam.columns(subject))
     filter_sum(

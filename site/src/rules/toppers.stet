@@ -20,10 +20,10 @@ pub Topper is fields.Fields
 spec fn best_for(marked: Marked, question: Size) -> [Int] {
   require question < marked.exam.questions.size
 
-  (sat, rest) = (marked.who_sat(question), marked.rest_scores(question))
-  range_list(0, sat.size)
+  (sitters, rest) = (marked.sitters_for(question), marked.rest_scores(question))
+  range_list(0, sitters.size)
     .filter(at => rest.count(other => other > rest[at]) < 10)
-    .map(at => sat[at])
+    .map(at => sitters[at])
 }
 
 // Returns the toppers' positions in the exam.
@@ -33,13 +33,13 @@ fn toppers(marked: Marked, question: Size) -> List<Int> {
 
   // Nobody is there twice, or without having sat the subject, and there are never too few.
   claim result.all_distinct(student => student)
-  claim every student in result { marked.who_sat(question).has(student) }
-  claim result.size >= min(10, marked.who_sat(question).size)
+  claim every student in result { marked.sitters_for(question).has(student) }
+  claim result.size >= min(10, marked.sitters_for(question).size)
 
-  (sat, ability) = (marked.who_sat(question), marked.rest_scores(question))
-  prove sat.all_distinct(student => student)
+  (sitters, ability) = (marked.sitters_for(question), marked.rest_scores(question))
+  prove sitters.all_distinct(student => student)
   prove top_scorers(ability).all_distinct(at => at)
-  top_scorers(ability).map(at => sat[at])
+  top_scorers(ability).map(at => sitters[at])
 }
 
 // Returns the positions of the ten best scores, and of any that's level with the tenth.

@@ -9,9 +9,9 @@ import ./words { scheme_name }
 pub view Masthead() {
   var is_opening = false
   live misfires = suspects(focus.analyses).size
-  live present = focus.subject.map(chosen => session.marked.sittings[chosen].students.size)
+  live sitter_count = focus.subject.map(chosen => session.marked.sittings[chosen].sitters.size)
     else session.exam.students.size
-  live absent = session.exam.students.size + session.exam.absent.size - @present
+  live absent = session.exam.students.size + session.exam.absent.size - @sitter_count
 
   <header class="masthead">
     <hgroup>
@@ -19,7 +19,7 @@ pub view Masthead() {
       <p class="exam-summary">
         "{session.sheets?.name else "A made-up mock exam"} · "
         if focus.subject_name is some(name) { <b>{name}</b> " · " }
-        "{@present.with_noun("student", "students")} · "
+        "{@sitter_count.with_noun("student", "students")} · "
         if @absent > 0 { "{@absent} absent · " }
         "{focus.analyses.size.with_noun("question", "questions")} · "
         if @misfires == 0 {

@@ -21,7 +21,7 @@ pub view RankChanges(before: Marked, after: Marked, only_movers: Bool) {
       before={before.only(subject)}
       after={after.only(subject)}
       only_movers={only_movers}
-      on.open={@opened = after.sittings[subject].students[value]}
+      on.open={@opened = after.sittings[subject].sitters[value]}
       key={subject}
     />
   } else {
