@@ -99,7 +99,7 @@ OTHERS = [
      "(votes.answer == :blank, -votes.count)", "-votes.count"),
     ("the toppers go by totals", "rules/toppers.stet",
      "top_scorers(ability).map(",
-     "top_scorers(marked.sittings[marked.exam.questions[question].subject].totals).map("),
+     "top_scorers(marked.sittings[marked.exam.subject_of(question)].totals).map("),
     ("the toppers' list ignores corrections", "views/toppers_line.stet",
      "top_list(session.marked,", "top_list(session.decided.as_printed().mark(session.exam),"),
 ]

@@ -19,7 +19,7 @@ pub live analysis = session.analyses[@question]
 // The chosen subject, or none for the whole paper. It's always the open question's, so opening
 // another subject's question switches to that subject.
 pub live subject: Size? = if @is_narrowed and not session.exam.subjects.is_empty() {
-  session.exam.questions[@question].subject
+  session.exam.subject_of(@question)
 } else {
   none
 }

@@ -20,7 +20,7 @@ pub proof fn absent_add_no_answers(one: Exam, one_rows: [Row], other: Exam, othe
 pub proof fn absent_change_no_figure(one: Exam, other: Exam, decided: Decisions, question: Size) {
   require have_same_answers(one, other) and question < one.questions.size
   require one.subjects == other.subjects
-  require every at, asked in one.questions { asked.subject == other.questions[at].subject }
+  require every at, asked in one.questions { asked.subject == other.subject_of(at) }
 
   spec first = decided.mark(one)
   spec second = decided.mark(other)
@@ -42,8 +42,8 @@ pub proof fn absent_change_no_figure(one: Exam, other: Exam, decided: Decisions,
   } by {
     filter_same(
       range_list(0, one.questions.size),
-      at => one.questions[at].subject == subject,
-      at => other.questions[at].subject == subject,
+      at => one.subject_of(at) == subject,
+      at => other.subject_of(at) == subject,
     )
     prove one.columns(subject) == other.columns(subject)
 

@@ -205,7 +205,7 @@ fn expect_like_own_file(marked: Marked, model: Model, sheets: [Sheet], question:
   rulings = columns.map(at => marked.rubric.rulings[at])
   alone = Marked(own, Rubric { rulings, scheme: marked.rubric.scheme })
 
-  part = marked.only(marked.exam.questions[question].subject)
+  part = marked.only(marked.exam.subject_of(question))
   expect (part.exam.students, part.exam.absent) == (own.students, own.absent)
   expect compare(part, part, false) == compare(alone, alone, false)
   for at, column in columns {

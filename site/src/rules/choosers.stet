@@ -35,10 +35,10 @@ fn stands_out(found: Share, expected: F64) -> Bool {
 pub fn classes(exam: Exam, question: Size, answer: Answer) -> List<InClass> {
   require question < exam.questions.size
 
-  spec sheets = exam.sitters(exam.questions[question].subject).map(at => exam.students[at])
+  spec sheets = exam.sitters(exam.subject_of(question)).map(at => exam.students[at])
   claim are_classes_of(result, sheets, question, answer)
 
-  sitters = exam.sitters(exam.questions[question].subject).map(at => exam.students[at])
+  sitters = exam.sitters(exam.subject_of(question)).map(at => exam.students[at])
   classes_among(sitters, question, answer)
 }
 

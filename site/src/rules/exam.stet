@@ -39,17 +39,24 @@ pub data Exam {
     and students.all(student => student.answers.size == questions.size)
     and questions.all(question => question.subject < max(subjects.size, 1))
 
+pub fn Exam.subject_of(self, question: Int) -> Size {
+  require 0 <= question < @questions.size
+
+  @questions[question].subject
+}
+
 pub fn Exam.subject_name(self, question: Size) -> Text? {
   require question < @questions.size
 
-  @subjects.get(@questions[question].subject)
+  @subjects.get(@subject_of(question))
 }
 
 // Returns the positions of a subject's questions.
 pub fn Exam.columns(self, subject: Size) -> List<Int> {
+  // This reads the field itself, so it also checks `subject_of`, which other claims go by.
   claim result == range_list(0, @questions.size).filter(at => @questions[at].subject == subject)
 
-  List.filled_by(@questions.size, at => at).filter(at => @questions[at].subject == subject)
+  List.filled_by(@questions.size, at => at).filter(at => @subject_of(at) == subject)
 }
 
 // One answer in a subject makes a student one of its sitters. Corrections have no say in that.

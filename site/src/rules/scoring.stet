@@ -81,14 +81,14 @@ pub fn Marked.only(self, subject: Size) -> Marked {
 pub fn Marked.sitters_for(self, question: Size) -> [Int] {
   require question < @exam.questions.size
 
-  @sittings[@exam.questions[question].subject].sitters
+  @sittings[@exam.subject_of(question)].sitters
 }
 
 // Returns what each of them put for it.
 pub fn Marked.answers_to(self, question: Size) -> List<Answer> {
   require question < @exam.questions.size
 
-  spec sitters = @exam.sitters(@exam.questions[question].subject)
+  spec sitters = @exam.sitters(@exam.subject_of(question))
   claim result.size == sitters.size
   claim every at, student in sitters { result[at] == @exam.students[student].answers[question] }
 
@@ -145,7 +145,7 @@ pub fn Marked.rest_scores(self, left_out: Size) -> List<Int> {
   require left_out < @exam.questions.size
   claim never panics
 
-  spec subject = @exam.questions[left_out].subject
+  spec subject = @exam.subject_of(left_out)
   claim result.size == @exam.sitters(subject).size
   claim every at, student in @exam.sitters(subject) {
     result[at]
@@ -153,7 +153,7 @@ pub fn Marked.rest_scores(self, left_out: Size) -> List<Int> {
         - @rubric.marks_for(@exam.students[student].answers, left_out)
   }
 
-  sitting = @sittings[@exam.questions[left_out].subject]
+  sitting = @sittings[@exam.subject_of(left_out)]
   var scores = sitting.totals
   for at, student in sitting.sitters {
     scores[at] -= @rubric.marks_for(@exam.students[student].answers, left_out)
@@ -168,7 +168,7 @@ pub fn Marked.scores_without(self, opened: Size, listed: Size) -> List<Int> {
   require opened < @exam.questions.size and listed < @exam.questions.size and opened != listed
   claim never panics
   claim result.size == @sitters_for(listed).size
-  claim if @exam.questions[opened].subject == @exam.questions[listed].subject {
+  claim if @exam.subject_of(opened) == @exam.subject_of(listed) {
     every at, student in @sitters_for(listed) {
       result[at]
         == @rest_scores(opened)[at] - @rubric.marks_for(@exam.students[student].answers, listed)
@@ -177,9 +177,7 @@ pub fn Marked.scores_without(self, opened: Size, listed: Size) -> List<Int> {
     result == @rest_scores(listed)
   }
 
-  if @exam.questions[opened].subject != @exam.questions[listed].subject {
-    return @rest_scores(listed)
-  }
+  if @exam.subject_of(opened) != @exam.subject_of(listed) { return @rest_scores(listed) }
 
   var scores = @rest_scores(opened)
   for at, student in @sitters_for(listed) {
@@ -215,8 +213,8 @@ pub proof fn question_is_left_out(
 
   claim one.rest_scores(left_out)[here] == other.rest_scores(left_out)[there]
 
-  spec columns = one.exam.columns(one.exam.questions[left_out].subject)
-  prove columns == other.exam.columns(one.exam.questions[left_out].subject)
+  spec columns = one.exam.columns(one.exam.subject_of(left_out))
+  prove columns == other.exam.columns(one.exam.subject_of(left_out))
   prove columns.all_distinct(column => column) and columns.has(left_out)
   other_marks_agree(one.rubric, first, other.rubric, second, columns, left_out)
 }
@@ -274,7 +272,7 @@ pub proof fn rest_scores_agree_within(one: Marked, other: Marked, question: Size
   require question < one.exam.questions.size
   require one.exam == other.exam and one.rubric.scheme == other.rubric.scheme
 
-  spec subject = one.exam.questions[question].subject
+  spec subject = one.exam.subject_of(question)
 
   require every at in one.exam.columns(subject) {
     one.rubric.rulings[at] == other.rubric.rulings[at]
@@ -299,7 +297,7 @@ pub proof fn scores_without_agree(one: Marked, other: Marked, opened: Size, list
   require differ_only_at(one, other, opened)
   claim one.scores_without(opened, listed) == other.scores_without(opened, listed)
 
-  if one.exam.questions[opened].subject == one.exam.questions[listed].subject {
+  if one.exam.subject_of(opened) == one.exam.subject_of(listed) {
     rest_scores_agree(one, other, opened)
   } else {
     rest_scores_agree_within(one, other, listed)

@@ -137,8 +137,7 @@ pub proof fn subject_stands_alone(whole: Marked, own: Marked, subject: Size, que
     )
   }
 
-  prove own.exam.questions[question].subject == 0
-    and whole.exam.questions[columns[question]].subject == subject
+  prove own.exam.subject_of(question) == 0 and whole.exam.subject_of(columns[question]) == subject
   prove own.exam.sitters(0) == range_list(0, sitters.size)
   prove own.exam.columns(0) == range_list(0, columns.size)
   prove every student in own.exam.students {
@@ -204,7 +203,7 @@ pub proof fn other_subjects_have_no_say(
 ) {
   require question < exam.questions.size and one.scheme == other.scheme
 
-  spec subject = exam.questions[question].subject
+  spec subject = exam.subject_of(question)
 
   require every at in exam.columns(subject) {
     one.ruling_for(exam, at) == other.ruling_for(exam, at)
@@ -216,6 +215,7 @@ pub proof fn other_subjects_have_no_say(
   claim are_judged_alike(first, question, second, question)
 
   prove every at in exam.columns(subject) { first.rubric.rulings[at] == second.rubric.rulings[at] }
+  prove exam.columns(subject).has(question)
   rest_scores_agree_within(first, second, question)
   same_evidence_is_judged_alike(first, question, second, question)
 }
@@ -253,7 +253,7 @@ spec fn marks_in(marked: Marked, student: Int, from: Int, to: Int) -> Int {
   require 0 <= student < marked.totals.size
 
   range_list(0, marked.exam.questions.size)
-    .sum(question => if from <= marked.exam.questions[question].subject < to {
+    .sum(question => if from <= marked.exam.subject_of(question) < to {
       marked.rubric.marks_for(marked.exam.students[student].answers, question)
     } else {
       0
@@ -271,13 +271,12 @@ proof fn score_is_its_marks(marked: Marked, student: Size, subject: Size) {
       == marked.rubric.total_on(answers, marked.exam.columns(subject))
     filter_sum(
       range_list(0, answers.size),
-      question => marked.exam.questions[question].subject == subject,
+      question => marked.exam.subject_of(question) == subject,
       question => marked.rubric.marks_for(answers, question),
     )
   } else {
     prove every question in 0..answers.size {
-      marked.exam.questions[question].subject != subject
-        or marked.rubric.marks_for(answers, question) == 0
+      marked.exam.subject_of(question) != subject or marked.rubric.marks_for(answers, question) == 0
     }
   }
 }

@@ -3,14 +3,14 @@ import extra/data_table { Query, column }
 import ../focus
 import ../rules/toppers { top_line, top_list }
 import ../session
-import ./words { answer_deed, answer_name }
+import ./words { answer_deed, answer_name, rest_of }
 
 const page_size = 50
 
 pub view Toppers() {
   var is_open = false
   live line = top_line(session.marked, focus.question)
-  live scope = session.exam.subject_name(focus.question) else "the paper"
+  live rest = rest_of(session.exam.subject_name(focus.question))
 
   task start_closed {
     restart on session.sheets, focus.question
@@ -18,7 +18,7 @@ pub view Toppers() {
     @is_open = false
   }
 
-  <p class="note">"Toppers go by the rest of {@scope}, leaving this question out."</p>
+  <p class="note">"Toppers go by {@rest}, leaving this question out."</p>
 
   // The page opens this, and not the browser, so that a closed list is never sorted or drawn.
   <details class="toppers" open={@is_open}>

@@ -34,7 +34,7 @@ pub table verdict_name(verdict: Verdict) -> Str {
 }
 
 pub fn explanation(verdict: Verdict, analysis: Analysis, subject: Text?) -> Text {
-  (ruling, rest) = (analysis.ruling, "the rest of {subject else "the paper"}")
+  (ruling, rest) = (analysis.ruling, rest_of(subject))
   match verdict {
     :wrong_key(choice) => "The key says {key_letters(ruling)}, but it's {choice.letter} that strong students choose. Work the question again."
     :second_answer(choice) => "The key says {key_letters(ruling)}, but {choice.letter} attracts strong students too. Could it also be right?"
@@ -52,6 +52,9 @@ pub fn explanation(verdict: Verdict, analysis: Analysis, subject: Text?) -> Text
       "It no longer counts toward anyone's score. These figures show how it would do if it did."
   }
 }
+
+// Names the other questions that a question is judged against.
+pub fn rest_of(subject: Text?) -> Text { "the rest of {subject else "the paper"}" }
 
 pub fn key_letters(ruling: Ruling) -> Text {
   ruling.accepted.map(choice => choice.letter).join(" or ")
