@@ -10,8 +10,8 @@ import sys
 import tempfile
 
 # Each slip has a name, a file in site/src, the text that's there, and what replaces it.
-# These four got past the tests when the page was first built, so a test has to catch them.
-FIRST_FOUR = [
+# A test has to catch these, even where a proof would.
+NEED_A_TEST = [
     ("a dropped question loses its separation", "rules/analysis.stet",
      "Ruling { ..ruling, is_dropped: false }", "copy ruling"),
     ("an option that few chose is a rival", "rules/verdict.stet",
@@ -22,7 +22,7 @@ FIRST_FOUR = [
      "Point { x: x.at(F64(fifth))", "Point { x: x.at(F64(fifth_count - 1 - fifth))"),
 ]
 
-OTHERS = [
+NEED_A_PROOF_OR_A_TEST = [
     ("separation goes by totals", "rules/analysis.stet",
      "separation: correlation(earned, ability)", "separation: correlation(earned, marked.totals)"),
     ("pull goes by totals", "rules/analysis.stet",
@@ -120,7 +120,8 @@ def first_failure(commands, folder):
 def main():
     project = pathlib.Path(__file__).resolve().parent.parent
     names = subprocess.check_output(["git", "ls-files"], cwd=project, text=True).splitlines()
-    slips = [(slip, ["test"]) for slip in FIRST_FOUR] + [(slip, ["prove", "test"]) for slip in OTHERS]
+    slips = [(slip, ["test"]) for slip in NEED_A_TEST]
+    slips += [(slip, ["prove", "test"]) for slip in NEED_A_PROOF_OR_A_TEST]
     uncaught = 0
     with tempfile.TemporaryDirectory() as folder:
         for name in names:

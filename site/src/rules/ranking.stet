@@ -46,13 +46,9 @@ pub proof fn ranks_are_fair(totals: [Int], one: Size, other: Size) {
 // size, and any of them may be empty.
 pub fn fifths_of(scores: [Int]) -> List<Fifth> {
   claim result.size == scores.size
-  claim every i, one in scores {
-    every j, other in scores { one != other or result[i] == result[j] }
-  }
-
   claim every at, score in scores { is_in_fifth(scores, score, result[at]) }
 
-  // The fifths never run backward.
+  // The fifths never run backward, so equal scores share one.
   claim every i, one in scores {
     every j, other in scores { one < other or result[i] >= result[j] }
   }

@@ -22,7 +22,10 @@ pub fn Rubric.total(self, answers: [Answer]) -> Int {
 
 pub fn Rubric.total_on(self, answers: [Answer], questions: [Int]) -> Int {
   require answers.size == @rulings.size and questions.all(at => 0 <= at < answers.size)
-  claim -questions.size <= result <= 4 * questions.size
+
+  // No question costs more than the penalty, or earns more than the reward. So the scores that
+  // are worked out from this one can't overflow.
+  claim -@scheme.penalty * questions.size <= result <= @scheme.reward * questions.size
 
   questions.sum(question => @marks_for(answers, question))
 }

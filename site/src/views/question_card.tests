@@ -3,7 +3,7 @@ import ./helpers { number_at, open_question, open_quiz, open_sheets }
 
 with test_tabs
 
-test "a question's figures are those worked out by hand, under either marking" {
+test "a question's figures are those worked out by hand, under each marking" {
   tab = open_quiz()
   expect tab.texts(css(".option .count")) == ["2", "3", "4", "0", "1"]
   expect tab.texts(css(".option .share")) == ["20%", "30%", "40%", "0%", "10%"]
@@ -11,6 +11,8 @@ test "a question's figures are those worked out by hand, under either marking" {
   expect tab.texts(css("#question dd")) == ["20%", "70%", "10%", "−0.44"]
   tab.type("Marking", "+1 right, no penalty")
   expect tab.texts(css("#question dd")) == ["20%", "70%", "10%", "−0.50"]
+  tab.type("Marking", "+3 right, −1 wrong")
+  expect tab.texts(css("#question dd")) == ["20%", "70%", "10%", "−0.42"]
 }
 
 test "each point of a curve is drawn at its fifth's share" {
