@@ -44,7 +44,8 @@ NEED_A_PROOF_OR_A_TEST = [
     ("the fifths run backward", "rules/ranking.stet",
      "Fifth(fifth_count - 1 - halves", "Fifth(halves"),
     ("a row's wrong count takes in blanks", "rules/rank_rows.stet",
-     "wrong: counts.wrong,", "wrong: counts.wrong + counts.blank,"),
+     "tally: after.tally_of(move.student),", "tally: Tally { ..after.tally_of(move.student), wrong: "
+     "after.tally_of(move.student).wrong + after.tally_of(move.student).blank },"),
     ("wrong answers count toward mostly blank", "rules/verdict.stet",
      "share_of(analysis.tally.blank)", "share_of(analysis.tally.blank + analysis.tally.wrong / 4)"),
     ("a sheet draws a blank as wrong", "views/answer_sheet.stet",

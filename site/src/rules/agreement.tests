@@ -78,7 +78,7 @@ fn expect_ranks(before: Marked, after: Marked, was: Model, model: Model) {
   rows = compare(before, after, false).rows
   expect rows.map(row => (row.move.old_total, row.move.old_rank, row.move.total, row.move.rank))
     == model.students().map(at => (was.total(at), was.rank(at), model.total(at), model.rank(at)))
-  expect rows.map(row => (row.right, row.wrong, row.blank))
+  expect rows.map(row => counts_in(row.tally))
     == model.students().map(at => model.counts(model.counted().map(question => (at, question))))
 
   // Each subject is known here by its first question.

@@ -1,4 +1,5 @@
 // How one answer to one question is marked.
+import fields
 
 pub table Choice | letter: Str {
   a              | "A"
@@ -86,6 +87,8 @@ pub fn marks(answer: Answer, ruling: Ruling, scheme: Scheme) -> Int {
 }
 
 pub data Tally { right: Size, wrong: Size, blank: Size }
+
+pub Tally is fields.Fields
 
 pub fn tally(outcomes: [Outcome]) -> Tally {
   claim result.right == outcomes.count(outcome => outcome is :right)

@@ -1,27 +1,26 @@
 // The rows of a rank table, which the page and the download both show.
 import fields
 import ./exam { Absentee }
+import ./marking { Tally }
 import ./moves { Move, moves_between }
 import ./scoring { Marked, Sitting }
 
 // `subjects` has none for each subject that the student didn't sit.
-pub data RankRow {
-  name: Text,
-  class_name: Text,
-  move: Move,
-  right: Int,
-  wrong: Int,
-  blank: Int,
-  subjects: List<Move?>,
-}
-
-pub RankRow is fields.Fields
+pub data RankRow { name: Text, class_name: Text, move: Move, tally: Tally, subjects: List<Move?> }
 
 // `moves` has everyone, for the counts and the chart, even if `rows` has only some.
 pub data Comparison { moves: List<Move>, rows: List<RankRow> }
 
-// A name in a rank table. An absent student has no row of figures.
-pub data Entry { id: Text, name: Text, class_name: Text, row: RankRow? }
+// A name in a rank table, with no figures if the student was absent. It doesn't hold a whole
+// RankRow, since the table takes longer to sort by a field that's nested deeper.
+pub data Entry {
+  id: Text,
+  name: Text,
+  class_name: Text,
+  move: Move? = none,
+  tally: Tally? = none,
+  subjects: List<Move?> = [],
+}
 
 pub Entry is fields.Fields
 
@@ -31,14 +30,15 @@ pub fn entries(rows: [RankRow], absent: [Absentee]) -> List<Entry> {
     id: "{row.move.student}",
     name: row.name,
     class_name: row.class_name,
-    row,
+    move: row.move,
+    tally: row.tally,
+    subjects: row.subjects,
   })
 
   ranked + List.filled_by(absent.size, at => Entry {
     id: "absent {at}",
     name: absent[at].name,
     class_name: absent[at].class_name,
-    row: none,
   })
 }
 
@@ -64,8 +64,8 @@ spec fn is_true_of(row: RankRow, before: Marked, after: Marked) -> Bool {
   (sheet, scheme) = (after.exam.students[row.move.student], after.rubric.scheme)
   row.name == sheet.name
     and row.class_name == sheet.class_name
-    and after.rubric.gives_counts(sheet.answers, row.right, row.wrong, row.blank)
-    and row.move.total == row.right * scheme.reward - row.wrong * scheme.penalty
+    and after.rubric.gives_counts(sheet.answers, row.tally.right, row.tally.wrong, row.tally.blank)
+    and row.move.total == row.tally.right * scheme.reward - row.tally.wrong * scheme.penalty
 }
 
 // Says that this is a student's own move in a subject, or none if they didn't sit it.
@@ -127,14 +127,11 @@ pub fn compare(before: Marked, after: Marked, only_movers: Bool) -> Comparison {
 
 fn row_for(move: Move, after: Marked, take subjects: List<Move?>) -> RankRow {
   student = after.exam.students[move.student]
-  counts = after.tally_of(move.student)
   RankRow {
     name: student.name,
     class_name: student.class_name,
     move,
-    right: counts.right,
-    wrong: counts.wrong,
-    blank: counts.blank,
+    tally: after.tally_of(move.student),
     subjects,
   }
 }

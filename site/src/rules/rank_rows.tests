@@ -3,7 +3,7 @@ import ./fixtures { exam_of }
 import ./marking { Ruling }
 
 fn described(row: RankRow) -> Text {
-  (move, counts) = (row.move, "{row.right}/{row.wrong}/{row.blank}")
+  (move, counts) = (row.move, "{row.tally.right}/{row.tally.wrong}/{row.tally.blank}")
   "{row.name} {move.old_rank}>{move.rank} {move.old_total}>{move.total} {counts}"
 }
 

@@ -72,13 +72,13 @@ view RankTable(listed: List<Entry>, subjects: [Text], is_brief: Bool, on.open: S
   live columns = [
     column("name", "Student"),
     column("class_name", "Class", filter: true, hidden: viewport.is_narrow),
-    column("row.move.rank", "Rank", searchable: false),
-    column("row.move.old_rank", "Was", hidden: viewport.is_narrow, searchable: false),
-    column("row.move.places", "Move", searchable: false),
-    column("row.move.total", "Score", searchable: false),
-    column("row.right", "Right", hidden: is_brief, searchable: false),
-    column("row.wrong", "Wrong", hidden: is_brief, searchable: false),
-    column("row.blank", "Blank", hidden: is_brief, searchable: false),
+    column("move.rank", "Rank", searchable: false),
+    column("move.old_rank", "Was", hidden: viewport.is_narrow, searchable: false),
+    column("move.places", "Move", searchable: false),
+    column("move.total", "Score", searchable: false),
+    column("tally.right", "Right", hidden: is_brief, searchable: false),
+    column("tally.wrong", "Wrong", hidden: is_brief, searchable: false),
+    column("tally.blank", "Blank", hidden: is_brief, searchable: false),
   ]
     + List.filled_by(
       subjects.size,
@@ -95,7 +95,7 @@ view RankTable(listed: List<Entry>, subjects: [Text], is_brief: Bool, on.open: S
     entry => entry.id,
     @columns,
     @query,
-    default_sort: "row.move.rank",
+    default_sort: "move.rank",
     on.query: @query = value,
   )
 
@@ -107,14 +107,14 @@ view RankTable(listed: List<Entry>, subjects: [Text], is_brief: Bool, on.open: S
     class="pin-first"
   >
     view cell(entry, field) {
-      match (field, entry.row) {
+      match (field, entry.move) {
         ("name", _) => <StudentName entry={entry} on.open={on.open(value)}/>
-        ("row.move.rank", none) => <Absent/>
-        ("row.move.rank", some(row)) => <b>"{row.move.rank}"</b>
-        ("row.move.places", some(row)) => <Places places={row.move.places}/>
-        ("row.move.total", some(row)) => <Marks found={row.move}/>
-        (_, some(row)) if @subject_fields.find(field) is some(subject) => <Marks
-          found={row.subjects[subject]}
+        ("move.rank", none) => <Absent/>
+        ("move.rank", some(move)) => <b>"{move.rank}"</b>
+        ("move.places", some(move)) => <Places places={move.places}/>
+        ("move.total", some(move)) => <Marks found={move}/>
+        (_, some(_)) if @subject_fields.find(field) is some(subject) => <Marks
+          found={entry.subjects[subject]}
         />
         else => "{@table.cell_text(entry, field)}"
       }
@@ -124,8 +124,8 @@ view RankTable(listed: List<Entry>, subjects: [Text], is_brief: Bool, on.open: S
 
 // An absent student has no sheet to open.
 view StudentName(entry: Entry, on.open: Size) {
-  if entry.row is some(row) {
-    <button class="link" on.click={on.open(row.move.student)}><Name entry={entry}/></button>
+  if entry.move is some(move) {
+    <button class="link" on.click={on.open(move.student)}><Name entry={entry}/></button>
   } else {
     <Name entry={entry}/>
   }

@@ -24,11 +24,19 @@ fn ranks_csv(printed: Marked, now: Marked) -> Text {
     usual_headings + now.exam.subjects.flat_map(name => ["{name} score", "{name} rank"])
   out.write_row(headings)
   for row in rows.sorted_by(row => row.move.rank) {
-    move = row.move
-    shown = [move.rank, move.total, row.right, row.wrong, row.blank, move.old_rank, move.old_total]
+    (move, tally) = (row.move, row.tally)
+    numbers = [
+      move.rank,
+      move.total,
+      tally.right,
+      tally.wrong,
+      tally.blank,
+      move.old_rank,
+      move.old_total,
+    ]
     out.write_row(
       [row.name, row.class_name]
-        + shown.map(number => "{number}")
+        + numbers.map(number => "{number}")
         + row.subjects.flat_map(subject_cells)
     )
   }
