@@ -1,4 +1,5 @@
 import test_tabs { css, open_tab }
+import ./views/helpers { open_file, table_rows }
 
 with test_tabs
 
@@ -11,6 +12,33 @@ test "the first screen plots every question, and names the five that misfire" {
   expect tab.texts(css(".dot.misfire"))
     == ["7 Wrong key?", "11 Confusing?", "18 Two answers?", "21 Mostly blank", "29 Wrong key?"]
   expect tab.texts(css(".strip [aria-pressed=true]")) == ["29"]
+}
+
+test "README.md's example runs as shown" {
+  example = """
+    Name,Class,Q1,Q2,Q3,Q4
+    Key,,A,B,C,D
+    Asha,East,C,B,C,D
+    Ravi,West,C,B,C,
+    Meena,East,C,B,A,
+    Dev,West,A,C,,
+    Zoya,West,B,C,A,A
+    """
+  tab = open_file(example)
+  expect tab.has_text(css(".exam-summary"), "5 students · 4 questions · 1 to look into")
+  expect tab.texts(css("#question h2, .verdict")) == [
+    "Question 1",
+    "Wrong key? The key says A, but it's C that strong students choose. Work the question again.",
+  ]
+  tab.click("Preview: Rekey to C")
+  expect tab.texts(css("thead th")) == ["Student", "Class", "Rank", "Was", "Move", "Score"]
+  expect table_rows(tab)
+    == ["Meena | East | 3 | 4 | ▲ 1 | 2 → 7", "Dev | West | 4 | 3 | ▼ 1 | 3 → −2"]
+  tab.click("Apply")
+  expect tab.texts(css(".verdict b")) == ["Sound"] and tab.is_visible("none flagged")
+  tab.click("Rank list")
+  expect tab.texts(css("tbody tr > :is(:first-child, :nth-child(3))")).join(" ")
+    == "Asha 1 Ravi 2 Meena 3 Dev 4 Zoya 5"
 }
 
 test "a dot is chosen by a click or by the keyboard" {
