@@ -287,6 +287,9 @@ pub proof fn rest_scores_agree_within(one: Marked, other: Marked, question: Size
   prove every student in one.exam.students {
     one.rubric.total_on(student.answers, one.exam.columns(subject))
       == other.rubric.total_on(student.answers, one.exam.columns(subject))
+  } by {
+    prove one.exam.columns(subject).map(at => one.rubric.marks_for(student.answers, at))
+      == one.exam.columns(subject).map(at => other.rubric.marks_for(student.answers, at))
   }
 
   prove one.rubric.rulings[question] == other.rubric.rulings[question]
